@@ -1,0 +1,42 @@
+// The twelve colours that sunlight is made of. They're kept in whole numbers, so that what's said
+// about mixing and bending them is exact.
+
+// `r`, `g` and `b` are the light that one grain gives. `refraction` is how far the strongest glass
+// turns a grain, in thousandths of a radian.
+pub table Hue | r: u8 | g: u8 | b: u8 | refraction: u16 {
+  red         | 120   | 0     | 0     | 200
+  scarlet     | 120   | 8     | 0     | 350
+  orange      | 115   | 26    | 0     | 495
+  amber       | 95    | 48    | 0     | 635
+  yellow      | 80    | 76    | 0     | 790
+  lime        | 25    | 90    | 0     | 910
+  green       | 0     | 92    | 0     | 1025
+  emerald     | 0     | 80    | 8     | 1130
+  cyan        | 0     | 112   | 117   | 1275
+  azure       | 0     | 56    | 160   | 1365
+  blue        | 0     | 12    | 175   | 1450
+  violet      | 45    | 0     | 140   | 1530
+}
+
+pub const hue_count = 12
+
+// A ray is one grain of every hue, and gives this much light in each of r, g and b.
+pub const ray_light = 600
+
+// How strongly a prism acts on the light that enters it, as a percentage. It's never nothing.
+pub type Power = Int where 1 <= it <= 100
+
+pub const bends_per_radian = 100_000
+
+// How far a prism turns a grain.
+pub fn bend(hue: Hue, power: Power) -> Int { Int(hue.refraction) * power }
+
+pub proof fn violet_bends_most(first: Hue, second: Hue, power: Power) {
+  claim bend(:violet, power) > bend(:red, power) > 0
+
+  // No two colours ever swap places in the rainbow.
+  claim if Int(first) < Int(second) { bend(first, power) < bend(second, power) }
+
+  // No colour turns past a right angle, so a larger bend can never look like a smaller one.
+  claim bend(first, power) * 100 < 157 * bends_per_radian
+}
