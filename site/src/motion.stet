@@ -1,0 +1,57 @@
+// How a grain of light moves when nothing is in its way.
+import shading { Vec2, fract, sin, vec2 }
+import ./stage { step_seconds }
+
+// What last happened to a grain: it left the sun, a prism, the funnel or a pot.
+pub type Phase = sunlit | combed | gathered | poured
+
+// `lane` is the grain's place across its stream, from -1 to 1, and `age` is the seconds that it has
+// spent in this phase.
+pub data Motion { at: Vec2, heading: Vec2, speed: F32, lane: F32, phase: Phase, age: F32 = 0 }
+
+pub const syrup_speed: F32 = 10
+const slide_seconds: F32 = 4.5
+
+// Stepping by the golden ratio spreads any run of grains evenly over the lanes.
+pub fn lane_for(number: Int) -> F32 { fract(F32(number % 2584) * 0.618034) * 2 - 1 }
+
+pub fn from_sun(ray: Int) -> Motion {
+  lane = lane_for(ray)
+  at = stage.sun + vec2(0, lane * -2.5)
+  Motion { at, heading: vec2(1, 0), speed: syrup_speed, lane, phase: :sunlit }
+}
+
+pub fn Motion.enter(edit self, phase: Phase) { (@phase, @age) = (phase, 0) }
+
+// Nothing here knows a grain's hue, so the grains of a ray stay together and look white.
+pub fn Motion.flow(edit self, time: F32) {
+  @age += step_seconds
+  if @phase == :sunlit and @age < slide_seconds { @slide_over_wall() } else { @sag() }
+
+  meander = sin(@at.y * 0.3 - time * 0.9 + @at.x * 0.11) * 0.7
+  @at.x += (@heading.x * @speed + meander) * step_seconds
+  @at.y += @heading.y * @speed * step_seconds
+}
+
+// From the sun, each lane follows its own Bézier curve along the wall's crest and over the edge.
+fn Motion.slide_over_wall(edit self) {
+  t = @age / slide_seconds
+  (early, middle, late) = ((1 - t) * (1 - t), 2 * t * (1 - t), t * t)
+  x = early * (18 + @lane * 1.5) + middle * (18 + @lane * 1.4)
+  y = early * (6 - @lane * 1.5) + middle * (-10 + @lane * 0.5) + late * (19 + @lane * 3.5)
+  @speed = @turn_to(x, y) * 3 / slide_seconds
+}
+
+// Light that leaves a prism flies straight at first, and then remembers that it's heavy.
+fn Motion.sag(edit self) {
+  weight = if @phase == :combed { @age * @age * 0.075 } else { 3 }
+  _ = @turn_to(@heading.x, @heading.y + weight * step_seconds)
+}
+
+// Heads along (x, y), and returns that vector's length.
+fn Motion.turn_to(edit self, x: F32, y: F32) -> F32 {
+  length = max((x * x + y * y).sqrt(), 0.001)
+  @heading.x = x / length
+  @heading.y = y / length
+  length
+}

@@ -1,0 +1,13 @@
+// The colours that grains give, alone and mixed.
+import shading { Rgb, rgb }
+import ./spectrum { Hue, hue_count, ray_light }
+
+// The light of one grain. The hues' average is white.
+pub fn of_hue(hue: Hue) -> Rgb {
+  rgb(F32(hue.r), F32(hue.g), F32(hue.b)) * (F32(hue_count) / F32(ray_light))
+}
+
+pub fn peak(color: Rgb) -> F32 { max(color.r, max(color.g, color.b)) }
+
+// The same colour at full brightness. Black stays black.
+pub fn vivid(color: Rgb) -> Rgb { color / max(peak(color), 0.0001) }

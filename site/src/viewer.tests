@@ -1,0 +1,35 @@
+// Helpers for tests that look at the page. Places are given in the world's units.
+import shading { Vec2 }
+import test_tabs { BrowserTab, TestColor, css, open_blank_tab, wait }
+import ./stage
+
+const pixels_per_unit = 4
+
+pub fn open_world() -> BrowserTab {
+  tab = open_blank_tab()
+  tab.add_gpu()
+  tab.resize(156 * pixels_per_unit, 104 * pixels_per_unit)
+  tab.set_frame_rate(20)
+  tab.visit("/")
+  wait(100ms)
+  tab
+}
+
+// Lets time pass, and only draws the end of it.
+pub fn skip(tab: BrowserTab, time: Duration) {
+  tab.set_gpu_drawing(false)
+  wait(time)
+  tab.set_gpu_drawing(true)
+  wait(100ms)
+}
+
+fn to_pixels(at: Vec2) -> (F64, F64) {
+  (F64(at.x + stage.width / 2) * pixels_per_unit, F64(at.y) * pixels_per_unit)
+}
+
+pub fn color_at(tab: BrowserTab, at: Vec2) -> TestColor {
+  (x, y) = to_pixels(at)
+  tab.color_at(css("canvas"), x, y)
+}
+
+pub fn is_white(color: TestColor) -> Bool { min(color.r, min(color.g, color.b)) > 205 }
