@@ -1,13 +1,21 @@
 // How a grain of light moves when nothing is in its way.
-import shading { Vec2, fract, sin, vec2 }
+import shading { Vec2, fract, saturate, sin, vec2 }
 import ./stage { step_seconds }
 
 // What last happened to a grain: it left the sun, a prism, the funnel or a pot.
 pub type Phase = sunlit | combed | gathered | poured
 
 // `lane` is the grain's place across its stream, from -1 to 1, and `age` is the seconds that it has
-// spent in this phase.
-pub data Motion { at: Vec2, heading: Vec2, speed: F32, lane: F32, phase: Phase, age: F32 = 0 }
+// spent in this phase. `inside_prisms` has a bit for each prism that it's passing through.
+pub data Motion {
+  at: Vec2,
+  heading: Vec2,
+  speed: F32,
+  lane: F32,
+  phase: Phase,
+  age: F32 = 0,
+  inside_prisms: u8 = 0,
+}
 
 pub const syrup_speed: F32 = 10
 const slide_seconds: F32 = 4.5
@@ -28,7 +36,7 @@ pub fn Motion.flow(edit self, time: F32) {
   @age += step_seconds
   if @phase == :sunlit and @age < slide_seconds { @slide_over_wall() } else { @sag() }
 
-  meander = sin(@at.y * 0.3 - time * 0.9 + @at.x * 0.11) * 0.7
+  meander = sin(@at.y * 0.3 - time * 0.9 + @at.x * 0.2) * saturate(@at.y / 30 - 1)
   @at.x += (@heading.x * @speed + meander) * step_seconds
   @at.y += @heading.y * @speed * step_seconds
 }
@@ -37,14 +45,17 @@ pub fn Motion.flow(edit self, time: F32) {
 fn Motion.slide_over_wall(edit self) {
   t = @age / slide_seconds
   (early, middle, late) = ((1 - t) * (1 - t), 2 * t * (1 - t), t * t)
-  x = early * (18 + @lane * 1.5) + middle * (18 + @lane * 1.4)
+  x = early * (18 + @lane * 3.5) + middle * (18 + @lane * 0.5) - late * @lane * 1.8
   y = early * (6 - @lane * 1.5) + middle * (-10 + @lane * 0.5) + late * (19 + @lane * 3.5)
   @speed = @turn_to(x, y) * 3 / slide_seconds
 }
 
 // Light that leaves a prism flies straight at first, and then remembers that it's heavy.
 fn Motion.sag(edit self) {
-  weight = if @phase == :combed { @age * @age * 0.075 } else { 3 }
+  // Going by distance keeps the quick and slow grains of a strand on the same arc.
+  distance = @age * @speed
+  droop = 0.00001 + saturate(@heading.y) * 0.00005
+  weight = if @phase == :combed { distance * distance * @speed * droop } else { 3 }
   _ = @turn_to(@heading.x, @heading.y + weight * step_seconds)
 }
 

@@ -4,18 +4,18 @@
 // `r`, `g` and `b` are the light that one grain gives. `refraction` is how far the strongest glass
 // turns a grain, in thousandths of a radian.
 pub table Hue | r: u8 | g: u8 | b: u8 | refraction: u16 {
-  red         | 120   | 0     | 0     | 200
-  scarlet     | 120   | 8     | 0     | 350
-  orange      | 115   | 26    | 0     | 495
-  amber       | 95    | 48    | 0     | 635
-  yellow      | 80    | 76    | 0     | 790
-  lime        | 25    | 90    | 0     | 910
-  green       | 0     | 92    | 0     | 1025
-  emerald     | 0     | 80    | 8     | 1130
-  cyan        | 0     | 112   | 117   | 1275
-  azure       | 0     | 56    | 160   | 1365
-  blue        | 0     | 12    | 175   | 1450
-  violet      | 45    | 0     | 140   | 1530
+  red         | 120   | 0     | 0     | 120
+  scarlet     | 120   | 8     | 0     | 270
+  orange      | 115   | 26    | 0     | 415
+  amber       | 95    | 48    | 0     | 555
+  yellow      | 80    | 76    | 0     | 730
+  lime        | 25    | 90    | 0     | 850
+  green       | 0     | 92    | 0     | 965
+  emerald     | 0     | 80    | 8     | 1075
+  cyan        | 0     | 112   | 117   | 1230
+  azure       | 0     | 56    | 160   | 1335
+  blue        | 0     | 12    | 175   | 1440
+  violet      | 45    | 0     | 140   | 1545
 }
 
 pub const hue_count = 12

@@ -33,3 +33,7 @@ pub fn color_at(tab: BrowserTab, at: Vec2) -> TestColor {
 }
 
 pub fn is_white(color: TestColor) -> Bool { min(color.r, min(color.g, color.b)) > 205 }
+
+pub fn is_red(color: TestColor) -> Bool { color.r > max(color.g, color.b) + 50 }
+pub fn is_green(color: TestColor) -> Bool { color.g > max(color.r, color.b) + 25 }
+pub fn is_blue(color: TestColor) -> Bool { color.b > max(color.r, color.g) + 40 }

@@ -1,0 +1,35 @@
+// What all the glassware has in common. It floats wherever it's left.
+import shading { Vec2, direction, mix, vec2 }
+import ../stage { step_seconds }
+import ./prism
+
+pub type Kind = prism
+
+// A piece glides toward `goal` and turns toward `goal_angle`. Angles run clockwise from upright.
+pub data Piece { kind: Kind, at: Vec2, goal: Vec2, angle: F32 = 0, goal_angle: F32 = 0 }
+
+pub fn Piece.new(kind: Kind, at: Vec2, angle: F32 = 0) -> Piece {
+  Piece { kind, at, goal: at, angle, goal_angle: angle }
+}
+
+pub fn Piece.glide(edit self) {
+  @at = @at.mix(@goal, 14 * step_seconds)
+  @angle = mix(@angle, @goal_angle, 4 * step_seconds)
+}
+
+// A place in the world, as the piece would see it if it stood upright at the origin.
+pub fn Piece.to_local(self, at: Vec2) -> Vec2 { (at - @at).rotate(direction(-@angle)) }
+
+// A quick test that spares most grains a closer look.
+pub fn Piece.is_within(self, reach: F32, at: Vec2) -> Bool {
+  (at.y - @at.y).abs() < reach and (at.x - @at.x).abs() < reach
+}
+
+// One prism is already at work, and the spares stand on the wall's ledge.
+pub fn first_arrangement() -> List<Piece> {
+  [
+    Piece(:prism, vec2(-16.6, 29), angle: 0.2),
+    Piece(:prism, vec2(-54.5, stage.ledge_y - prism.inradius)),
+    Piece(:prism, vec2(-70, stage.ledge_y - prism.inradius)),
+  ]
+}
