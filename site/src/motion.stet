@@ -2,11 +2,13 @@
 import shading { Vec2, fract, saturate, sin, vec2 }
 import ./stage { step_seconds }
 
-// What last happened to a grain: it left the sun, a prism, the funnel or a pot.
-pub type Phase = sunlit | combed | gathered | poured
+// What last happened to a grain: it left the sun, met a prism, landed on the funnel's dish, or ran
+// out of the funnel or a pot.
+pub type Phase = sunlit | combed | sliding | poured
 
 // `lane` is the grain's place across its stream, from -1 to 1, and `age` is the seconds that it has
-// spent in this phase. `inside_prisms` has a bit for each prism that it's passing through.
+// spent in this phase, out of `airtime` in all. `inside_prisms` has a bit for each prism that it's
+// passing through.
 pub data Motion {
   at: Vec2,
   heading: Vec2,
@@ -14,6 +16,7 @@ pub data Motion {
   lane: F32,
   phase: Phase,
   age: F32 = 0,
+  airtime: F32 = 0,
   inside_prisms: u8 = 0,
 }
 
@@ -34,6 +37,7 @@ pub fn Motion.enter(edit self, phase: Phase) { (@phase, @age) = (phase, 0) }
 // Nothing here knows a grain's hue, so the grains of a ray stay together and look white.
 pub fn Motion.flow(edit self, time: F32) {
   @age += step_seconds
+  @airtime += step_seconds
   if @phase == :sunlit and @age < slide_seconds { @slide_over_wall() } else { @sag() }
 
   meander = sin(@at.y * 0.3 - time * 0.9 + @at.x * 0.2) * saturate(@at.y / 30 - 1)
@@ -54,7 +58,7 @@ fn Motion.slide_over_wall(edit self) {
 fn Motion.sag(edit self) {
   // Going by distance keeps the quick and slow grains of a strand on the same arc.
   distance = @age * @speed
-  droop = 0.00001 + saturate(@heading.y) * 0.00005
+  droop = 0.000016 + saturate(@heading.y) * 0.00004
   weight = if @phase == :combed { distance * distance * @speed * droop } else { 3 }
   _ = @turn_to(@heading.x, @heading.y + weight * step_seconds)
 }

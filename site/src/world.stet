@@ -1,10 +1,17 @@
 // Everything that moves, and the order in which it moves. None of it needs a GPU.
+import ./glass/funnel
 import ./glass/piece { Piece }
+import ./glass/pot
 import ./glass/prism
 import ./ledger { Ledger }
 import ./motion { Motion }
+import ./paint
 import ./spectrum { Hue }
 import ./stage
+
+// Prisms can throw light back up into the funnel, where it would circle and pile up for ever. So a
+// grain slips through all glass once it has been in the air for this many seconds.
+const longest_detour: F32 = 40
 
 pub type World { pub readonly light: Ledger<Motion>, pub glassware: List<Piece>, steps: Int = 0 }
 
@@ -21,26 +28,44 @@ pub fn World.step(edit self) {
   @steps += 1
   @light.shine(motion.from_sun(@light.rays))
 
-  for edit glass in @glassware { glass.glide() }
-
   time = @time()
+  for edit glass in @glassware {
+    glass.glide()
+    if glass.kind is :pot(id) { pot.pour(glass, id, edit @light, time) }
+  }
+
   @light.move((hue, edit grain) => {
     grain.flow(time)
     meet_glassware(@glassware, hue, edit grain, time)
   })
 
-  @settle_grains()
+  @fill_pots()
+  @water_garden()
 }
 
 fn meet_glassware(glassware: [Piece], hue: Hue, edit grain: Motion, time: F32) {
+  if grain.airtime > longest_detour { return }
+
   for k, glass in glassware {
     match glass.kind {
       :prism => prism.act_on(glass, 1 << k, hue, edit grain, time)
+      :funnel => funnel.act_on(glass, edit grain, time)
+      :pot(_) => pot.act_on(glass, edit grain)
     }
   }
 }
 
-fn World.settle_grains(edit self) {
+fn World.fill_pots(edit self) {
+  for glass in @glassware {
+    :pot(id) = glass.kind else continue
+    surface = pot.surface_y(paint.size(@light.pots[id]))
+    for index in reverse 0..@light.falling.size {
+      if pot.has_caught(glass, surface, @light.falling[index].motion) { @light.collect(index, id) }
+    }
+  }
+}
+
+fn World.water_garden(edit self) {
   for index in reverse 0..@light.falling.size {
     if @light.falling[index].motion.at.y >= stage.ground_y { @light.land(index) }
   }

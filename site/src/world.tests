@@ -1,3 +1,9 @@
+import shading { Vec2, vec2 }
+
+const first_pot = 4
+const under_blue: Vec2 = vec2(15.5, 55)
+const under_green: Vec2 = vec2(1.5, 55)
+
 fn run_for(edit world: World, seconds: Int) {
   for _ in 0..seconds * stage.steps_per_second { world.step() }
 }
@@ -20,4 +26,64 @@ test "the world starts with a rainbow, in order from red to violet" {
   world = World.new()
   places = Hue.all.map(hue => mean_x(world, hue, 42, 48))
   for k in 1..places.size { expect places[k] > places[k - 1] + 1.5 }
+}
+
+fn hues_in(world: World, id: ledger.PotId) -> List<Hue> {
+  Hue.all.filter(hue => world.light.pots[id][Int(hue)] > 0)
+}
+
+fn place_pot(edit world: World, id: ledger.PotId, at: Vec2) {
+  world.glassware[first_pot + id] = Piece(:pot(id), at)
+}
+
+test "the funnel gathers the whole rainbow into one rope" {
+  var world = World.new()
+  run_for(edit world, 5)
+  low = world.light.falling.filter(grain => grain.motion.at.y > 72)
+  expect low.size > 500 and low.all(grain => (grain.motion.at.x - 4).abs() < 4)
+  expect world.light.pots.all(held => paint.size(held) == 0)
+}
+
+test "one pot can take just the blues and another the greens, and the garden goes without them" {
+  var world = World.new()
+  place_pot(edit world, 0, under_blue)
+  place_pot(edit world, 1, under_green)
+  run_for(edit world, 8)
+  before = world.light.garden
+  run_for(edit world, 10)
+  expect hues_in(world, 0) == [:cyan, :azure, :blue, :violet]
+  expect hues_in(world, 1) == [:yellow, :lime, :green, :emerald]
+  arriving = Hue.all.filter(hue => world.light.garden[Int(hue)] > before[Int(hue)])
+  expect arriving == [:red, :scarlet, :orange, :amber]
+}
+
+test "pouring a pot back gives the garden just what it would have had all along" {
+  set_time_limit(120s)
+  var borrowed = World.new(), untouched = World.new()
+  place_pot(edit borrowed, 0, under_blue)
+  run_for(edit borrowed, 5)
+  expect paint.size(borrowed.light.pots[0]) > 1000
+
+  borrowed.glassware[first_pot] = Piece(:pot(0), vec2(34, 60), angle: pot.pouring_angle)
+  run_for(edit borrowed, 12)
+  run_for(edit untouched, 17)
+  expect borrowed.light.garden == untouched.light.garden
+}
+
+test "no arrangement of glass keeps light in the air" (places: [(i8, u8, u8); 7]) {
+  var world = World { light: Ledger.new(), glassware: piece.first_arrangement() }
+  for k, (x, y, turn) in places {
+    kind = world.glassware[k].kind
+    at = vec2(F32(x) / 6 - 15, F32(y) / 5 + 20)
+    world.glassware[k] = Piece(kind, at, angle: if kind == :prism { F32(turn) } else { 0 })
+  }
+
+  for hue in Hue.all {
+    var grain = motion.from_sun(Int(hue))
+    while grain.at.y < stage.ground_y {
+      grain.flow(grain.airtime)
+      meet_glassware(world.glassware, hue, edit grain, grain.airtime)
+      expect grain.at.is_finite() and grain.airtime < 70
+    }
+  }
 }

@@ -1,9 +1,11 @@
 // What all the glassware has in common. It floats wherever it's left.
 import shading { Vec2, direction, mix, vec2 }
+import ../ledger { PotId }
 import ../stage { step_seconds }
+import ./pot
 import ./prism
 
-pub type Kind = prism
+pub type Kind = prism | funnel | pot(PotId)
 
 // A piece glides toward `goal` and turns toward `goal_angle`. Angles run clockwise from upright.
 pub data Piece { kind: Kind, at: Vec2, goal: Vec2, angle: F32 = 0, goal_angle: F32 = 0 }
@@ -25,11 +27,15 @@ pub fn Piece.is_within(self, reach: F32, at: Vec2) -> Bool {
   (at.y - @at.y).abs() < reach and (at.x - @at.x).abs() < reach
 }
 
-// One prism is already at work, and the spares stand on the wall's ledge.
+// One prism and the funnel are already at work, and the spares stand on the wall's ledge.
 pub fn first_arrangement() -> List<Piece> {
   [
     Piece(:prism, vec2(-16.6, 29), angle: 0.2),
     Piece(:prism, vec2(-54.5, stage.ledge_y - prism.inradius)),
     Piece(:prism, vec2(-70, stage.ledge_y - prism.inradius)),
+    Piece(:funnel, vec2(4, 68)),
+    Piece(:pot(0), vec2(46, stage.ledge_y - pot.radius)),
+    Piece(:pot(1), vec2(58.7, stage.ledge_y - pot.radius)),
+    Piece(:pot(2), vec2(71.4, stage.ledge_y - pot.radius)),
   ]
 }

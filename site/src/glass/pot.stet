@@ -1,0 +1,74 @@
+// Round-bellied paint pots. Light packs ever tighter in them, so they never overflow.
+import shading { Vec2, direction, fract, sin, vec2 }
+import ../ledger { Ledger, PotId }
+import ../motion { Motion, syrup_speed }
+import ../paint
+import ../stage { step_seconds }
+import ./piece { Piece }
+
+// These are measured from the centre of the belly.
+pub const radius: F32 = 6
+pub const lip: Vec2 = vec2(6.2, -5.2)
+const neck_y: F32 = -2.4
+
+pub const pouring_angle: F32 = 1.9
+
+// Pouring waits while this many grains are in the air, which bounds the work of a step.
+const most_falling = 30_000
+
+pub fn is_upright(pot: Piece) -> Bool { pot.angle.abs() < 0.6 }
+
+// The paint's surface, which rises quickly at first and never quite reaches the neck.
+pub fn surface_y(grains: Int) -> F32 {
+  fullness = (F32(grains) / (F32(grains) + 6000)).sqrt()
+  radius - 0.5 - fullness * 9
+}
+
+// Light runs in at the mouth, and slides around the outside of the belly.
+pub fn act_on(pot: Piece, edit grain: Motion) {
+  if not can_touch(pot, grain) { return }
+
+  local = grain.at - pot.at
+  if lip.y < local.y < neck_y and local.x.abs() < lip.x {
+    grain.heading = (vec2(0, radius * 0.6) - local).normalize_or_zero()
+  } else if local.y >= neck_y and radius - 0.5 < local.length() < radius + 0.7 {
+    grain.at.x += (syrup_speed * step_seconds).copysign(local.x)
+    grain.heading = vec2(0, 1)
+  }
+}
+
+// A grain is caught when it reaches the paint, or the bottom of the pot.
+pub fn has_caught(pot: Piece, surface: F32, grain: Motion) -> Bool {
+  can_touch(pot, grain)
+    and grain.at.y - pot.at.y > min(surface, radius - 2.5)
+    and (grain.at - pot.at).length() <= radius - 0.5
+}
+
+// Light that's sliding down the funnel passes behind a pot, so that a pot can stand in the funnel.
+fn can_touch(pot: Piece, grain: Motion) -> Bool {
+  pot.is_within(radius + 1, grain.at) and is_upright(pot) and grain.phase != :sliding
+}
+
+// A tipped pot pours its hues in the proportions in which it holds them.
+pub fn pour(pot: Piece, id: PotId, edit light: Ledger<Motion>, time: F32) {
+  if pot.angle.abs() < 1.2 or light.falling.size >= most_falling { return }
+
+  for _ in 0..min(3 + paint.size(light.pots[id]) / 200, 20) {
+    left = paint.size(light.pots[id])
+    share = fract(F32(left % 985) * 0.414214)
+    number = (share * F32(left)).to_int_clamped(0, max(left - 1, 0))
+    hue = paint.hue_of_grain(light.pots[id], number) else return
+    light.pour(id, hue, over_lip(pot, motion.lane_for(left), time))
+  }
+}
+
+fn over_lip(pot: Piece, lane: F32, time: F32) -> Motion {
+  side = pot.angle.sign()
+  Motion {
+    at: pot.at + vec2(lip.x * side * 0.8, lip.y + lane * 1.2).rotate(direction(pot.angle)),
+    heading: vec2(side * 0.3 + sin(time * 3) * 0.15, 1).normalize_or_zero(),
+    speed: syrup_speed * (1.1 + sin(time * 7) * 0.04),
+    lane,
+    phase: :poured,
+  }
+}

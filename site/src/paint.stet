@@ -1,0 +1,22 @@
+// Questions about a heap of grains.
+import ./ledger { Paint }
+import ./spectrum { Hue }
+
+pub fn size(paint: Paint) -> Int { paint.sum(count => Int(count)) }
+
+// The hue of one grain, when they're numbered from 0 in order from red to violet.
+pub fn hue_of_grain(paint: Paint, number: Size) -> Hue? {
+  claim if result is some(hue) { paint[Int(hue)] > 0 }
+
+  var rest = number
+  for hue in Hue.all {
+    if rest < paint[Int(hue)] { return hue }
+    rest -= paint[Int(hue)]
+  }
+
+  none
+}
+
+expect hue_of_grain([2, 0, 1, 0, 0, 0, 0, 0, 0, 0, 0, 0], 1) == :red
+expect hue_of_grain([2, 0, 1, 0, 0, 0, 0, 0, 0, 0, 0, 0], 2) == :orange
+expect hue_of_grain([2, 0, 1, 0, 0, 0, 0, 0, 0, 0, 0, 0], 3) is none
