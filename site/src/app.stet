@@ -3,6 +3,8 @@ import browser
 import gpu
 import graphics
 import ./draw/picture
+import ./hand { Hand }
+import ./input
 import ./stage
 import ./world { World }
 
@@ -25,7 +27,7 @@ task find_gpu {
 task play {
   run while @has_gpu == true and @screen is some(canvas)
 
-  var world = World.new()
+  var world = World.new(), hand = Hand()
   var last_frame = await Window.next_frame(), steps_due = 0.25
   loop {
     now = await Window.next_frame()
@@ -33,19 +35,32 @@ task play {
     // A hidden tab gets no frames, so the gap is limited.
     steps_due = min(steps_due + (now - last_frame) / 1000.0 * F64(stage.steps_per_second), 3.25)
     last_frame = now
+    graphics.resize_to_display(canvas, most_pixels: 2_500_000)
+    view = stage.view(F32(canvas.width) / F32(max(canvas.height, 1)))
+    for gesture in input.take_gestures() { hand.follow(gesture, edit world.glassware) }
+    for edit glass in world.glassware { glass.keep_within(view) }
     while steps_due >= 1.0 {
       world.step()
       steps_due -= 1.0
     }
 
-    graphics.resize_to_display(canvas)
-    picture.draw(canvas, world, stage.view(F32(canvas.width) / F32(max(canvas.height, 1))))
+    picture.draw(canvas, world, view, hand.chosen(world.glassware))
   }
 }
 
 view Page() {
   <main>
-    <canvas role="img" aria-label="A stream of sunlight" on.mount={@screen = element}></canvas>
+    <canvas
+      role="img"
+      aria-label="A stream of sunlight"
+      on.mount={@screen = element}
+      on.pointerdown={input.press(event)}
+      on.pointermove={input.move(event)}
+      on.pointerup={input.lift(event, :release)}
+      on.pointercancel={input.lift(event, :cancel)}
+      on.pointerleave={input.lift(event, :cancel)}
+      on.wheel={input.turn_wheel(event)}
+    ></canvas>
     if @has_gpu == false { <p>"This page needs WebGPU."</p> }
   </main>
 }

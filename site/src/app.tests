@@ -1,6 +1,6 @@
 import shading { vec2 }
 import test_tabs
-import ./viewer { color_at, is_blue, is_green, is_red, is_white, open_world }
+import ./viewer { color_at, drag, is_blue, is_green, is_red, is_white, open_world, skip, tap }
 
 with test_tabs
 
@@ -12,4 +12,19 @@ test "the first picture has a white stream, which a prism combs into a rainbow" 
   expect is_red(color_at(tab, vec2(-15.6, 38)))
   expect is_green(color_at(tab, vec2(-4, 38.5)))
   expect is_blue(color_at(tab, vec2(-2, 32.5)))
+}
+
+test "a pot that's dragged under the blue fills with blue paint, and a tap pours it out" {
+  set_time_limit(120s)
+  tab = open_world()
+  drag(tab, vec2(46, 34), vec2(15.5, 55))
+  skip(tab, 6s)
+  drag(tab, vec2(15.5, 55), vec2(-32, 45))
+  skip(tab, 1s)
+  expect is_blue(color_at(tab, vec2(-32, 49)))
+  expect not is_blue(color_at(tab, vec2(-36, 58)))
+
+  tap(tab, vec2(-32, 45))
+  skip(tab, 2s)
+  expect is_blue(color_at(tab, vec2(-36, 58)))
 }

@@ -1,6 +1,8 @@
 // Questions about a heap of grains.
 import ./ledger { Paint }
-import ./spectrum { Hue }
+import ./spectrum { Hue, hue_count }
+
+pub const empty: Paint = [0; hue_count]
 
 pub fn size(paint: Paint) -> Int { paint.sum(count => Int(count)) }
 

@@ -1,10 +1,18 @@
 // The colours that grains give, alone and mixed.
-import shading { Rgb, rgb }
+import shading { Rgb, black, rgb }
+import ./ledger { Paint }
 import ./spectrum { Hue, hue_count, ray_light }
 
 // The light of one grain. The hues' average is white.
 pub fn of_hue(hue: Hue) -> Rgb {
   rgb(F32(hue.r), F32(hue.g), F32(hue.b)) * (F32(hue_count) / F32(ray_light))
+}
+
+// The light of a heap of grains.
+pub fn of_paint(paint: Paint) -> Rgb {
+  var sum = black
+  for hue in Hue.all { sum += of_hue(hue) * F32(paint[Int(hue)]) }
+  sum
 }
 
 pub fn peak(color: Rgb) -> F32 { max(color.r, max(color.g, color.b)) }

@@ -32,6 +32,20 @@ pub fn color_at(tab: BrowserTab, at: Vec2) -> TestColor {
   tab.color_at(css("canvas"), x, y)
 }
 
+pub fn point_at(tab: BrowserTab, at: Vec2) {
+  (x, y) = to_pixels(at)
+  tab.point_at(css("canvas"), x, y)
+}
+
+pub fn drag(tab: BrowserTab, from: Vec2, to: Vec2) {
+  point_at(tab, from)
+  tab.pointer_down()
+  point_at(tab, to)
+  tab.pointer_up()
+}
+
+pub fn tap(tab: BrowserTab, at: Vec2) { drag(tab, at, at) }
+
 pub fn is_white(color: TestColor) -> Bool { min(color.r, min(color.g, color.b)) > 205 }
 
 pub fn is_red(color: TestColor) -> Bool { color.r > max(color.g, color.b) + 50 }

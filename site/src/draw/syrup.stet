@@ -2,7 +2,7 @@
 // liquid.
 // So nothing paints the stream white: it's white wherever every hue is present.
 import gpu
-import graphics { Fragment, RenderPass, Texture }
+import graphics { Frame, RenderPass, Texture }
 import shading {
   Camera2d, Quad, Rgba, Vec2, Vec3, exp, saturate, smoothstep, transparent, vec2, vec3,
 }
@@ -10,8 +10,20 @@ import ../ledger { Grain }
 import ../motion { Motion }
 import ../tint
 
+// A premultiplied picture of the liquid.
+pub fn render(edit frame: Frame, grains: gpu.Buffer<Grain<Motion>>, view: Camera2d) -> Texture {
+  sum = frame.render_to_texture(frame.width, frame.height, transparent, (edit pass) => {
+    pass.camera = view
+    add_up(edit pass, grains)
+  })
+
+  frame.render_to_texture(frame.width, frame.height, transparent, (edit pass) => {
+    pass.fill_with_alpha(:replace, pixel => color_at(pixel.uv, sum, view))
+  })
+}
+
 // The texture's alpha is how many grains deep the light lies.
-pub fn add_up(edit pass: RenderPass, grains: gpu.Buffer<Grain<Motion>>) {
+fn add_up(edit pass: RenderPass, grains: gpu.Buffer<Grain<Motion>>) {
   pass.draw_quads(
     grains,
     :sum,
@@ -33,8 +45,7 @@ fn smear(motion: Motion) -> Quad {
 
 fn thickness(sum: Texture, uv: Vec2) -> F32 { (1 + sum.sample(uv).a * 0.4).ln() }
 
-// Returns a premultiplied colour.
-pub fn color_at(uv: Vec2, sum: Texture, view: Camera2d) -> Rgba {
+fn color_at(uv: Vec2, sum: Texture, view: Camera2d) -> Rgba {
   here = sum.sample(uv)
   if here.a < 0.05 { return transparent }
 

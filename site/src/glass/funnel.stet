@@ -13,6 +13,10 @@ pub fn dish_y(x: F32) -> F32 {
   -depth * (max(x.abs() - throat, 0) / (half_width - throat)).sqrt()
 }
 
+pub fn rough_outline(local: Vec2) -> F32 {
+  max(local.x.abs() - half_width, max(local.y - dish_y(local.x) - 1, -depth - 1 - local.y))
+}
+
 pub fn act_on(funnel: Piece, edit grain: Motion, time: F32) {
   (x, y) = (grain.at.x - funnel.at.x, grain.at.y - funnel.at.y)
 

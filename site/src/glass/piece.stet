@@ -1,7 +1,9 @@
 // What all the glassware has in common. It floats wherever it's left.
-import shading { Vec2, direction, mix, vec2 }
+import math
+import shading { Camera2d, Vec2, direction, mix, vec2 }
 import ../ledger { PotId }
 import ../stage { step_seconds }
+import ./funnel
 import ./pot
 import ./prism
 
@@ -17,6 +19,36 @@ pub fn Piece.new(kind: Kind, at: Vec2, angle: F32 = 0) -> Piece {
 pub fn Piece.glide(edit self) {
   @at = @at.mix(@goal, 14 * step_seconds)
   @angle = mix(@angle, @goal_angle, 4 * step_seconds)
+}
+
+pub fn Piece.keep_within(edit self, view: Camera2d) {
+  corner = view.top_left + 4
+  @goal = @goal.max(corner).min(vec2(-corner.x, stage.ground_y - pot.radius))
+}
+
+// A prism turns by a notch. A pot tips toward the nearer end of the garden, or stands up again.
+pub fn Piece.work(edit self) {
+  match @kind {
+    :prism => @twist(math.tau / 18)
+    :pot(_) => @goal_angle = if @is_tipped() { 0 } else { pot.pouring_angle.copysign(@at.x) }
+    :funnel => {}
+  }
+}
+
+pub fn Piece.twist(edit self, angle: F32) {
+  if @kind == :prism { @goal_angle += angle }
+}
+
+pub fn Piece.is_tipped(self) -> Bool { @kind is :pot(_) and @goal_angle != 0 }
+
+// Roughly how far a place is outside the piece.
+pub fn Piece.distance_to(self, at: Vec2) -> F32 {
+  local = @to_local(at)
+  match @kind {
+    :prism => prism.outline(local)
+    :pot(_) => local.length() - pot.radius
+    :funnel => funnel.rough_outline(local)
+  }
 }
 
 // A place in the world, as the piece would see it if it stood upright at the origin.

@@ -1,0 +1,46 @@
+// What the pointer does to the glassware. Dragging carries a piece, and tapping works it.
+import shading { Vec2 }
+import ./glass/piece { Piece }
+
+pub type Gesture = press(Vec2) | move(Vec2) | release | cancel | twist(F32)
+
+// `offset` goes from the pointer to the piece's centre.
+data Grip { index: Size, pressed_at: Vec2, offset: Vec2, is_drag: Bool = false }
+
+pub type Hand { pub readonly at: Vec2? = none, grip: Grip? = none }
+
+pub fn Hand.new() -> Hand { Hand {} }
+
+// A press that wanders less than this is a tap.
+const tap_slack: F32 = 1.5
+
+// The piece that's held, or that a press would pick up.
+pub fn Hand.chosen(self, glassware: [Piece]) -> Size? {
+  if @grip is some(grip) { return grip.index }
+
+  at = try @at
+  nearest = try List.filled_by(glassware.size, k => k).min_by(k => glassware[k].distance_to(at))
+  if glassware[nearest].distance_to(at) < 2 { nearest } else { none }
+}
+
+pub fn Hand.follow(edit self, gesture: Gesture, edit glassware: [Piece]) {
+  match gesture {
+    :press(at) => {
+      (@at, @grip) = (at, none)
+      index = @chosen(glassware) else return
+      @grip = Grip { index, pressed_at: at, offset: glassware[index].at - at }
+    }
+    :move(at) => {
+      @at = at
+      if edit @grip is some(grip) { grip.carry(at, edit glassware) }
+    }
+    :release => if @grip.take() is some(grip) and not grip.is_drag { glassware[grip.index].work() }
+    :cancel => (@at, @grip) = (none, none)
+    :twist(angle) => if @chosen(glassware) is some(index) { glassware[index].twist(angle) }
+  }
+}
+
+fn Grip.carry(edit self, pointer: Vec2, edit glassware: [Piece]) {
+  if (pointer - @pressed_at).length() > tap_slack { @is_drag = true }
+  if @is_drag { glassware[@index].goal = pointer + @offset }
+}

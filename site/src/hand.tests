@@ -1,0 +1,31 @@
+import shading { vec2 }
+
+fn after(gestures: [Gesture]) -> List<Piece> {
+  var glassware: List<Piece> = [Piece(:prism, vec2(0, 30)), Piece(:pot(0), vec2(30, 30))]
+  var hand = Hand()
+  for gesture in gestures { hand.follow(gesture, edit glassware) }
+  glassware
+}
+
+test "a drag carries a piece by the place where it was gripped, and doesn't tip it" {
+  glassware = after([:press(vec2(32, 30)), :move(vec2(12, 50)), :release, :move(vec2(0, 0))])
+  expect glassware[1].goal == vec2(10, 50) and glassware[1].goal_angle == 0
+  expect glassware[0].goal == vec2(0, 30)
+}
+
+test "a shaky tap tips a pot, and another rights it" {
+  tap: List<Gesture> = [:press(vec2(30, 30)), :move(vec2(30.5, 30)), :release]
+  expect after(tap)[1].is_tipped() and after(tap)[1].goal == vec2(30, 30)
+  expect not after(tap + tap)[1].is_tipped()
+}
+
+test "a tap or the wheel turns a prism, but the wheel doesn't spill a pot" {
+  expect after([:press(vec2(0, 30)), :release])[0].goal_angle > 0
+  expect after([:move(vec2(0, 30)), :twist(-0.5)])[0].goal_angle == -0.5
+  expect after([:move(vec2(30, 30)), :twist(2)]) == after([])
+}
+
+test "a press that misses or is canceled changes nothing" {
+  expect after([:press(vec2(15, 60)), :move(vec2(0, 30)), :release]) == after([])
+  expect after([:press(vec2(30, 30)), :cancel, :move(vec2(0, 60)), :release]) == after([])
+}

@@ -1,0 +1,38 @@
+// Turns the browser's pointer events into gestures, and keeps them until the next frame.
+import shading { Vec2, vec2 }
+import ./hand { Gesture }
+import ./stage
+
+var gestures: List<Gesture> = []
+
+// The pointer that's down. Any other finger is ignored until it lifts.
+var pressed_id: Int? = none
+
+pub fn take_gestures() -> List<Gesture> { replace(edit @gestures, []) }
+
+pub fn press(event: PointerEvent) {
+  if event.button != 0 or is_stray(event) { return }
+  @pressed_id = event.id
+  @gestures.push(:press(place_of(event)))
+}
+
+pub fn move(event: PointerEvent) {
+  if not is_stray(event) { @gestures.push(:move(place_of(event))) }
+}
+
+// `ending` is :release or :cancel.
+pub fn lift(event: PointerEvent, ending: Gesture) {
+  if is_stray(event) { return }
+  @pressed_id = none
+  @gestures.push(ending)
+}
+
+pub fn turn_wheel(event: PointerEvent) { @gestures.push(:twist(F32(event.dy) * 0.002)) }
+
+fn is_stray(event: PointerEvent) -> Bool { @pressed_id is some(id) and id != event.id }
+
+fn place_of(event: PointerEvent) -> Vec2 {
+  size = vec2(F32(max(event.width, 1.0)), F32(max(event.height, 1.0)))
+  view = stage.view(size.x / size.y)
+  view.top_left + vec2(F32(event.x), F32(event.y)) / size * view.size
+}
