@@ -1,12 +1,15 @@
 import shading { vec2 }
 import test_tabs
-import ./viewer { color_at, drag, is_blue, is_green, is_red, is_white, open_world, skip, tap }
+import ./viewer {
+  color_at, drag, draw_after, is_blue, is_gold, is_green, is_red, is_white, open_world, tap,
+}
 
 with test_tabs
 
 test "the first picture has a white stream, which a prism combs into a rainbow" {
-  set_time_limit(120s)
+  set_time_limit(300s)
   tab = open_world()
+  draw_after(tab, 0s)
   expect is_white(color_at(tab, vec2(-20, 20)))
   expect not is_white(color_at(tab, vec2(-30, 25)))
   expect is_red(color_at(tab, vec2(-15.6, 38)))
@@ -15,16 +18,32 @@ test "the first picture has a white stream, which a prism combs into a rainbow" 
 }
 
 test "a pot that's dragged under the blue fills with blue paint, and a tap pours it out" {
-  set_time_limit(120s)
+  set_time_limit(300s)
   tab = open_world()
   drag(tab, vec2(46, 34), vec2(15.5, 55))
-  skip(tab, 6s)
+  draw_after(tab, 6s)
   drag(tab, vec2(15.5, 55), vec2(-32, 45))
-  skip(tab, 1s)
+  draw_after(tab, 1s)
   expect is_blue(color_at(tab, vec2(-32, 49)))
   expect not is_blue(color_at(tab, vec2(-36, 58)))
 
   tap(tab, vec2(-32, 45))
-  skip(tab, 2s)
+  draw_after(tab, 2s)
   expect is_blue(color_at(tab, vec2(-36, 58)))
+}
+
+test "taking the blue turns noon to gold, and taking the green too makes a red sunset" {
+  set_time_limit(300s)
+  tab = open_world()
+  sky = vec2(38, 12)  // No cloud is here yet.
+  draw_after(tab, 0s)
+  expect is_blue(color_at(tab, sky))
+
+  drag(tab, vec2(46, 34), vec2(15.5, 55))
+  draw_after(tab, 8s)
+  expect is_gold(color_at(tab, sky))
+
+  drag(tab, vec2(59, 34), vec2(1.8, 55))
+  draw_after(tab, 8s)
+  expect is_red(color_at(tab, sky)) and not is_gold(color_at(tab, sky))
 }

@@ -10,17 +10,18 @@ pub fn open_world() -> BrowserTab {
   tab.add_gpu()
   tab.resize(156 * pixels_per_unit, 104 * pixels_per_unit)
   tab.set_frame_rate(20)
+  tab.set_gpu_drawing(false)
   tab.visit("/")
   wait(100ms)
   tab
 }
 
-// Lets time pass, and only draws the end of it.
-pub fn skip(tab: BrowserTab, time: Duration) {
-  tab.set_gpu_drawing(false)
+// Lets time pass, and then draws one frame. A test's GPU is too slow to draw the others.
+pub fn draw_after(tab: BrowserTab, time: Duration) {
   wait(time)
   tab.set_gpu_drawing(true)
-  wait(100ms)
+  wait(50ms)
+  tab.set_gpu_drawing(false)
 }
 
 fn to_pixels(at: Vec2) -> (F64, F64) {
@@ -51,3 +52,7 @@ pub fn is_white(color: TestColor) -> Bool { min(color.r, min(color.g, color.b)) 
 pub fn is_red(color: TestColor) -> Bool { color.r > max(color.g, color.b) + 50 }
 pub fn is_green(color: TestColor) -> Bool { color.g > max(color.r, color.b) + 25 }
 pub fn is_blue(color: TestColor) -> Bool { color.b > max(color.r, color.g) + 40 }
+
+pub fn is_gold(color: TestColor) -> Bool {
+  color.r >= color.g > color.r / 2 and color.g > color.b + 50
+}

@@ -1,4 +1,5 @@
 // Everything that moves, and the order in which it moves. None of it needs a GPU.
+import ./garden/beds { Beds }
 import ./glass/funnel
 import ./glass/piece { Piece }
 import ./glass/pot
@@ -13,12 +14,17 @@ import ./stage
 // grain slips through all glass once it has been in the air for this many seconds.
 const longest_detour: F32 = 40
 
-pub type World { pub readonly light: Ledger<Motion>, pub glassware: List<Piece>, steps: Int = 0 }
+pub type World {
+  pub readonly light: Ledger<Motion>,
+  pub readonly beds: Beds = Beds(),
+  pub glassware: List<Piece>,
+  steps: Int = 0,
+}
 
 // The sun has been shining for a while, so that the first picture is already full of light.
 pub fn World.new() -> World {
   var world = World { light: Ledger.new(), glassware: piece.first_arrangement() }
-  for _ in 0..14 * stage.steps_per_second { world.step() }
+  for _ in 0..18 * stage.steps_per_second { world.step() }
   world
 }
 
@@ -67,6 +73,12 @@ fn World.fill_pots(edit self) {
 
 fn World.water_garden(edit self) {
   for index in reverse 0..@light.falling.size {
-    if @light.falling[index].motion.at.y >= stage.ground_y { @light.land(index) }
+    grain = @light.falling[index]
+    if grain.motion.at.y >= stage.ground_y {
+      @beds.soak(grain.motion.at.x, grain.hue)
+      @light.land(index)
+    }
   }
+
+  @beds.step()
 }

@@ -1,14 +1,14 @@
 // Blurring, and the last touches that turn amounts of light into a picture.
-import graphics { Fragment, Frame, Texture }
+import graphics { Frame, Texture }
 import shading { Camera2d, Rgb, Vec2, black, exp, gray, smoothstep, transparent, vec2 }
 import ../tint
 
-const taps = 8
+const taps = 5
 
 // A small, soft copy of a picture. `radius` is in the world's units.
 pub fn blur(edit frame: Frame, source: Texture, view: Camera2d, radius: F32) -> Texture {
-  width = (view.size.x * 2).to_int_clamped(1, 1024)
-  height = (view.size.y * 2).to_int_clamped(1, 1024)
+  width = (view.size.x * 1.3).to_int_clamped(1, 1024)
+  height = (view.size.y * 1.3).to_int_clamped(1, 1024)
   var blurred = source
 
   // The narrow passes come first, so that no thin line falls between the wide ones' samples.

@@ -64,7 +64,10 @@ fn Model.color_at(self, at: Vec2, lighting: Lighting) -> Rgba {
     :funnel => funnel_color(local, sheen, lighting)
     :pot(_) => {
       glass = pot_color(local, at - @glass.at, sheen, lighting)
-      glass + @contents.color_at(local, at - @glass.at, lighting) * (1 - glass.a)
+      inside = @contents.color_at(local, at - @glass.at, lighting)
+
+      // The paint outshines the glass's haze, which would otherwise turn it chalky.
+      glass * (1 - inside.a * 0.85) + inside
     }
   }
 }
@@ -130,7 +133,7 @@ fn Contents.color_at(self, local: Vec2, offset: Vec2, lighting: Lighting) -> Rgb
 
   stirred = offset.rotate(direction(sin(lighting.time * 0.2) * 3 + offset.length() * 0.55))
   vein = sin(noise(stirred * 0.3 + 7) * 15 + lighting.time * 0.7)
-  swirled = @mixed.mix(if vein > 0 { @warm } else { @cool }, vein.powi(6) * 0.5)
+  swirled = @mixed.mix(if vein > 0 { @warm } else { @cool }, vein.powi(6) * 0.35)
   roundness = 1.15 - (offset.length() / pot.radius).powi(2) * 0.7
   (swirled * (roundness + smoothstep(0.6, 0, depth) * 1.5)).opaque() * cover
 }

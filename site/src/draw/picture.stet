@@ -2,12 +2,16 @@
 import browser
 import gpu
 import graphics { Frame, Texture }
-import shading { Camera2d, black, transparent, white }
+import shading { Camera2d, Rgb, Vec2, black, gray, transparent, white }
+import ../garden/beds { Beds, bed_count }
+import ../stage
 import ../world { World }
 import ./film
 import ./glassware
 import ./lighting { Lighting }
+import ./sky
 import ./syrup
+import ./wall
 
 // `chosen` is the piece of glassware to highlight.
 pub fn draw(canvas: HTMLCanvasElement, world: World, view: Camera2d, chosen: Size?) {
@@ -18,12 +22,14 @@ pub fn draw(canvas: HTMLCanvasElement, world: World, view: Camera2d, chosen: Siz
     time: world.time(),
     view,
     pixel: view.size.y / F32(frame.height),
-    daylight: white,
+    daylight: world.beds.daylight().min(white),
+    beds: render_beds(edit frame, world.beds),
     glow: film.blur(edit frame, liquid, view, 15),
   }
 
   scene = frame.render_to_texture(frame.width, frame.height, transparent, (edit pass) => {
     pass.camera = view
+    pass.fill(pixel => backdrop(pixel.position_2d(), lighting))
     pass.fill_with_alpha(:premultiplied, pixel => liquid.sample(pixel.uv))
     glassware.draw(edit pass, world, chosen, lighting)
   })
@@ -33,4 +39,22 @@ pub fn draw(canvas: HTMLCanvasElement, world: World, view: Camera2d, chosen: Siz
     black,
     (edit pass) => pass.fill(pixel => film.develop(pixel.uv, scene, bloom)),
   )
+}
+
+// A pour can bring many times the sun's light, which is more than a picture can show.
+fn render_beds(edit frame: Frame, soaked: Beds) -> Texture {
+  shining = gpu.Buffer.of(soaked.shining)
+  frame.render_to_texture(bed_count, 1, transparent, (edit pass) => {
+    pass.fill(pixel => shining.items()[pixel.column()].min(gray(3)))
+  })
+}
+
+fn backdrop(at: Vec2, lighting: Lighting) -> Rgb {
+  if at.y > stage.ground_y { return black }
+
+  wall_cover = lighting.cover(-wall.depth_at(at))
+  var color = black
+  if wall_cover < 1 { color += sky.color_at(at, lighting) * (1 - wall_cover) }
+  if wall_cover > 0 { color += wall.color_at(at, lighting) * wall_cover }
+  color
 }

@@ -1,0 +1,13 @@
+// Noise that several shaders share.
+import shading { Vec2, noise, vec2 }
+
+// Noise at four scales, from 0 to 1. Turning each one hides the grid that it's made on.
+pub fn billows(at: Vec2) -> F32 {
+  noise(at) * 0.54
+    + noise(at.rotate(vec2(1.9, 0.9))) * 0.27
+    + noise(at.rotate(vec2(2.8, 3.6))) * 0.13
+    + noise(at.rotate(vec2(9.5, 4.1))) * 0.06
+}
+
+// A random number from 0 to 1 for a cell, whose coordinates are whole numbers.
+pub fn speckle(cell: Vec2) -> F32 { noise(cell) }

@@ -1,0 +1,25 @@
+fn water(edit beds: Beds, x: F32, hues: [Hue], seconds: Int) {
+  for _ in 0..seconds * stage.steps_per_second {
+    for hue in hues { beds.soak(x, hue) }
+    beds.step()
+  }
+}
+
+test "beds shine with no red, green or blue that didn't land" (hue: Hue, x: i16) {
+  var beds = Beds()
+  water(edit beds, F32(x), [hue], 1)
+  for light in beds.shining {
+    expect (light.r > 0, light.g > 0, light.b > 0) == (hue.r > 0, hue.g > 0, hue.b > 0)
+  }
+}
+
+test "whole sunlight makes white daylight, which is brightest where it lands and soon fades" {
+  var beds = Beds()
+  water(edit beds, -30, Hue.all, 6)
+  daylight = beds.daylight()
+  expect [daylight.r, daylight.g, daylight.b].all(amount => amount.is_near(1, 0.02))
+  expect beds.shining[bed_at(-30)].g > beds.shining[bed_at(30)].g * 1.5
+
+  water(edit beds, -30, [], 6)
+  expect tint.peak(beds.daylight()) < 0.01
+}
