@@ -2,7 +2,8 @@
 import browser
 import gpu
 import graphics
-import ./draw/picture
+import ./draw/picture { Picture }
+import ./garden/garden { Garden }
 import ./hand { Hand }
 import ./input
 import ./stage
@@ -28,6 +29,7 @@ task play {
   run while @has_gpu == true and @screen is some(canvas)
 
   var world = World.new(), hand = Hand()
+  picture = Picture(Garden(1))
   var last_frame = await Window.next_frame(), steps_due = 0.25
   loop {
     now = await Window.next_frame()

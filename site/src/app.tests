@@ -1,7 +1,8 @@
 import shading { vec2 }
 import test_tabs
 import ./viewer {
-  color_at, drag, draw_after, is_blue, is_gold, is_green, is_red, is_white, open_world, tap,
+  color_at, colors_along, drag, draw_after, is_black, is_blue, is_gold, is_green, is_red, is_white,
+  open_world, tap,
 }
 
 with test_tabs
@@ -46,4 +47,18 @@ test "taking the blue turns noon to gold, and taking the green too makes a red s
   drag(tab, vec2(59, 34), vec2(1.8, 55))
   draw_after(tab, 8s)
   expect is_red(color_at(tab, sky)) and not is_gold(color_at(tab, sky))
+}
+
+test "without blue the cornflowers go out, and the poppies don't" {
+  set_time_limit(300s)
+  tab = open_world()
+  draw_after(tab, 0s)
+  before = colors_along(tab, vec2(-70, 76), vec2(70, 76), 60)
+  expect before.count(is_blue) >= 6 and before.count(is_red) >= 2 and before.count(is_green) >= 6
+
+  drag(tab, vec2(46, 34), vec2(15.5, 55))
+  draw_after(tab, 10s)
+  after = colors_along(tab, vec2(-70, 76), vec2(70, 76), 60)
+  expect after.count(is_blue) == 0 and after.count(is_red) >= 2
+  expect after.count(is_black) >= before.count(is_black) + 6
 }

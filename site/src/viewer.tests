@@ -56,3 +56,10 @@ pub fn is_blue(color: TestColor) -> Bool { color.b > max(color.r, color.g) + 40 
 pub fn is_gold(color: TestColor) -> Bool {
   color.r >= color.g > color.r / 2 and color.g > color.b + 50
 }
+
+// The colours at evenly spaced places on a line.
+pub fn colors_along(tab: BrowserTab, from: Vec2, to: Vec2, count: Size) -> List<TestColor> {
+  List.filled_by(count, k => color_at(tab, from.mix(to, F32(k) / F32(count - 1))))
+}
+
+pub fn is_black(color: TestColor) -> Bool { max(color.r, max(color.g, color.b)) < 35 }

@@ -4,17 +4,25 @@ import gpu
 import graphics { Frame, Texture }
 import shading { Camera2d, Rgb, Vec2, black, gray, transparent, white }
 import ../garden/beds { Beds, bed_count }
+import ../garden/garden { Garden }
+import ../garden/parts { Part }
 import ../stage
 import ../world { World }
 import ./film
 import ./glassware
 import ./lighting { Lighting }
+import ./plants
 import ./sky
 import ./syrup
 import ./wall
 
+// The plants stay on the GPU from one frame to the next.
+pub type Picture { parts: gpu.Buffer<Part> }
+
+pub fn Picture.new(garden: Garden) -> Picture { Picture { parts: gpu.Buffer.of(garden.parts) } }
+
 // `chosen` is the piece of glassware to highlight.
-pub fn draw(canvas: HTMLCanvasElement, world: World, view: Camera2d, chosen: Size?) {
+pub fn Picture.draw(self, canvas: HTMLCanvasElement, world: World, view: Camera2d, chosen: Size?) {
   var frame = Frame.new(canvas)
   grains = gpu.Buffer.of(world.light.falling)
   liquid = syrup.render(edit frame, grains, view)
@@ -30,6 +38,7 @@ pub fn draw(canvas: HTMLCanvasElement, world: World, view: Camera2d, chosen: Siz
   scene = frame.render_to_texture(frame.width, frame.height, transparent, (edit pass) => {
     pass.camera = view
     pass.fill(pixel => backdrop(pixel.position_2d(), lighting))
+    plants.draw(edit pass, @parts, lighting)
     pass.fill_with_alpha(:premultiplied, pixel => liquid.sample(pixel.uv))
     glassware.draw(edit pass, world, chosen, lighting)
   })

@@ -1,0 +1,57 @@
+// How plants sway, and how they shine.
+import gpu
+import graphics { Fragment, RenderPass }
+import shading { Quad, Rgb, Rgba, Vec2, direction, sin, vec2 }
+import ../garden/parts { Part }
+import ../tint
+import ./lighting { Lighting }
+import ./plant_shapes { stalk_margin }
+
+// What a surface gives back of the light that reaches it. A strong pigment answers only to its own
+// part of the spectrum, so without blue a cornflower is black, and not a dull green.
+pub fn shine(pigment: Rgb, light: Rgb) -> Rgb {
+  taste = pigment * pigment
+  pigment * light * (total(taste * tint.vivid(light)) / max(total(taste), 1e-9))
+}
+
+fn total(color: Rgb) -> F32 { color.r + color.g + color.b }
+
+pub fn draw(edit pass: RenderPass, parts: gpu.Buffer<Part>, lighting: Lighting) {
+  time = lighting.time
+  pass.draw_quads(
+    parts,
+    :alpha,
+    part => quad_of(part, time),
+    (pixel, part) => color_at(pixel, part, lighting),
+  )
+}
+
+fn quad_of(part: Part, time: F32) -> Quad {
+  (from, to) = (blown(part, part.from, time), blown(part, part.to, time))
+  if part.shape == :stalk { return Quad.stroke(from, to, part.radius + stalk_margin) }
+
+  flutter = direction(sin(time * 1.7 + part.from.x * 1.3 + part.from.y * 2.1) * 0.08)
+  span = (to - from).rotate(flutter)
+  down = span.normalize_or_zero().perpendicular() * part.radius
+  if part.shape == :leaf {
+    return Quad { center: from + span / 2, across: span / 2, down }
+  }
+
+  Quad { center: from, across: span, down }
+}
+
+// Gusts travel along the border, and bend each plant more toward its top.
+fn blown(part: Part, at: Vec2, time: F32) -> Vec2 {
+  gust = sin(time * 0.9 - part.foot.x * 0.07) + sin(time * 1.9 + part.foot.x * 1.7) * 0.35
+  at + vec2((at.y - part.foot.y).powi(2) * part.give * gust, 0)
+}
+
+fn color_at(pixel: Fragment, part: Part, lighting: Lighting) -> Rgba? {
+  at = pixel.position_2d()
+  surface = plant_shapes.surface_of(part, pixel.uv * 2 - 1, at)
+  cover = lighting.cover(surface.outline)
+  if cover == 0 { return none }
+
+  light = lighting.beds_at(at.x) + lighting.glow_at(at) * 1.2
+  (shine(surface.pigment, light) + light * surface.wax).with_alpha(cover)
+}
