@@ -3,7 +3,6 @@ import browser
 import gpu
 import graphics
 import ./draw/picture { Picture }
-import ./garden/garden { Garden }
 import ./hand { Hand }
 import ./input
 import ./stage
@@ -28,8 +27,8 @@ task find_gpu {
 task play {
   run while @has_gpu == true and @screen is some(canvas)
 
-  var world = World.new(), hand = Hand()
-  picture = Picture(Garden(1))
+  var world = World.new(1), hand = Hand()
+  picture = Picture(world.garden)
   var last_frame = await Window.next_frame(), steps_due = 0.25
   loop {
     now = await Window.next_frame()

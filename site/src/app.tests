@@ -21,7 +21,7 @@ test "the first picture has a white stream, which a prism combs into a rainbow" 
 test "a pot that's dragged under the blue fills with blue paint, and a tap pours it out" {
   set_time_limit(300s)
   tab = open_world()
-  drag(tab, vec2(46, 34), vec2(15.5, 55))
+  drag(tab, vec2(20, 9), vec2(15.5, 55))
   draw_after(tab, 6s)
   drag(tab, vec2(15.5, 55), vec2(-32, 45))
   draw_after(tab, 1s)
@@ -40,11 +40,11 @@ test "taking the blue turns noon to gold, and taking the green too makes a red s
   draw_after(tab, 0s)
   expect is_blue(color_at(tab, sky))
 
-  drag(tab, vec2(46, 34), vec2(15.5, 55))
+  drag(tab, vec2(20, 9), vec2(15.5, 55))
   draw_after(tab, 8s)
   expect is_gold(color_at(tab, sky))
 
-  drag(tab, vec2(59, 34), vec2(1.8, 55))
+  drag(tab, vec2(6.5, 9), vec2(1.8, 55))
   draw_after(tab, 8s)
   expect is_red(color_at(tab, sky)) and not is_gold(color_at(tab, sky))
 }
@@ -56,9 +56,24 @@ test "without blue the cornflowers go out, and the poppies don't" {
   before = colors_along(tab, vec2(-70, 76), vec2(70, 76), 60)
   expect before.count(is_blue) >= 6 and before.count(is_red) >= 2 and before.count(is_green) >= 6
 
-  drag(tab, vec2(46, 34), vec2(15.5, 55))
+  drag(tab, vec2(20, 9), vec2(15.5, 55))
   draw_after(tab, 10s)
   after = colors_along(tab, vec2(-70, 76), vec2(70, 76), 60)
   expect after.count(is_blue) == 0 and after.count(is_red) >= 2
   expect after.count(is_black) >= before.count(is_black) + 6
+}
+
+test "a tree blazes with the paint that's tipped over it" {
+  set_time_limit(300s)
+  tab = open_world()
+  drag(tab, vec2(20, 9), vec2(15.5, 55))
+  draw_after(tab, 10s)
+  leaves = colors_along(tab, vec2(-62, 54), vec2(-40, 54), 12)
+  expect leaves.count(is_green) >= 5 and leaves.count(is_blue) == 0
+
+  drag(tab, vec2(15.5, 55), vec2(-47, 30))
+  test_tabs.wait(500ms)
+  tap(tab, vec2(-47, 30))
+  draw_after(tab, 5s)
+  expect colors_along(tab, vec2(-62, 54), vec2(-40, 54), 12).count(color => color.b > 130) >= 9
 }

@@ -2,9 +2,9 @@
 import shading { Vec2, fract, saturate, sin, vec2 }
 import ./stage { step_seconds }
 
-// What last happened to a grain: it left the sun, met a prism, landed on the funnel's dish, or ran
-// out of the funnel or a pot.
-pub type Phase = sunlit | combed | sliding | poured
+// What last happened to a grain: it left the sun, met a prism, landed on the funnel's dish, ran out
+// of the funnel or a pot, or fell into a tree.
+pub type Phase = sunlit | combed | sliding | poured | trickling
 
 // `lane` is the grain's place across its stream, from -1 to 1, and `age` is the seconds that it has
 // spent in this phase, out of `airtime` in all. `inside_prisms` has a bit for each prism that it's
@@ -59,7 +59,12 @@ fn Motion.sag(edit self) {
   // Going by distance keeps the quick and slow grains of a strand on the same arc.
   distance = @age * @speed
   droop = 0.000016 + saturate(@heading.y) * 0.00004
-  weight = if @phase == :combed { distance * distance * @speed * droop } else { 3 }
+  weight: F32 = match @phase {
+    :combed => distance * distance * @speed * droop
+    :trickling => @age * 0.7
+    else => 3
+  }
+
   _ = @turn_to(@heading.x, @heading.y + weight * step_seconds)
 }
 

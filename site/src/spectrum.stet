@@ -12,10 +12,10 @@ pub table Hue | r: u8 | g: u8 | b: u8 | refraction: u16 {
   lime        | 25    | 90    | 0     | 850
   green       | 0     | 92    | 0     | 965
   emerald     | 0     | 80    | 8     | 1075
-  cyan        | 0     | 112   | 117   | 1230
-  azure       | 0     | 56    | 160   | 1335
-  blue        | 0     | 12    | 175   | 1440
-  violet      | 45    | 0     | 140   | 1545
+  cyan        | 0     | 112   | 117   | 1260
+  azure       | 0     | 56    | 160   | 1345
+  blue        | 0     | 12    | 175   | 1430
+  violet      | 45    | 0     | 140   | 1510
 }
 
 pub const hue_count = 12

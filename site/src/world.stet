@@ -1,5 +1,6 @@
 // Everything that moves, and the order in which it moves. None of it needs a GPU.
 import ./garden/beds { Beds }
+import ./garden/garden { Garden }
 import ./glass/funnel
 import ./glass/piece { Piece }
 import ./glass/pot
@@ -16,14 +17,20 @@ const longest_detour: F32 = 40
 
 pub type World {
   pub readonly light: Ledger<Motion>,
+  pub readonly garden: Garden,
   pub readonly beds: Beds = Beds(),
   pub glassware: List<Piece>,
   steps: Int = 0,
 }
 
 // The sun has been shining for a while, so that the first picture is already full of light.
-pub fn World.new() -> World {
-  var world = World { light: Ledger.new(), glassware: piece.first_arrangement() }
+pub fn World.new(seed: Int) -> World {
+  var world = World {
+    light: Ledger.new(),
+    garden: Garden(seed),
+    glassware: piece.first_arrangement(),
+  }
+
   for _ in 0..18 * stage.steps_per_second { world.step() }
   world
 }
@@ -43,6 +50,7 @@ pub fn World.step(edit self) {
   @light.move((hue, edit grain) => {
     grain.flow(time)
     meet_glassware(@glassware, hue, edit grain, time)
+    for crown in @garden.crowns { crown.act_on(edit grain) }
   })
 
   @fill_pots()
@@ -81,4 +89,5 @@ fn World.water_garden(edit self) {
   }
 
   @beds.step()
+  for edit crown in @garden.crowns { crown.kindle(@light.falling) }
 }

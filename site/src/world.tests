@@ -15,7 +15,7 @@ fn mean_x(world: World, hue: Hue, from_y: F32, to_y: F32) -> F32 {
 }
 
 test "sunlight that nothing disturbs reaches the garden white" {
-  var world = World.new()
+  var world = World.new(1)
   world.glassware.clear()
   run_for(edit world, 15)
   garden = world.light.garden
@@ -23,7 +23,7 @@ test "sunlight that nothing disturbs reaches the garden white" {
 }
 
 test "the world starts with a rainbow, in order from red to violet" {
-  world = World.new()
+  world = World.new(1)
   places = Hue.all.map(hue => mean_x(world, hue, 42, 48))
   for k in 1..places.size { expect places[k] > places[k - 1] + 1.5 }
 }
@@ -37,7 +37,7 @@ fn place_pot(edit world: World, id: ledger.PotId, at: Vec2) {
 }
 
 test "the funnel gathers the whole rainbow into one rope" {
-  var world = World.new()
+  var world = World.new(1)
   run_for(edit world, 5)
   low = world.light.falling.filter(grain => grain.motion.at.y > 72)
   expect low.size > 500 and low.all(grain => (grain.motion.at.x - 4).abs() < 4)
@@ -45,7 +45,7 @@ test "the funnel gathers the whole rainbow into one rope" {
 }
 
 test "one pot can take just the blues and another the greens, and the garden goes without them" {
-  var world = World.new()
+  var world = World.new(1)
   place_pot(edit world, 0, under_blue)
   place_pot(edit world, 1, under_green)
   run_for(edit world, 8)
@@ -59,7 +59,7 @@ test "one pot can take just the blues and another the greens, and the garden goe
 
 test "pouring a pot back gives the garden just what it would have had all along" {
   set_time_limit(120s)
-  var borrowed = World.new(), untouched = World.new()
+  var borrowed = World.new(1), untouched = World.new(1)
   place_pot(edit borrowed, 0, under_blue)
   run_for(edit borrowed, 5)
   expect paint.size(borrowed.light.pots[0]) > 1000
@@ -71,19 +71,34 @@ test "pouring a pot back gives the garden just what it would have had all along"
 }
 
 test "no arrangement of glass keeps light in the air" (places: [(i8, u8, u8); 7]) {
-  var world = World { light: Ledger.new(), glassware: piece.first_arrangement() }
+  var glassware = piece.first_arrangement()
   for k, (x, y, turn) in places {
-    kind = world.glassware[k].kind
+    kind = glassware[k].kind
     at = vec2(F32(x) / 6 - 15, F32(y) / 5 + 20)
-    world.glassware[k] = Piece(kind, at, angle: if kind == :prism { F32(turn) } else { 0 })
+    glassware[k] = Piece(kind, at, angle: if kind == :prism { F32(turn) } else { 0 })
   }
 
   for hue in Hue.all {
     var grain = motion.from_sun(Int(hue))
     while grain.at.y < stage.ground_y {
       grain.flow(grain.airtime)
-      meet_glassware(world.glassware, hue, edit grain, grain.airtime)
+      meet_glassware(glassware, hue, edit grain, grain.airtime)
       expect grain.at.is_finite() and grain.airtime < 70
     }
   }
+}
+
+test "a pot of green that's tipped over one tree sets that tree alone blazing green" {
+  set_time_limit(120s)
+  var world = World.new(1)
+  place_pot(edit world, 0, under_green)
+  run_for(edit world, 8)
+  expect world.garden.crowns.all(crown => crown.blaze == shading.black)
+
+  above = world.garden.crowns[1].center - vec2(3, 16)
+  world.glassware[first_pot] = Piece(:pot(0), above, angle: pot.pouring_angle)
+  run_for(edit world, 4)
+  blaze = world.garden.crowns[1].blaze
+  expect blaze.g > 0.5 and blaze.r < blaze.g / 2 and blaze.b < blaze.g / 10
+  expect world.garden.crowns.count(crown => crown.blaze != shading.black) == 1
 }

@@ -1,5 +1,6 @@
-// Noise that several shaders share.
-import shading { Vec2, noise, vec2 }
+// Patterns that several shaders share.
+import math { tau }
+import shading { Rgb, Vec2, cos, noise, rgb, vec2 }
 
 // Noise at four scales, from 0 to 1. Turning each one hides the grid that it's made on.
 pub fn billows(at: Vec2) -> F32 {
@@ -11,3 +12,9 @@ pub fn billows(at: Vec2) -> F32 {
 
 // A random number from 0 to 1 for a cell, whose coordinates are whole numbers.
 pub fn speckle(cell: Vec2) -> F32 { noise(cell) }
+
+// Picks one colour out of a mixed light, going around the spectrum as `turn` goes from 0 to 1. It
+// only ever scales the light, so it can't show a colour that isn't there.
+pub fn one_strand(light: Rgb, turn: F32) -> Rgb {
+  light * rgb(0, 0.333, 0.667).map(phase => (0.6 + cos((turn - phase) * tau) * 0.55).powi(2) * 1.6)
+}

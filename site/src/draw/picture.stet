@@ -8,6 +8,7 @@ import ../garden/garden { Garden }
 import ../garden/parts { Part }
 import ../stage
 import ../world { World }
+import ./blaze
 import ./film
 import ./glassware
 import ./lighting { Lighting }
@@ -38,8 +39,9 @@ pub fn Picture.draw(self, canvas: HTMLCanvasElement, world: World, view: Camera2
   scene = frame.render_to_texture(frame.width, frame.height, transparent, (edit pass) => {
     pass.camera = view
     pass.fill(pixel => backdrop(pixel.position_2d(), lighting))
-    plants.draw(edit pass, @parts, lighting)
+    plants.draw(edit pass, @parts, gpu.Buffer.of(world.garden.crowns), lighting)
     pass.fill_with_alpha(:premultiplied, pixel => liquid.sample(pixel.uv))
+    for crown in world.garden.crowns { blaze.draw_sparks(edit pass, crown, lighting.time) }
     glassware.draw(edit pass, world, chosen, lighting)
   })
 

@@ -1,9 +1,11 @@
 // How plants sway, and how they shine.
 import gpu
 import graphics { Fragment, RenderPass }
-import shading { Quad, Rgb, Rgba, Vec2, direction, sin, vec2 }
+import shading { Quad, Rgb, Rgba, Vec2, black, direction, sin, vec2 }
+import ../garden/crown { Crown }
 import ../garden/parts { Part }
 import ../tint
+import ./blaze
 import ./lighting { Lighting }
 import ./plant_shapes { stalk_margin }
 
@@ -16,13 +18,18 @@ pub fn shine(pigment: Rgb, light: Rgb) -> Rgb {
 
 fn total(color: Rgb) -> F32 { color.r + color.g + color.b }
 
-pub fn draw(edit pass: RenderPass, parts: gpu.Buffer<Part>, lighting: Lighting) {
+pub fn draw(
+  edit pass: RenderPass,
+  parts: gpu.Buffer<Part>,
+  crowns: gpu.Buffer<Crown>,
+  lighting: Lighting,
+) {
   time = lighting.time
   pass.draw_quads(
     parts,
     :alpha,
     part => quad_of(part, time),
-    (pixel, part) => color_at(pixel, part, lighting),
+    (pixel, part) => color_at(pixel, part, crowns.items(), lighting),
   )
 }
 
@@ -46,12 +53,18 @@ fn blown(part: Part, at: Vec2, time: F32) -> Vec2 {
   at + vec2((at.y - part.foot.y).powi(2) * part.give * gust, 0)
 }
 
-fn color_at(pixel: Fragment, part: Part, lighting: Lighting) -> Rgba? {
+fn color_at(pixel: Fragment, part: Part, crowns: [Crown], lighting: Lighting) -> Rgba? {
   at = pixel.position_2d()
   surface = plant_shapes.surface_of(part, pixel.uv * 2 - 1, at)
   cover = lighting.cover(surface.outline)
   if cover == 0 { return none }
 
   light = lighting.beds_at(at.x) + lighting.glow_at(at) * 1.2
-  (shine(surface.pigment, light) + light * surface.wax).with_alpha(cover)
+  flame = if part.tree is some(id) {
+    blaze.flame(crowns[id], part, at, lighting.time)
+  } else {
+    black
+  }
+
+  (shine(surface.pigment, light) + light * surface.wax + flame).with_alpha(cover)
 }

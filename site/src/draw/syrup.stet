@@ -36,10 +36,11 @@ fn add_up(edit pass: RenderPass, grains: gpu.Buffer<Grain<Motion>>) {
 }
 
 fn smear(motion: Motion) -> Quad {
+  scale: F32 = if motion.phase == :trickling { 0.25 } else { 1 }
   Quad {
     center: motion.at,
-    across: motion.heading * 1.9,
-    down: motion.heading.perpendicular() * 0.95,
+    across: motion.heading * (1.9 * scale),
+    down: motion.heading.perpendicular() * (0.95 * scale),
   }
 }
 

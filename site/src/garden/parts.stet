@@ -3,6 +3,9 @@ import math { pi }
 import random { Rng }
 import shading { Rgb, Vec2, direction }
 
+pub const tree_count = 4
+
+pub type TreeId = Int where 0 <= it < tree_count
 pub type Shape = stalk | leaf | round_flower | rayed_flower | ragged_flower | berry
 
 // A stalk or a leaf runs from `from` to `to`. A flower or a berry is centred on `from`, and `to` is
@@ -15,6 +18,7 @@ pub data Part {
   pigment: Rgb,
   foot: Vec2,
   give: F32,
+  tree: TreeId?,
 }
 
 // Collects parts from back to front, one plant at a time.
@@ -23,14 +27,17 @@ pub type Nursery {
   pub readonly parts: List<Part> = [],
   foot: Vec2 = Vec2.zero(),
   give: F32 = 0,
+  tree: TreeId? = none,
 }
 
 pub fn Nursery.new(seed: Int) -> Nursery { Nursery { rng: random.new(seed) } }
 
-pub fn Nursery.begin_plant(edit self, foot: Vec2, give: F32) { (@foot, @give) = (foot, give) }
+pub fn Nursery.begin_plant(edit self, foot: Vec2, give: F32, tree: TreeId? = none) {
+  (@foot, @give, @tree) = (foot, give, tree)
+}
 
 pub fn Nursery.add(edit self, shape: Shape, from: Vec2, to: Vec2, radius: F32, pigment: Rgb) {
-  @parts.push(Part { shape, from, to, radius, pigment, foot: @foot, give: @give })
+  @parts.push(Part { shape, from, to, radius, pigment, foot: @foot, give: @give, tree: @tree })
 }
 
 // A flower is squashed, as if it were nodding away from the viewer.

@@ -59,15 +59,16 @@ pub fn Piece.is_within(self, reach: F32, at: Vec2) -> Bool {
   (at.y - @at.y).abs() < reach and (at.x - @at.x).abs() < reach
 }
 
-// One prism and the funnel are already at work, and the spares stand on the wall's ledge.
+// One prism and the funnel are already at work, and the spares stand on the wall, where they don't
+// shelter the trees.
 pub fn first_arrangement() -> List<Piece> {
   [
     Piece(:prism, vec2(-16.6, 29), angle: 0.2),
-    Piece(:prism, vec2(-54.5, stage.ledge_y - prism.inradius)),
+    Piece(:prism, vec2(70, stage.ledge_y - prism.inradius)),
     Piece(:prism, vec2(-70, stage.ledge_y - prism.inradius)),
     Piece(:funnel, vec2(4, 68)),
-    Piece(:pot(0), vec2(46, stage.ledge_y - pot.radius)),
-    Piece(:pot(1), vec2(58.7, stage.ledge_y - pot.radius)),
-    Piece(:pot(2), vec2(71.4, stage.ledge_y - pot.radius)),
+    Piece(:pot(0), vec2(20, stage.crest_y - pot.radius)),
+    Piece(:pot(1), vec2(6.5, stage.crest_y - pot.radius)),
+    Piece(:pot(2), vec2(-7, stage.crest_y - pot.radius)),
   ]
 }

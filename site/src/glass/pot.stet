@@ -16,7 +16,8 @@ pub const pouring_angle: F32 = 1.9
 // Pouring waits while this many grains are in the air, which bounds the work of a step.
 const most_falling = 30_000
 
-pub fn is_upright(pot: Piece) -> Bool { pot.angle.abs() < 0.6 }
+// A pot that's whisked through the rainbow picks nothing up, so its paint stays pure on the way.
+fn is_collecting(pot: Piece) -> Bool { pot.angle.abs() < 0.6 and (pot.goal - pot.at).length() < 1 }
 
 // The paint's surface, which rises quickly at first and never quite reaches the neck.
 pub fn surface_y(grains: Int) -> F32 {
@@ -46,7 +47,7 @@ pub fn has_caught(pot: Piece, surface: F32, grain: Motion) -> Bool {
 
 // Light that's sliding down the funnel passes behind a pot, so that a pot can stand in the funnel.
 fn can_touch(pot: Piece, grain: Motion) -> Bool {
-  pot.is_within(radius + 1, grain.at) and is_upright(pot) and grain.phase != :sliding
+  pot.is_within(radius + 1, grain.at) and is_collecting(pot) and grain.phase != :sliding
 }
 
 // A tipped pot pours its hues in the proportions in which it holds them.
