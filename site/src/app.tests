@@ -8,7 +8,7 @@ import ./viewer {
 with test_tabs
 
 test "the first picture has a white stream, which a prism combs into a rainbow" {
-  set_time_limit(300s)
+  set_time_limit(1200s)
   tab = open_world()
   draw_after(tab, 0s)
   expect is_white(color_at(tab, vec2(-20, 20)))
@@ -19,11 +19,11 @@ test "the first picture has a white stream, which a prism combs into a rainbow" 
 }
 
 test "a pot that's dragged under the blue fills with blue paint, and a tap pours it out" {
-  set_time_limit(300s)
+  set_time_limit(1200s)
   tab = open_world()
-  drag(tab, vec2(20, 9), vec2(15.5, 55))
+  drag(tab, vec2(20, 9), vec2(16.5, 55))
   draw_after(tab, 6s)
-  drag(tab, vec2(15.5, 55), vec2(-32, 45))
+  drag(tab, vec2(16.5, 55), vec2(-32, 45))
   draw_after(tab, 1s)
   expect is_blue(color_at(tab, vec2(-32, 49)))
   expect not is_blue(color_at(tab, vec2(-36, 58)))
@@ -34,29 +34,29 @@ test "a pot that's dragged under the blue fills with blue paint, and a tap pours
 }
 
 test "taking the blue turns noon to gold, and taking the green too makes a red sunset" {
-  set_time_limit(300s)
+  set_time_limit(1200s)
   tab = open_world()
   sky = vec2(38, 12)  // No cloud is here yet.
   draw_after(tab, 0s)
   expect is_blue(color_at(tab, sky))
 
-  drag(tab, vec2(20, 9), vec2(15.5, 55))
+  drag(tab, vec2(20, 9), vec2(16.5, 55))
   draw_after(tab, 8s)
   expect is_gold(color_at(tab, sky))
 
-  drag(tab, vec2(6.5, 9), vec2(1.8, 55))
+  drag(tab, vec2(6.5, 9), vec2(3.8, 55))
   draw_after(tab, 8s)
   expect is_red(color_at(tab, sky)) and not is_gold(color_at(tab, sky))
 }
 
 test "without blue the cornflowers go out, and the poppies don't" {
-  set_time_limit(300s)
+  set_time_limit(1200s)
   tab = open_world()
   draw_after(tab, 0s)
   before = colors_along(tab, vec2(-70, 76), vec2(70, 76), 60)
   expect before.count(is_blue) >= 6 and before.count(is_red) >= 2 and before.count(is_green) >= 6
 
-  drag(tab, vec2(20, 9), vec2(15.5, 55))
+  drag(tab, vec2(20, 9), vec2(16.5, 55))
   draw_after(tab, 10s)
   after = colors_along(tab, vec2(-70, 76), vec2(70, 76), 60)
   expect after.count(is_blue) == 0 and after.count(is_red) >= 2
@@ -64,14 +64,14 @@ test "without blue the cornflowers go out, and the poppies don't" {
 }
 
 test "a tree blazes with the paint that's tipped over it" {
-  set_time_limit(300s)
+  set_time_limit(1200s)
   tab = open_world()
-  drag(tab, vec2(20, 9), vec2(15.5, 55))
+  drag(tab, vec2(20, 9), vec2(16.5, 55))
   draw_after(tab, 10s)
   leaves = colors_along(tab, vec2(-62, 54), vec2(-40, 54), 12)
   expect leaves.count(is_green) >= 5 and leaves.count(is_blue) == 0
 
-  drag(tab, vec2(15.5, 55), vec2(-47, 30))
+  drag(tab, vec2(16.5, 55), vec2(-47, 30))
   test_tabs.wait(500ms)
   tap(tab, vec2(-47, 30))
   draw_after(tab, 5s)

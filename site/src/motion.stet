@@ -1,4 +1,5 @@
 // How a grain of light moves when nothing is in its way.
+import math { tau }
 import shading { Vec2, fract, saturate, sin, vec2 }
 import ./stage { step_seconds }
 
@@ -28,7 +29,7 @@ pub fn lane_for(number: Int) -> F32 { fract(F32(number % 2584) * 0.618034) * 2 -
 
 pub fn from_sun(ray: Int) -> Motion {
   lane = lane_for(ray)
-  at = stage.sun + vec2(0, lane * -2.5)
+  at = stage.sun + vec2(0, lane * -2.5 + sin(F32(ray % 210) / 210 * tau) * 0.55)
   Motion { at, heading: vec2(1, 0), speed: syrup_speed, lane, phase: :sunlit }
 }
 
@@ -49,8 +50,8 @@ pub fn Motion.flow(edit self, time: F32) {
 fn Motion.slide_over_wall(edit self) {
   t = @age / slide_seconds
   (early, middle, late) = ((1 - t) * (1 - t), 2 * t * (1 - t), t * t)
-  x = early * (18 + @lane * 3.5) + middle * (18 + @lane * 0.5) - late * @lane * 1.8
-  y = early * (6 - @lane * 1.5) + middle * (-10 + @lane * 0.5) + late * (19 + @lane * 3.5)
+  x = early * (18 + @lane * 3.5) + middle * (18 - @lane * 1.3)
+  y = early * (6 - @lane * 1.5) + middle * (-10 + @lane * 0.5) + late * (19 + @lane * 2)
   @speed = @turn_to(x, y) * 3 / slide_seconds
 }
 
@@ -58,7 +59,7 @@ fn Motion.slide_over_wall(edit self) {
 fn Motion.sag(edit self) {
   // Going by distance keeps the quick and slow grains of a strand on the same arc.
   distance = @age * @speed
-  droop = 0.000016 + saturate(@heading.y) * 0.00004
+  droop = 0.00005 + saturate(@heading.y) * 0.00006
   weight: F32 = match @phase {
     :combed => distance * distance * @speed * droop
     :trickling => @age * 0.7

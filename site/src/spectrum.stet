@@ -8,14 +8,14 @@ pub table Hue | r: u8 | g: u8 | b: u8 | refraction: u16 {
   scarlet     | 120   | 8     | 0     | 270
   orange      | 115   | 26    | 0     | 415
   amber       | 95    | 48    | 0     | 555
-  yellow      | 80    | 76    | 0     | 730
-  lime        | 25    | 90    | 0     | 850
-  green       | 0     | 92    | 0     | 965
-  emerald     | 0     | 80    | 8     | 1075
-  cyan        | 0     | 112   | 117   | 1260
-  azure       | 0     | 56    | 160   | 1345
-  blue        | 0     | 12    | 175   | 1430
-  violet      | 45    | 0     | 140   | 1510
+  yellow      | 80    | 76    | 0     | 760
+  lime        | 25    | 90    | 0     | 860
+  green       | 0     | 92    | 0     | 955
+  emerald     | 0     | 80    | 8     | 1045
+  cyan        | 0     | 112   | 117   | 1225
+  azure       | 0     | 56    | 160   | 1310
+  blue        | 0     | 12    | 175   | 1395
+  violet      | 45    | 0     | 140   | 1480
 }
 
 pub const hue_count = 12

@@ -1,5 +1,5 @@
 // The colours that grains give, alone and mixed.
-import shading { Rgb, black, rgb }
+import shading { Rgb, black, mix, rgb, smoothstep }
 import ./ledger { Paint }
 import ./spectrum { Hue, hue_count, ray_light }
 
@@ -19,3 +19,10 @@ pub fn peak(color: Rgb) -> F32 { max(color.r, max(color.g, color.b)) }
 
 // The same colour at full brightness. Black stays black.
 pub fn vivid(color: Rgb) -> Rgb { color / max(peak(color), 0.0001) }
+
+// Like `vivid`, but as wet paint looks: strong colours are deeper, and pale ones are nearer white.
+pub fn wet(color: Rgb) -> Rgb {
+  full = vivid(color)
+  paleness = smoothstep(0.1, 0.6, min(full.r, min(full.g, full.b)))
+  full.map(amount => max(amount, 0).pow(mix(1.7, 0.7, paleness)))
+}

@@ -1,8 +1,8 @@
 import shading { Vec2, vec2 }
 
 const first_pot = 4
-const under_blue: Vec2 = vec2(15.5, 55)
-const under_green: Vec2 = vec2(1.5, 55)
+const under_blue: Vec2 = vec2(16.5, 55)
+const under_green: Vec2 = vec2(3.8, 55)
 
 fn run_for(edit world: World, seconds: Int) {
   for _ in 0..seconds * stage.steps_per_second { world.step() }

@@ -8,7 +8,7 @@ import ../tint
 import ./patterns { one_strand }
 
 // However much is poured, the tree keeps some of its shape.
-fn strength(crown: Crown) -> Rgb { tint.vivid(crown.blaze) * (1 - exp(-tint.peak(crown.blaze))) }
+pub fn strength(crown: Crown) -> Rgb { tint.wet(crown.blaze) * (1 - exp(-tint.peak(crown.blaze))) }
 
 // Pulses run down the wood, all the way to the roots.
 pub fn flame(crown: Crown, part: Part, at: Vec2, time: F32) -> Rgb {

@@ -2,7 +2,7 @@
 import gpu
 import graphics { RenderPass }
 import shading {
-  Quad, Rgb, Rgba, Vec2, direction, exp, fract, gray, noise, rgb, saturate, sin, smoothstep,
+  Quad, Rgb, Rgba, Vec2, black, direction, exp, gray, noise, rgb, saturate, sin, smoothstep,
   transparent, vec2,
 }
 import ../glass/funnel
@@ -39,7 +39,7 @@ fn contents_of(held: Paint) -> Contents {
   size = paint.size(held)
   Contents {
     surface_y: if size == 0 { 99 } else { pot.surface_y(size) },
-    mixed: tint.vivid(tint.of_paint(held)) * (1 + F32(size) / (F32(size) + 15_000) * 1.5),
+    mixed: tint.wet(tint.of_paint(held)) * (1 + F32(size) / (F32(size) + 15_000) * 1.5),
     warm: tint.vivid(tint.of_hue(paint.hue_of_grain(held, size / 10) else :red)),
     cool: tint.vivid(tint.of_hue(paint.hue_of_grain(held, size * 9 / 10) else :red)),
   }
@@ -72,13 +72,13 @@ fn Model.color_at(self, at: Vec2, lighting: Lighting) -> Rgba {
   }
 }
 
-// Clear glass shows as a bright edge, a dark line inside that, and a faint haze.
+// Clear glass shows as a bright edge, a dark line on each side of that, and a faint haze.
 fn clear_glass(outline: F32, sheen: Rgb, lighting: Lighting) -> Rgba {
   edge = smoothstep(-0.32, -0.08, outline)
   shade = smoothstep(0.5, 0, (outline + 0.5).abs())
   haze = 0.015 + exp(min(outline, 0) * 1.1) * 0.13
-  (sheen * (edge * 0.7 + haze)).with_alpha(0.1 + edge * 0.4 + shade * 0.35)
-    * lighting.cover(outline)
+  glass = (sheen * (edge * 0.9 + haze)).with_alpha(0.2 + edge * 0.4 + shade * 0.45)
+  black.with_alpha(smoothstep(0.6, 0, outline) * 0.45).mix(glass, lighting.cover(outline))
 }
 
 // Each face is a bevel, which is brighter the more it turns toward the sun.

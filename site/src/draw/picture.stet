@@ -41,6 +41,8 @@ pub fn Picture.draw(self, canvas: HTMLCanvasElement, world: World, view: Camera2
     pass.fill(pixel => backdrop(pixel.position_2d(), lighting))
     plants.draw(edit pass, @parts, gpu.Buffer.of(world.garden.crowns), lighting)
     pass.fill_with_alpha(:premultiplied, pixel => liquid.sample(pixel.uv))
+    syrup.draw_glitter(edit pass, grains)
+    sky.draw_sun(edit pass)
     for crown in world.garden.crowns { blaze.draw_sparks(edit pass, crown, lighting.time) }
     glassware.draw(edit pass, world, chosen, lighting)
   })

@@ -60,11 +60,11 @@ fn color_at(pixel: Fragment, part: Part, crowns: [Crown], lighting: Lighting) ->
   if cover == 0 { return none }
 
   light = lighting.beds_at(at.x) + lighting.glow_at(at) * 1.2
-  flame = if part.tree is some(id) {
-    blaze.flame(crowns[id], part, at, lighting.time)
-  } else {
-    black
+  var color = shine(surface.pigment, light) + light * surface.wax
+  if part.tree is some(id) {
+    dryness = 1 - tint.peak(blaze.strength(crowns[id]))
+    color = color * dryness + blaze.flame(crowns[id], part, at, lighting.time)
   }
 
-  (shine(surface.pigment, light) + light * surface.wax + flame).with_alpha(cover)
+  color.with_alpha(cover)
 }

@@ -1,6 +1,8 @@
 // The sky as the garden sees it. Its time of day is set by the colours that are getting through.
+import gpu
+import graphics { RenderPass }
 import shading {
-  Rgb, Vec2, exp, floor, fract, gray, noise, rgb, saturate, sin, smoothstep, vec2, white,
+  Quad, Rgb, Vec2, exp, floor, fract, gray, noise, rgb, saturate, sin, smoothstep, vec2,
 }
 import ../stage
 import ../tint
@@ -66,7 +68,7 @@ pub fn color_at(at: Vec2, lighting: Lighting) -> Rgb {
     )
   }
 
-  color + sun(at, lighting)
+  color + halo(at, lighting)
 }
 
 // A cloud is bright where it thins out toward the sun.
@@ -77,13 +79,22 @@ fn with_clouds(sky: Rgb, at: Vec2, palette: Palette, time: F32) -> Rgb {
   sky.mix((sky * 0.9).mix(palette.cloud, 0.15 + sunward * 0.7), smoothstep(0.52, 0.66, density))
 }
 
-fn sun(at: Vec2, lighting: Lighting) -> Rgb {
+// The sun is drawn over the stream, which then seems to well out of it.
+pub fn draw_sun(edit pass: RenderPass) {
+  pass.draw_quads(
+    gpu.Buffer.of([stage.sun]),
+    :alpha,
+    at => Quad.square(at, 6.5),
+    (pixel, _) => gray(5).with_alpha(smoothstep(0.5, 0.3, (pixel.uv - 0.5).length())),
+  )
+}
+
+fn halo(at: Vec2, lighting: Lighting) -> Rgb {
   offset = at - stage.sun
   distance = offset.length()
   beams = noise(offset.normalize_or_zero() * 5 + lighting.time * 0.15)
-  halo = exp((5 - distance) * 0.55) * 0.8 + exp(distance * -0.11) * (0.25 + beams * 0.5)
-  white * (lighting.cover(distance - 5.4) * 3)
-    + (lighting.daylight * rgb(1, 0.85, 0.6) + 0.15) * min(halo, 2)
+  glare = exp((5 - distance) * 0.55) * 0.8 + exp(distance * -0.11) * (0.25 + beams * 0.5)
+  (lighting.daylight * rgb(1, 0.85, 0.6) + 0.15) * min(glare, 2)
 }
 
 fn stars(at: Vec2, lighting: Lighting) -> Rgb {

@@ -21,10 +21,13 @@ pub fn outline(local: Vec2) -> F32 { local.dot(nearest_face(local)) - inradius }
 // `bit` is this prism's bit in `Motion.inside_prisms`, so that each prism of a stack bends a grain
 // once, even where they overlap.
 pub fn act_on(prism: Piece, bit: u8, hue: Hue, edit grain: Motion, time: F32) {
-  if not prism.is_within(2 * inradius, grain.at) or outline(prism.to_local(grain.at)) > 0 {
+  // The bit stays set until the grain is well clear, or one that skims a face would bend twice.
+  if not prism.is_within(2 * inradius + 1, grain.at) {
     grain.inside_prisms &= ~bit
     return
   }
+
+  if outline(prism.to_local(grain.at)) > 0 { return }
 
   if (grain.inside_prisms & bit) == 0 {
     grain.inside_prisms |= bit
@@ -32,6 +35,7 @@ pub fn act_on(prism: Piece, bit: u8, hue: Hue, edit grain: Motion, time: F32) {
     grain.speed = dripping_speed(hue, time)
   }
 
+  grain.enter(:combed)
   narrow_strand(prism, edit grain)
 }
 
@@ -42,16 +46,15 @@ fn refract(prism: Piece, hue: Hue, edit grain: Motion) {
   power = (55 + slant.abs() * 45).to_int_clamped(1, 100)
   angle = F32(spectrum.bend(hue, power)) / F32(spectrum.bends_per_radian)
   grain.heading = grain.heading.rotate(direction(angle.copysign(slant)))
-  grain.enter(:combed)
 }
 
 // Each hue's speed pulses to its own beat. The quick grains catch the slow ones, and make drops.
 fn dripping_speed(hue: Hue, time: F32) -> F32 {
-  syrup_speed * (1 + sin(time * 6 + F32(Int(hue)) * 2.4) * 0.055)
+  syrup_speed * (1 + sin(time * 9 + F32(Int(hue)) * 2.4) * 0.05)
 }
 
 // Drawing each hue into a thin strand, without turning it, lets a pot take one and leave the next.
 fn narrow_strand(prism: Piece, edit grain: Motion) {
   across = grain.heading.perpendicular()
-  grain.at -= across * ((grain.at - prism.at).dot(across) * 3 * step_seconds)
+  grain.at -= across * ((grain.at - prism.at).dot(across) * 4.5 * step_seconds)
 }

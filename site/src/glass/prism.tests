@@ -30,3 +30,8 @@ test "each prism of a stack adds its own bend, even if they overlap" {
   (upper, lower) = (Piece(:prism, Vec2.zero()), Piece(:prism, vec2(3, 4)))
   expect turn_through([upper, lower], :red, -3) > turn_through([upper], :red, -3) * 1.5
 }
+
+test "a grain that skims along a face from the apex is bent only once" {
+  turns = Hue.all.map(hue => turn_through([Piece(:prism, Vec2.zero())], hue, 0.0625).abs())
+  expect turns == turns.sorted()
+}
