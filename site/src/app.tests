@@ -16,6 +16,11 @@ test "the first picture has a white stream, which a prism combs into a rainbow" 
   expect is_red(color_at(tab, vec2(-15.6, 38)))
   expect is_green(color_at(tab, vec2(-4, 38.5)))
   expect is_blue(color_at(tab, vec2(-2, 32.5)))
+
+  // The funnel makes it white again, and the soil marbles it into colours.
+  expect colors_along(tab, vec2(2, 74), vec2(6, 74), 5).any(is_white)
+  runoff = colors_along(tab, vec2(-20, 93), vec2(28, 93), 40)
+  expect runoff.any(is_red) and runoff.any(is_green) and runoff.any(is_blue)
 }
 
 test "a pot that's dragged under the blue fills with blue paint, and a tap pours it out" {
@@ -47,6 +52,9 @@ test "taking the blue turns noon to gold, and taking the green too makes a red s
   drag(tab, vec2(6.5, 9), vec2(3.8, 55))
   draw_after(tab, 8s)
   expect is_red(color_at(tab, sky)) and not is_gold(color_at(tab, sky))
+  fresh_runoff = colors_along(tab, vec2(-20, 85.5), vec2(28, 85.5), 30)
+  expect fresh_runoff.any(is_red)
+    and not fresh_runoff.any(color => is_green(color) or is_blue(color))
 }
 
 test "without blue the cornflowers go out, and the poppies don't" {

@@ -1,6 +1,7 @@
 // Everything that moves, and the order in which it moves. None of it needs a GPU.
 import ./garden/beds { Beds }
 import ./garden/garden { Garden }
+import ./garden/runoff { Runoff }
 import ./glass/funnel
 import ./glass/piece { Piece }
 import ./glass/pot
@@ -19,6 +20,7 @@ pub type World {
   pub readonly light: Ledger<Motion>,
   pub readonly garden: Garden,
   pub readonly beds: Beds = Beds(),
+  pub readonly runoff: Runoff = Runoff(),
   pub glassware: List<Piece>,
   steps: Int = 0,
 }
@@ -32,6 +34,7 @@ pub fn World.new(seed: Int) -> World {
   }
 
   for _ in 0..18 * stage.steps_per_second { world.step() }
+  world.runoff.steep()
   world
 }
 
@@ -84,10 +87,12 @@ fn World.water_garden(edit self) {
     grain = @light.falling[index]
     if grain.motion.at.y >= stage.ground_y {
       @beds.soak(grain.motion.at.x, grain.hue)
+      @runoff.soak(grain.motion.at.x, grain.hue)
       @light.land(index)
     }
   }
 
   @beds.step()
+  @runoff.step()
   for edit crown in @garden.crowns { crown.kindle(@light.falling) }
 }

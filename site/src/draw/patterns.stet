@@ -16,5 +16,5 @@ pub fn speckle(cell: Vec2) -> F32 { noise(cell) }
 // Picks one colour out of a mixed light, going around the spectrum as `turn` goes from 0 to 1. It
 // only ever scales the light, so it can't show a colour that isn't there.
 pub fn one_strand(light: Rgb, turn: F32) -> Rgb {
-  light * rgb(0, 0.333, 0.667).map(phase => (0.6 + cos((turn - phase) * tau) * 0.55).powi(2) * 1.6)
+  light * rgb(0, 0.333, 0.667).map(phase => 0.04 + (1 + cos((turn - phase) * tau)).powi(3) * 0.3)
 }

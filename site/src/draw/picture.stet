@@ -14,13 +14,16 @@ import ./glassware
 import ./lighting { Lighting }
 import ./plants
 import ./sky
+import ./soil
 import ./syrup
 import ./wall
 
 // The plants stay on the GPU from one frame to the next.
-pub type Picture { parts: gpu.Buffer<Part> }
+pub type Picture { parts: gpu.Buffer<Part>, knots: gpu.Buffer<Vec2> }
 
-pub fn Picture.new(garden: Garden) -> Picture { Picture { parts: gpu.Buffer.of(garden.parts) } }
+pub fn Picture.new(garden: Garden) -> Picture {
+  Picture { parts: gpu.Buffer.of(garden.parts), knots: gpu.Buffer.of(garden.knots) }
+}
 
 // `chosen` is the piece of glassware to highlight.
 pub fn Picture.draw(self, canvas: HTMLCanvasElement, world: World, view: Camera2d, chosen: Size?) {
@@ -36,9 +39,18 @@ pub fn Picture.draw(self, canvas: HTMLCanvasElement, world: World, view: Camera2
     glow: film.blur(edit frame, liquid, view, 15),
   }
 
+  stain = soil.render_stain(edit frame, world.runoff)
   scene = frame.render_to_texture(frame.width, frame.height, transparent, (edit pass) => {
     pass.camera = view
-    pass.fill(pixel => backdrop(pixel.position_2d(), lighting))
+    pass.fill(pixel => {
+      at = pixel.position_2d()
+      if at.y > stage.ground_y {
+        soil.color_at(at, stain, @knots.items(), lighting)
+      } else {
+        backdrop(at, lighting)
+      }
+    })
+
     plants.draw(edit pass, @parts, gpu.Buffer.of(world.garden.crowns), lighting)
     pass.fill_with_alpha(:premultiplied, pixel => liquid.sample(pixel.uv))
     syrup.draw_glitter(edit pass, grains)
@@ -63,8 +75,6 @@ fn render_beds(edit frame: Frame, soaked: Beds) -> Texture {
 }
 
 fn backdrop(at: Vec2, lighting: Lighting) -> Rgb {
-  if at.y > stage.ground_y { return black }
-
   wall_cover = lighting.cover(-wall.depth_at(at))
   var color = black
   if wall_cover < 1 { color += sky.color_at(at, lighting) * (1 - wall_cover) }

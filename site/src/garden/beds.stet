@@ -20,7 +20,7 @@ pub fn Beds.new() -> Beds {
 // Runs from 0 to 1 across the beds.
 pub fn across(x: F32) -> F32 { x / (bed_width * F32(bed_count)) + 0.5 }
 
-fn bed_at(x: F32) -> Int {
+pub fn bed_at(x: F32) -> Int {
   (across(x) * F32(bed_count)).to_int_clamped(0, bed_count - 1)
 }
 

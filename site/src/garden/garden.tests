@@ -1,5 +1,3 @@
-import ../stage
-
 test "the seed alone decides the garden" {
   (first, again, other) = (Garden(7), Garden(7), Garden(8))
   expect first == again and first != other

@@ -47,7 +47,7 @@ fn branch(edit nursery: Nursery, from: Vec2, heading: Vec2, tips: [Vec2]) {
 
   to = if tips.size == 1 { middle } else { from.mix(middle, 0.42) + nursery.in_circle() }
   elbow = from + heading * ((to - from).length() * 0.4) + nursery.in_circle() * 0.8
-  add_limb(edit nursery, from, elbow, to, F32(tips.size).sqrt() * 0.21)
+  add_limb(edit nursery, from, elbow, to, F32(tips.size).sqrt() * 0.26)
   if tips.size == 1 { return }
 
   onward = (to - elbow).normalize_or_zero()
