@@ -47,7 +47,7 @@ pub fn World.step(edit self) {
   time = @time()
   for edit glass in @glassware {
     glass.glide()
-    if glass.kind is :pot(id) { pot.pour(glass, id, edit @light, time) }
+    if glass.kind is :pot(id) { pot.pour(edit glass, id, edit @light, time) }
   }
 
   @light.move((hue, edit grain) => {
@@ -86,7 +86,7 @@ fn World.water_garden(edit self) {
   for index in reverse 0..@light.falling.size {
     grain = @light.falling[index]
     if grain.motion.at.y >= stage.ground_y {
-      @beds.soak(grain.motion.at.x, grain.hue)
+      @beds.soak(grain.motion.at.x, grain.hue, grain.motion.phase == :trickling)
       @runoff.soak(grain.motion.at.x, grain.hue)
       @light.land(index)
     }

@@ -68,6 +68,7 @@ test "pouring a pot back gives the garden just what it would have had all along"
   run_for(edit borrowed, 12)
   run_for(edit untouched, 17)
   expect borrowed.light.garden == untouched.light.garden
+  expect not borrowed.glassware[first_pot].is_tipped()
 }
 
 test "no arrangement of glass keeps light in the air" (places: [(i8, u8, u8); 7]) {

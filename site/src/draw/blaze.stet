@@ -18,7 +18,8 @@ pub fn flame(crown: Crown, part: Part, at: Vec2, time: F32) -> Rgb {
   }
 
   lick = noise(part.from * 0.25 + vec2(0, time * 1.4)) * (0.4 + noise(part.from * 9) * 1.1)
-  one_strand(strength(crown), part.to.x * 0.37 + time * 0.1) * (0.2 + lick * lick * 6)
+  color = strength(crown).mix(one_strand(strength(crown), part.to.x * 0.37 + time * 0.1), 0.4)
+  color * (0.15 + lick.powi(3) * 22)
 }
 
 data Spark { at: Vec2, color: Rgb }

@@ -1,6 +1,6 @@
-fn water(edit beds: Beds, x: F32, hues: [Hue], seconds: Int) {
+fn water(edit beds: Beds, x: F32, hues: [Hue], seconds: Int, is_sheltered: Bool = false) {
   for _ in 0..seconds * stage.steps_per_second {
-    for hue in hues { beds.soak(x, hue) }
+    for hue in hues { beds.soak(x, hue, is_sheltered) }
     beds.step()
   }
 }
@@ -22,4 +22,10 @@ test "whole sunlight makes white daylight, which is brightest where it lands and
 
   water(edit beds, -30, [], 6)
   expect tint.peak(beds.daylight()) < 0.01
+}
+
+test "light that drips from a tree only reaches the beds below it" {
+  var beds = Beds()
+  water(edit beds, -50, Hue.all, 6, is_sheltered: true)
+  expect beds.shining[bed_at(-50)].b > 0.5 and beds.shining[bed_at(0)].b < 0.001
 }

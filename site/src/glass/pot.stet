@@ -50,11 +50,12 @@ fn can_touch(pot: Piece, grain: Motion) -> Bool {
   pot.is_within(radius + 1, grain.at) and is_collecting(pot) and grain.phase != :sliding
 }
 
-// A tipped pot pours its hues in the proportions in which it holds them.
-pub fn pour(pot: Piece, id: PotId, edit light: Ledger<Motion>, time: F32) {
+// A tipped pot pours its hues in the proportions in which it holds them, and then stands up.
+pub fn pour(edit pot: Piece, id: PotId, edit light: Ledger<Motion>, time: F32) {
   if pot.angle.abs() < 1.2 or light.falling.size >= most_falling { return }
 
-  for _ in 0..min(3 + paint.size(light.pots[id]) / 200, 20) {
+  if light.pots[id] == paint.empty { pot.goal_angle = 0 }
+  for _ in 0..min(3 + paint.size(light.pots[id]) / 200, 16) {
     left = paint.size(light.pots[id])
     share = fract(F32(left % 985) * 0.414214)
     number = (share * F32(left)).to_int_clamped(0, max(left - 1, 0))
