@@ -40,6 +40,7 @@ task play {
     view = stage.view(F32(canvas.width) / F32(max(canvas.height, 1)))
     for gesture in input.take_gestures() { hand.follow(gesture, edit world.glassware) }
     for edit glass in world.glassware { glass.keep_within(view) }
+    world.finger = hand.stirring_at()
     while steps_due >= 1.0 {
       world.step()
       steps_due -= 1.0

@@ -85,3 +85,18 @@ test "a tree blazes with the paint that's tipped over it" {
   draw_after(tab, 5s)
   expect colors_along(tab, vec2(-62, 54), vec2(-40, 54), 12).count(color => color.b > 130) >= 9
 }
+
+test "a finger drags the rainbow's red strand out over the bare wall" {
+  set_time_limit(1200s)
+  tab = open_world()
+  viewer.point_at(tab, vec2(-10, 48))
+  tab.pointer_down()
+  for k in 1..=6 {
+    test_tabs.wait(100ms)
+    viewer.point_at(tab, vec2(-10 - F32(k) * 3, 48))
+  }
+
+  draw_after(tab, 1s)
+  expect colors_along(tab, vec2(-19, 42), vec2(-19, 58), 24)
+    .any(color => is_red(color) and color.r > 180)
+}

@@ -7,7 +7,7 @@ pub type Gesture = press(Vec2) | move(Vec2) | release | cancel | twist(F32)
 // `offset` goes from the pointer to the piece's centre.
 data Grip { index: Size, pressed_at: Vec2, offset: Vec2, is_drag: Bool = false }
 
-pub type Hand { pub readonly at: Vec2? = none, grip: Grip? = none }
+pub type Hand { at: Vec2? = none, is_pressed: Bool = false, grip: Grip? = none }
 
 pub fn Hand.new() -> Hand { Hand {} }
 
@@ -23,10 +23,15 @@ pub fn Hand.chosen(self, glassware: [Piece]) -> Size? {
   if glassware[nearest].distance_to(at) < 2 { nearest } else { none }
 }
 
+// A press that misses the glassware stirs the light.
+pub fn Hand.stirring_at(self) -> Vec2? {
+  if @is_pressed and @grip is none { @at } else { none }
+}
+
 pub fn Hand.follow(edit self, gesture: Gesture, edit glassware: [Piece]) {
   match gesture {
     :press(at) => {
-      (@at, @grip) = (at, none)
+      self = Hand { at, is_pressed: true }
       index = @chosen(glassware) else return
       @grip = Grip { index, pressed_at: at, offset: glassware[index].at - at }
     }
@@ -34,8 +39,11 @@ pub fn Hand.follow(edit self, gesture: Gesture, edit glassware: [Piece]) {
       @at = at
       if edit @grip is some(grip) { grip.carry(at, edit glassware) }
     }
-    :release => if @grip.take() is some(grip) and not grip.is_drag { glassware[grip.index].work() }
-    :cancel => (@at, @grip) = (none, none)
+    :release => {
+      if @grip is some(grip) and not grip.is_drag { glassware[grip.index].work() }
+      self = Hand { at: @at }
+    }
+    :cancel => self = Hand {}
     :twist(angle) => if @chosen(glassware) is some(index) { glassware[index].twist(angle) }
   }
 }

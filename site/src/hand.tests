@@ -29,3 +29,15 @@ test "a press that misses or is canceled changes nothing" {
   expect after([:press(vec2(15, 60)), :move(vec2(0, 30)), :release]) == after([])
   expect after([:press(vec2(30, 30)), :cancel, :move(vec2(0, 60)), :release]) == after([])
 }
+
+test "only a press that misses the glassware stirs, and only until it lifts" {
+  var hand = Hand(), glassware = after([])
+  stirring = [Gesture.move(vec2(9, 60)), :press(vec2(9, 60)), :release, :press(vec2(0, 30))].map(
+    gesture => {
+      hand.follow(gesture, edit glassware)
+      hand.stirring_at() is not none
+    }
+  )
+
+  expect stirring == [false, true, false, false]
+}

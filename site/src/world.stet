@@ -1,4 +1,6 @@
 // Everything that moves, and the order in which it moves. None of it needs a GPU.
+import shading { Vec2 }
+import ./eddies { Wake }
 import ./garden/beds { Beds }
 import ./garden/garden { Garden }
 import ./garden/runoff { Runoff }
@@ -16,12 +18,15 @@ import ./stage
 // grain slips through all glass once it has been in the air for this many seconds.
 const longest_detour: F32 = 40
 
+// `finger` is where someone is stirring.
 pub type World {
   pub readonly light: Ledger<Motion>,
   pub readonly garden: Garden,
   pub readonly beds: Beds = Beds(),
   pub readonly runoff: Runoff = Runoff(),
   pub glassware: List<Piece>,
+  pub finger: Vec2? = none,
+  wake: Wake = Wake(),
   steps: Int = 0,
 }
 
@@ -50,8 +55,10 @@ pub fn World.step(edit self) {
     if glass.kind is :pot(id) { pot.pour(edit glass, id, edit @light, time) }
   }
 
+  @wake.step(@finger)
   @light.move((hue, edit grain) => {
     grain.flow(time)
+    @wake.act_on(edit grain)
     meet_glassware(@glassware, hue, edit grain, time)
     for crown in @garden.crowns { crown.act_on(edit grain) }
   })

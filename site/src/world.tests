@@ -1,4 +1,4 @@
-import shading { Vec2, vec2 }
+import shading { vec2 }
 
 const first_pot = 4
 const under_blue: Vec2 = vec2(16.5, 55)
@@ -14,10 +14,16 @@ fn mean_x(world: World, hue: Hue, from_y: F32, to_y: F32) -> F32 {
   grains.sum(grain => grain.motion.at.x) / F32(grains.size)
 }
 
-test "sunlight that nothing disturbs reaches the garden white" {
+test "sunlight that meets no prism reaches the garden white, even if it's stirred" {
+  set_time_limit(300s)
   var world = World.new(1)
   world.glassware.clear()
-  run_for(edit world, 15)
+  run_for(edit world, 10)
+  for k in 0..15 * stage.steps_per_second {
+    world.finger = vec2(-20, 40) + shading.direction(F32(k) * 0.1) * 6
+    world.step()
+  }
+
   garden = world.light.garden
   expect garden[0] > 100 and garden.all(count => count == garden[0])
 }
