@@ -50,5 +50,5 @@ pub fn Hand.follow(edit self, gesture: Gesture, edit glassware: [Piece]) {
 
 fn Grip.carry(edit self, pointer: Vec2, edit glassware: [Piece]) {
   if (pointer - @pressed_at).length() > tap_slack { @is_drag = true }
-  if @is_drag { glassware[@index].goal = pointer + @offset }
+  if @is_drag { glassware[@index].carry_to(pointer + @offset) }
 }

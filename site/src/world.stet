@@ -8,6 +8,7 @@ import ./glass/funnel
 import ./glass/piece { Piece }
 import ./glass/pot
 import ./glass/prism
+import ./glass/set
 import ./ledger { Ledger }
 import ./motion { Motion }
 import ./paint
@@ -32,11 +33,7 @@ pub type World {
 
 // The sun has been shining for a while, so that the first picture is already full of light.
 pub fn World.new(seed: Int) -> World {
-  var world = World {
-    light: Ledger.new(),
-    garden: Garden(seed),
-    glassware: piece.first_arrangement(),
-  }
+  var world = World { light: Ledger.new(), garden: Garden(seed), glassware: set.at_home() }
 
   for _ in 0..18 * stage.steps_per_second { world.step() }
   world.runoff.steep()

@@ -1,8 +1,6 @@
 import shading { vec2 }
 
-const first_pot = 4
-const under_blue: Vec2 = vec2(16.5, 55)
-const under_green: Vec2 = vec2(3.8, 55)
+const first_pot = Int(set.Glass.first_pot)
 
 fn run_for(edit world: World, seconds: Int) {
   for _ in 0..seconds * stage.steps_per_second { world.step() }
@@ -52,8 +50,8 @@ test "the funnel gathers the whole rainbow into one rope" {
 
 test "one pot can take just the blues and another the greens, and the garden goes without them" {
   var world = World.new(1)
-  place_pot(edit world, 0, under_blue)
-  place_pot(edit world, 1, under_green)
+  place_pot(edit world, 0, set.under_blue)
+  place_pot(edit world, 1, set.under_green)
   run_for(edit world, 8)
   before = world.light.garden
   run_for(edit world, 10)
@@ -66,7 +64,7 @@ test "one pot can take just the blues and another the greens, and the garden goe
 test "pouring a pot back gives the garden just what it would have had all along" {
   set_time_limit(120s)
   var borrowed = World.new(1), untouched = World.new(1)
-  place_pot(edit borrowed, 0, under_blue)
+  place_pot(edit borrowed, 0, set.under_blue)
   run_for(edit borrowed, 5)
   expect paint.size(borrowed.light.pots[0]) > 1000
 
@@ -78,7 +76,7 @@ test "pouring a pot back gives the garden just what it would have had all along"
 }
 
 test "no arrangement of glass keeps light in the air" (places: [(i8, u8, u8); 7]) {
-  var glassware = piece.first_arrangement()
+  var glassware = set.at_home()
   for k, (x, y, turn) in places {
     kind = glassware[k].kind
     at = vec2(F32(x) / 6 - 15, F32(y) / 5 + 20)
@@ -98,7 +96,7 @@ test "no arrangement of glass keeps light in the air" (places: [(i8, u8, u8); 7]
 test "a pot of green that's tipped over one tree sets that tree alone blazing green" {
   set_time_limit(120s)
   var world = World.new(1)
-  place_pot(edit world, 0, under_green)
+  place_pot(edit world, 0, set.under_green)
   run_for(edit world, 8)
   expect world.garden.crowns.all(crown => crown.blaze == shading.black)
 
