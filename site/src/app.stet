@@ -3,13 +3,14 @@ import browser
 import gpu
 import graphics
 import ./draw/picture { Picture }
-import ./hand { Hand }
+import ./footer { Footer }
 import ./input
 import ./stage
-import ./world { World }
+import ./visit { Summary, Visit }
 
 var screen: HTMLCanvasElement? = none
 var has_gpu: Bool? = none
+var summary = Summary {}
 
 // A browser may take its GPU away, as after a long sleep, and then have none for a while.
 task find_gpu {
@@ -24,37 +25,45 @@ task find_gpu {
   }
 }
 
+// Only the picture lives on the GPU, so losing that pauses the world and spills no paint.
 task play {
-  run while @has_gpu == true and @screen is some(canvas)
+  run while @screen is some(canvas)
 
-  var world = World.new(1), hand = Hand()
-  picture = Picture(world.garden)
+  // Filling the world with light takes a moment, so the page is allowed to load first.
   var last_frame = await Window.next_frame(), steps_due = 0.25
+  var visit = Visit(), picture: Picture? = none
   loop {
     now = await Window.next_frame()
+    seconds = (now - replace(edit last_frame, now)) / 1000.0
+    if @has_gpu != true {
+      picture = none
+      _ = input.take_requests()
+      continue
+    }
 
-    // A hidden tab gets no frames, so the gap is limited.
-    steps_due = min(steps_due + (now - last_frame) / 1000.0 * F64(stage.steps_per_second), 3.25)
-    last_frame = now
     graphics.resize_to_display(canvas, most_pixels: 2_500_000)
     view = stage.view(F32(canvas.width) / F32(max(canvas.height, 1)))
-    for gesture in input.take_gestures() { hand.follow(gesture, edit world.glassware) }
-    for edit glass in world.glassware { glass.keep_within(view) }
-    world.finger = hand.stirring_at()
+    for request in input.take_requests() { visit.grant(request) }
+
+    // A hidden tab gets no frames, so the gap is limited.
+    steps_due = min(steps_due + seconds * F64(stage.steps_per_second), 3.25)
     while steps_due >= 1.0 {
-      world.step()
+      visit.step(view)
       steps_due -= 1.0
     }
 
-    picture.draw(canvas, world, view, hand.chosen(world.glassware))
+    @summary = visit.summary()
+    if picture?.seed != visit.world.garden.seed { picture = Picture(visit.world.garden) }
+    if picture is some(ready) { ready.draw(canvas, visit.world, view, visit.chosen()) }
   }
 }
 
 view Page() {
-  <main>
+  <main class="dark">
     <canvas
       role="img"
-      aria-label="A stream of sunlight"
+      aria-label="Sunlight pours over a wall and through a prism, and its rainbow drips into a garden."
+      class.can-grab={@summary.can_grab}
       on.mount={@screen = element}
       on.pointerdown={input.press(event)}
       on.pointermove={input.move(event)}
@@ -63,6 +72,10 @@ view Page() {
       on.pointerleave={input.lift(event, :cancel)}
       on.wheel={input.turn_wheel(event)}
     ></canvas>
-    if @has_gpu == false { <p>"This page needs WebGPU."</p> }
+    if @has_gpu == false {
+      <p class="alert">"This page needs WebGPU."</p>
+    } else {
+      <Footer summary={@summary}/>
+    }
   </main>
 }

@@ -1,102 +1,120 @@
+// A test's GPU is slow, and its tabs all run at once. So these are a few long visits, in which each
+// picture is checked for several things.
 import shading { vec2 }
-import test_tabs
+import test_tabs { BrowserTab, TestColor, css, wait }
+import ./glass/set { Glass, under_blue, under_green }
 import ./viewer {
   color_at, colors_along, drag, draw_after, is_black, is_blue, is_gold, is_green, is_red, is_white,
-  open_world, tap,
+  open_world, point_at, tap,
 }
 
 with test_tabs
 
-test "the first picture has a white stream, which a prism combs into a rainbow" {
-  set_time_limit(1200s)
-  tab = open_world()
-  draw_after(tab, 0s)
-  expect is_white(color_at(tab, vec2(-20, 20)))
-  expect not is_white(color_at(tab, vec2(-30, 25)))
-  expect is_red(color_at(tab, vec2(-15.6, 38)))
-  expect is_green(color_at(tab, vec2(-4, 38.5)))
-  expect is_blue(color_at(tab, vec2(-2, 32.5)))
+fn sky(tab: BrowserTab) -> TestColor { color_at(tab, vec2(38, 12)) }
+fn border(tab: BrowserTab) -> List<TestColor> { colors_along(tab, vec2(-70, 76), vec2(70, 76), 60) }
+fn grass(tab: BrowserTab) -> List<TestColor> { colors_along(tab, vec2(-70, 82), vec2(-10, 82), 12) }
 
-  // The funnel makes it white again, and the soil marbles it into colours.
-  expect colors_along(tab, vec2(2, 74), vec2(6, 74), 5).any(is_white)
-  runoff = colors_along(tab, vec2(-20, 93), vec2(28, 93), 40)
-  expect runoff.any(is_red) and runoff.any(is_green) and runoff.any(is_blue)
+fn leaves(tab: BrowserTab) -> List<TestColor> {
+  colors_along(tab, vec2(-62, 54), vec2(-40, 54), 12)
 }
 
-test "a pot that's dragged under the blue fills with blue paint, and a tap pours it out" {
-  set_time_limit(1200s)
-  tab = open_world()
-  drag(tab, vec2(20, 9), vec2(16.5, 55))
-  draw_after(tab, 6s)
-  drag(tab, vec2(16.5, 55), vec2(-32, 45))
-  draw_after(tab, 1s)
-  expect is_blue(color_at(tab, vec2(-32, 49)))
-  expect not is_blue(color_at(tab, vec2(-36, 58)))
+fn rope(tab: BrowserTab) -> List<TestColor> { colors_along(tab, vec2(2, 74), vec2(6, 74), 5) }
 
-  tap(tab, vec2(-32, 45))
-  draw_after(tab, 2s)
-  expect is_blue(color_at(tab, vec2(-36, 58)))
+fn soil(tab: BrowserTab, y: F32) -> List<TestColor> {
+  colors_along(tab, vec2(-20, y), vec2(28, y), 40)
+}
+
+fn borrowed(tab: BrowserTab) -> Int {
+  tab.texts(css(".borrowed"))[0].cut(' ').0.replace(",", "").to_int()
+    else panic("no count is shown")
 }
 
 test "taking the blue turns noon to gold, and taking the green too makes a red sunset" {
   set_time_limit(1200s)
   tab = open_world()
-  sky = vec2(38, 12)  // No cloud is here yet.
   draw_after(tab, 0s)
-  expect is_blue(color_at(tab, sky))
+  expect tab.is_visible("Noon. The garden has every colour.") and is_blue(sky(tab))
 
-  drag(tab, vec2(20, 9), vec2(16.5, 55))
-  draw_after(tab, 8s)
-  expect is_gold(color_at(tab, sky))
-
-  drag(tab, vec2(6.5, 9), vec2(3.8, 55))
-  draw_after(tab, 8s)
-  expect is_red(color_at(tab, sky)) and not is_gold(color_at(tab, sky))
-  fresh_runoff = colors_along(tab, vec2(-20, 85.5), vec2(28, 85.5), 30)
-  expect fresh_runoff.any(is_red)
-    and not fresh_runoff.any(color => is_green(color) or is_blue(color))
-}
-
-test "without blue the cornflowers go out, and the poppies don't" {
-  set_time_limit(1200s)
-  tab = open_world()
-  draw_after(tab, 0s)
-  before = colors_along(tab, vec2(-70, 76), vec2(70, 76), 60)
+  // White light is combed into a rainbow, gathered into white again, and marbled by the soil.
+  expect is_white(color_at(tab, stage.sun - vec2(4, 0)))
+  expect is_white(color_at(tab, vec2(-20, 20))) and not is_white(color_at(tab, vec2(-30, 25)))
+  expect is_red(color_at(tab, vec2(-15.6, 38)))
+  expect is_green(color_at(tab, vec2(-4, 38.5)))
+  expect is_blue(color_at(tab, vec2(-2, 32.5)))
+  expect rope(tab).any(is_white)
+  marbled = soil(tab, 93)
+  expect marbled.any(is_red) and marbled.any(is_green) and marbled.any(is_blue)
+  before = border(tab)
   expect before.count(is_blue) >= 6 and before.count(is_red) >= 2 and before.count(is_green) >= 6
 
-  drag(tab, vec2(20, 9), vec2(16.5, 55))
+  // The cornflowers go out, and the poppies don't.
+  drag(tab, Glass.first_pot.home, under_blue)
   draw_after(tab, 10s)
-  after = colors_along(tab, vec2(-70, 76), vec2(70, 76), 60)
+  expect tab.is_visible("A golden afternoon. The cornflowers are going black.")
+  expect is_gold(sky(tab)) and rope(tab).any(is_gold)
+  after = border(tab)
   expect after.count(is_blue) == 0 and after.count(is_red) >= 2
   expect after.count(is_black) >= before.count(is_black) + 6
+
+  drag(tab, Glass.second_pot.home, under_green)
+  draw_after(tab, 8s)
+  expect tab.is_visible("A furnace-red sunset.") and is_red(sky(tab)) and not is_gold(sky(tab))
+  fresh = soil(tab, 85.5)
+  expect fresh.any(is_red) and not fresh.any(is_green) and not fresh.any(is_blue)
 }
 
-test "a tree blazes with the paint that's tipped over it" {
+test "a pot fills with blue paint, a tree blazes with it, and a finger stirs the rainbow" {
   set_time_limit(1200s)
   tab = open_world()
-  drag(tab, vec2(20, 9), vec2(16.5, 55))
-  draw_after(tab, 10s)
-  leaves = colors_along(tab, vec2(-62, 54), vec2(-40, 54), 12)
-  expect leaves.count(is_green) >= 5 and leaves.count(is_blue) == 0
+  over_tree = vec2(-47, 30)
+  (in_pot, under_lip) = (over_tree + vec2(0, 4), over_tree + vec2(-3.7, 9))
+  drag(tab, Glass.first_pot.home, under_blue)
+  wait(10s)
+  drag(tab, under_blue, over_tree)
+  draw_after(tab, 1s)
+  expect is_blue(color_at(tab, in_pot)) and not is_blue(color_at(tab, under_lip))
+  expect leaves(tab).count(is_green) >= 5 and leaves(tab).count(is_blue) == 0
 
-  drag(tab, vec2(16.5, 55), vec2(-47, 30))
-  test_tabs.wait(500ms)
-  tap(tab, vec2(-47, 30))
-  draw_after(tab, 5s)
-  expect colors_along(tab, vec2(-62, 54), vec2(-40, 54), 12).count(color => color.b > 130) >= 9
-}
+  tap(tab, over_tree)
+  draw_after(tab, 3s)
+  expect is_blue(color_at(tab, under_lip))
 
-test "a finger drags the rainbow's red strand out over the bare wall" {
-  set_time_limit(1200s)
-  tab = open_world()
-  viewer.point_at(tab, vec2(-10, 48))
+  // The stroke drags the red strand out over the bare wall.
+  point_at(tab, vec2(-10, 48))
   tab.pointer_down()
   for k in 1..=6 {
-    test_tabs.wait(100ms)
-    viewer.point_at(tab, vec2(-10 - F32(k) * 3, 48))
+    wait(100ms)
+    point_at(tab, vec2(-10 - F32(k) * 3, 48))
   }
 
   draw_after(tab, 1s)
   expect colors_along(tab, vec2(-19, 42), vec2(-19, 58), 24)
     .any(color => is_red(color) and color.r > 180)
+  expect leaves(tab).count(color => color.b > 130) >= 9
+}
+
+test "paint outlasts a lost GPU, and the buttons pour it back and replant the garden" {
+  set_time_limit(1200s)
+  tab = open_world()
+  expect tab.is_visible("0 grains borrowed") and tab.attribute("Daydream", "aria-pressed") == "true"
+
+  // The daydream's pot gets four hues at 60 grains a second, for about two seconds.
+  wait(16s)
+  expect 300 < borrowed(tab) < 800
+
+  tab.lose_gpu(missing_for: 3s)
+  wait(2500ms)
+  expect tab.is_visible("This page needs WebGPU.")
+  wait(3s)
+  expect borrowed(tab) > 500
+
+  tab.click("New seed")
+  draw_after(tab, 0s)
+  expect is_white(color_at(tab, vec2(-20, 20)))
+  expect tab.is_visible("Seed 2") and grass(tab).count(is_green) == 0
+
+  tab.click("Pour it all back")
+  draw_after(tab, 9s)
+  expect borrowed(tab) == 0 and tab.attribute("Daydream", "aria-pressed") == "false"
+  expect grass(tab).count(is_green) >= 8
 }

@@ -3,14 +3,14 @@ import shading { Rgb }
 import ./tint
 
 pub table Hour | caption: Str {
-  noon | "Noon. The garden has every colour."
-  gold | "A golden afternoon. The cornflowers are going black."
-  sunset | "A furnace-red sunset."
-  violet | "A violet dusk. The leaves miss their green."
-  sea | "Undersea light. The poppies are going black."
-  green | "A green twilight."
-  blue | "The blue hour."
-  night | "Night. The whole afternoon is somewhere else."
+  noon         | "Noon. The garden has every colour."
+  gold         | "A golden afternoon. The cornflowers are going black."
+  sunset       | "A furnace-red sunset."
+  violet       | "A violet dusk. The leaves miss their green."
+  sea          | "Undersea light. The poppies are going black."
+  green        | "A green twilight."
+  blue         | "The blue hour."
+  night        | "Night. The whole afternoon is somewhere else."
 }
 
 pub fn Hour.of(daylight: Rgb) -> Hour {
@@ -19,12 +19,12 @@ pub fn Hour.of(daylight: Rgb) -> Hour {
 }
 
 table lit_by(red: Bool, green: Bool, blue: Bool) -> Hour {
-  true | true | true => :noon
-  true | true | false => :gold
-  true | false | false => :sunset
-  true | false | true => :violet
-  false | true | true => :sea
-  false | true | false => :green
-  false | false | true => :blue
+  true  | true  | true  => :noon
+  true  | true  | false => :gold
+  true  | false | false => :sunset
+  true  | false | true  => :violet
+  false | true  | true  => :sea
+  false | true  | false => :green
+  false | false | true  => :blue
   false | false | false => :night
 }

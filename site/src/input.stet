@@ -1,33 +1,35 @@
-// Turns the browser's pointer events into gestures, and keeps them until the next frame.
+// Turns the browser's events into requests, and keeps them until the next frame.
 import shading { Vec2, vec2 }
 import ./hand { Gesture }
 import ./stage
+import ./visit { Request }
 
-var gestures: List<Gesture> = []
+var requests: List<Request> = []
 
 // The pointer that's down. Any other finger is ignored until it lifts.
 var pressed_id: Int? = none
 
-pub fn take_gestures() -> List<Gesture> { replace(edit @gestures, []) }
+pub fn ask(request: Request) { @requests.push(request) }
+pub fn take_requests() -> List<Request> { replace(edit @requests, []) }
 
 pub fn press(event: PointerEvent) {
   if event.button != 0 or is_stray(event) { return }
   @pressed_id = event.id
-  @gestures.push(:press(place_of(event)))
+  ask(:gesture(:press(place_of(event))))
 }
 
 pub fn move(event: PointerEvent) {
-  if not is_stray(event) { @gestures.push(:move(place_of(event))) }
+  if not is_stray(event) { ask(:gesture(:move(place_of(event)))) }
 }
 
 // `ending` is :release or :cancel.
 pub fn lift(event: PointerEvent, ending: Gesture) {
   if is_stray(event) { return }
   @pressed_id = none
-  @gestures.push(ending)
+  ask(:gesture(ending))
 }
 
-pub fn turn_wheel(event: PointerEvent) { @gestures.push(:twist(F32(event.dy) * 0.002)) }
+pub fn turn_wheel(event: PointerEvent) { ask(:gesture(:twist(F32(event.dy) * 0.002))) }
 
 fn is_stray(event: PointerEvent) -> Bool { @pressed_id is some(id) and id != event.id }
 

@@ -40,6 +40,12 @@ pub fn World.new(seed: Int) -> World {
   world
 }
 
+// The light and the pots carry on as they were.
+pub fn World.replant(edit self, seed: Int) {
+  @garden = Garden(seed)
+  @garden.growth = 0
+}
+
 pub fn World.time(self) -> F32 { F32(@steps) * stage.step_seconds }
 
 pub fn World.step(edit self) {
@@ -98,5 +104,6 @@ fn World.water_garden(edit self) {
 
   @beds.step()
   @runoff.step()
+  @garden.growth = min(@garden.growth + stage.step_seconds / 5, 1)
   for edit crown in @garden.crowns { crown.kindle(@light.falling) }
 }

@@ -19,10 +19,14 @@ import ./syrup
 import ./wall
 
 // The plants stay on the GPU from one frame to the next.
-pub type Picture { parts: gpu.Buffer<Part>, knots: gpu.Buffer<Vec2> }
+pub type Picture { pub readonly seed: Int, parts: gpu.Buffer<Part>, knots: gpu.Buffer<Vec2> }
 
 pub fn Picture.new(garden: Garden) -> Picture {
-  Picture { parts: gpu.Buffer.of(garden.parts), knots: gpu.Buffer.of(garden.knots) }
+  Picture {
+    seed: garden.seed,
+    parts: gpu.Buffer.of(garden.parts),
+    knots: gpu.Buffer.of(garden.knots),
+  }
 }
 
 // `chosen` is the piece of glassware to highlight.
@@ -51,7 +55,7 @@ pub fn Picture.draw(self, canvas: HTMLCanvasElement, world: World, view: Camera2
       }
     })
 
-    plants.draw(edit pass, @parts, gpu.Buffer.of(world.garden.crowns), lighting)
+    plants.draw(edit pass, @parts, world.garden, lighting)
     pass.fill_with_alpha(:premultiplied, pixel => liquid.sample(pixel.uv))
     syrup.draw_glitter(edit pass, grains)
     sky.draw_sun(edit pass)

@@ -1,8 +1,9 @@
 // How plants sway, and how they shine.
 import gpu
 import graphics { Fragment, RenderPass }
-import shading { Quad, Rgb, Rgba, Vec2, black, direction, sin, vec2 }
+import shading { Quad, Rgb, Rgba, Vec2, direction, sin, smoothstep, vec2 }
 import ../garden/crown { Crown }
+import ../garden/garden { Garden }
 import ../garden/parts { Part }
 import ../tint
 import ./blaze
@@ -18,19 +19,26 @@ pub fn shine(pigment: Rgb, light: Rgb) -> Rgb {
 
 fn total(color: Rgb) -> F32 { color.r + color.g + color.b }
 
-pub fn draw(
-  edit pass: RenderPass,
-  parts: gpu.Buffer<Part>,
-  crowns: gpu.Buffer<Crown>,
-  lighting: Lighting,
-) {
-  time = lighting.time
+pub fn draw(edit pass: RenderPass, parts: gpu.Buffer<Part>, garden: Garden, lighting: Lighting) {
+  (time, growth, crowns) = (lighting.time, garden.growth, gpu.Buffer.of(garden.crowns))
   pass.draw_quads(
     parts,
     :alpha,
-    part => quad_of(part, time),
+    part => sprouting(quad_of(part, time), part, growth),
     (pixel, part) => color_at(pixel, part, crowns.items(), lighting),
   )
+}
+
+// Plants come up from the middle of the garden outward, and their flowers open last.
+fn sprouting(quad: Quad, part: Part, growth: F32) -> Quad {
+  progress = growth * 1.6 - part.foot.x.abs() * 0.004
+  height = smoothstep(0, 0.7, progress)
+  size = if part.shape is :stalk | :leaf { height } else { smoothstep(0.55, 1, progress) }
+  Quad {
+    center: part.foot.mix(quad.center, height),
+    across: quad.across * size,
+    down: quad.down * size,
+  }
 }
 
 fn quad_of(part: Part, time: F32) -> Quad {

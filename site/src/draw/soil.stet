@@ -59,5 +59,6 @@ fn marbling(place: Vec2, stain: Stain, time: F32) -> Rgb {
     noise(vec2(place.x * 0.7, sinking)) * 0.6 + noise(vec2(place.x * 2.1, sinking * 2)) * 0.4
   vein = smoothstep(0.46, 0.8, streaks)
   puddle = exp(max(depth, 0) * -30) * brightness * 3
-  (one_strand(tint.wet(light), place.x * 0.075) * (0.008 + vein * 0.8) + tint.wet(light) * puddle) * brightness
+  (one_strand(tint.wet(light), place.x * 0.075) * (0.008 + vein * 0.8) + tint.wet(light) * puddle)
+    * brightness
 }

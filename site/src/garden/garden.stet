@@ -6,8 +6,11 @@ import ./flowers
 import ./parts { Nursery, Part, tree_count }
 import ./trees { Variety }
 
-// `knots` are the places in the soil that the runoff curls around.
+// `growth` goes from 0 to 1 as the plants come up. `knots` are the places in the soil that the
+// runoff curls around.
 pub type Garden {
+  pub readonly seed: Int,
+  pub growth: F32 = 1,
   pub readonly parts: List<Part>,
   pub crowns: List<Crown>,
   pub readonly knots: List<Vec2>,
@@ -26,7 +29,7 @@ pub fn Garden.new(seed: Int) -> Garden {
 
   knots = tie_knots(edit nursery)
   flowers.sow_border(edit nursery)
-  Garden { parts: nursery.parts, crowns, knots }
+  Garden { seed, parts: nursery.parts, crowns, knots }
 }
 
 // The knots are spaced along the bed, and each moves onto a root if there's one near.

@@ -10,7 +10,14 @@ import ./prism
 pub type Kind = prism | funnel | pot(PotId)
 
 // A piece glides toward `goal` and turns toward `goal_angle`. Angles run clockwise from upright.
-pub data Piece { kind: Kind, at: Vec2, goal: Vec2, angle: F32 = 0, goal_angle: F32 = 0, haste: F32 = 14 }
+pub data Piece {
+  kind: Kind,
+  at: Vec2,
+  goal: Vec2,
+  angle: F32 = 0,
+  goal_angle: F32 = 0,
+  haste: F32 = 14,
+}
 
 pub fn Piece.new(kind: Kind, at: Vec2, angle: F32 = 0) -> Piece {
   Piece { kind, at, goal: at, angle, goal_angle: angle }

@@ -6,14 +6,14 @@ import ./piece { Kind, Piece }
 import ./pot
 import ./prism
 
-pub table Glass | kind: Kind | home: Vec2 | angle: F32 {
-  first_prism | :prism | vec2(-16.6, 29) | 0.2
-  second_prism | :prism | vec2(70, ledge_y - prism.inradius) | 0
-  third_prism | :prism | vec2(-70, ledge_y - prism.inradius) | 0
-  funnel | :funnel | vec2(4, 68) | 0
-  first_pot | :pot(0) | vec2(21, crest_y - pot.radius) | 0
-  second_pot | :pot(1) | vec2(7.5, crest_y - pot.radius) | 0
-  third_pot | :pot(2) | vec2(-6, crest_y - pot.radius) | 0
+pub table Glass | kind: Kind | home: Vec2                          | angle: F32 {
+  first_prism   | :prism     | vec2(-16.6, 29)                     | 0.2
+  second_prism  | :prism     | vec2(70, ledge_y - prism.inradius)  | 0
+  third_prism   | :prism     | vec2(-70, ledge_y - prism.inradius) | 0
+  funnel        | :funnel    | vec2(4, 68)                         | 0
+  first_pot     | :pot(0)    | vec2(21, crest_y - pot.radius)      | 0
+  second_pot    | :pot(1)    | vec2(7.5, crest_y - pot.radius)     | 0
+  third_pot     | :pot(2)    | vec2(-6, crest_y - pot.radius)      | 0
 }
 
 // Where a pot takes one third of the first prism's rainbow.
@@ -22,4 +22,6 @@ pub const under_green: Vec2 = vec2(3.8, 55)
 pub const under_blue: Vec2 = vec2(16.5, 55)
 
 // A piece's index is its Glass as an Int.
-pub fn at_home() -> List<Piece> { Glass.all.map(glass => Piece(glass.kind, glass.home, angle: glass.angle)) }
+pub fn at_home() -> List<Piece> {
+  Glass.all.map(glass => Piece(glass.kind, glass.home, angle: glass.angle))
+}

@@ -1,0 +1,47 @@
+import shading { vec2 }
+import ./glass/set { Glass }
+import ./stage
+import ./tint
+
+fn stay(edit visit: Visit, seconds: Int) {
+  for _ in 0..seconds * stage.steps_per_second { visit.step(stage.view(1.5)) }
+}
+
+fn carry(edit visit: Visit, glass: Glass, to: shading.Vec2) {
+  from = visit.world.glassware[Int(glass)].at
+  for gesture in [Gesture.press(from), :move(to), :release] { visit.grant(:gesture(gesture)) }
+}
+
+test "picking up glass ends the daydream, and stirring doesn't" {
+  set_time_limit(120s)
+  var visit = Visit()
+  visit.grant(:gesture(:press(vec2(-30, 70))))
+  expect visit.summary().is_daydream
+  carry(edit visit, :first_pot, set.under_blue)
+  expect not visit.summary().is_daydream
+}
+
+test "a pot of blue, poured into a pot of the gold that it left, makes white paint" {
+  set_time_limit(300s)
+  var visit = Visit()
+
+  // Each pot collects for ten seconds, while a third keeps the blue out of the leftovers.
+  carry(edit visit, :first_pot, set.under_blue)
+  stay(edit visit, 10)
+  carry(edit visit, :first_pot, vec2(31, 66))
+  carry(edit visit, :third_pot, set.under_blue)
+  stay(edit visit, 4)
+  carry(edit visit, :second_pot, vec2(4, 78))
+  stay(edit visit, 10)
+  carry(edit visit, :second_pot, vec2(35, 78))
+  expect Hour.of(paint_in(visit, 1)) == :gold
+
+  visit.world.glassware[Int(Glass.first_pot)].tip()
+  stay(edit visit, 10)
+  mixed = paint_in(visit, 1)
+  expect min(mixed.r, min(mixed.g, mixed.b)) > 0.95
+}
+
+fn paint_in(visit: Visit, id: Size) -> shading.Rgb {
+  tint.vivid(tint.of_paint(visit.world.light.pots[id]))
+}
