@@ -11,7 +11,6 @@ import ./glass/prism
 import ./glass/set
 import ./ledger { Ledger }
 import ./motion { Motion }
-import ./paint
 import ./spectrum { Hue }
 import ./stage
 
@@ -35,16 +34,13 @@ pub type World {
 pub fn World.new(seed: Int) -> World {
   var world = World { light: Ledger.new(), garden: Garden(seed), glassware: set.at_home() }
 
-  for _ in 0..18 * stage.steps_per_second { world.step() }
+  for _ in 0..16 * stage.steps_per_second { world.step() }
   world.runoff.steep()
   world
 }
 
 // The light and the pots carry on as they were.
-pub fn World.replant(edit self, seed: Int) {
-  @garden = Garden(seed)
-  @garden.growth = 0
-}
+pub fn World.replant(edit self, seed: Int) { @garden = Garden(seed, growth: 0) }
 
 pub fn World.time(self) -> F32 { F32(@steps) * stage.step_seconds }
 
@@ -66,8 +62,10 @@ pub fn World.step(edit self) {
     for crown in @garden.crowns { crown.act_on(edit grain) }
   })
 
-  @fill_pots()
-  @water_garden()
+  @settle_grains()
+  @beds.step()
+  @runoff.step()
+  @garden.step(@light.falling)
 }
 
 fn meet_glassware(glassware: [Piece], hue: Hue, edit grain: Motion, time: F32) {
@@ -82,28 +80,17 @@ fn meet_glassware(glassware: [Piece], hue: Hue, edit grain: Motion, time: F32) {
   }
 }
 
-fn World.fill_pots(edit self) {
-  for glass in @glassware {
-    :pot(id) = glass.kind else continue
-    surface = pot.surface_y(paint.size(@light.pots[id]))
-    for index in reverse 0..@light.falling.size {
-      if pot.has_caught(glass, surface, @light.falling[index].motion) { @light.collect(index, id) }
-    }
-  }
-}
-
-fn World.water_garden(edit self) {
+// Takes the grains that have reached the ground or some paint out of the air.
+fn World.settle_grains(edit self) {
+  wells = @glassware.filter_map(glass => pot.well_of(glass, @light.pots))
   for index in reverse 0..@light.falling.size {
     grain = @light.falling[index]
     if grain.motion.at.y >= stage.ground_y {
       @beds.soak(grain.motion.at.x, grain.hue, grain.motion.phase == :trickling)
       @runoff.soak(grain.motion.at.x, grain.hue)
       @light.land(index)
+    } else if wells.find_where(well => well.has_caught(grain.motion)) is some(k) {
+      @light.collect(index, wells[k].id)
     }
   }
-
-  @beds.step()
-  @runoff.step()
-  @garden.growth = min(@garden.growth + stage.step_seconds / 5, 1)
-  for edit crown in @garden.crowns { crown.kindle(@light.falling) }
 }

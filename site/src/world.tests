@@ -1,4 +1,5 @@
 import shading { vec2 }
+import ./paint
 
 const first_pot = Int(set.Glass.first_pot)
 

@@ -1,14 +1,15 @@
 // A tree's crown, which blazes with whatever light is trickling through it.
 import shading { Rgb, Vec2, black, direction, round }
-import ../ledger { Grain }
+import ../ledger { Paint }
 import ../motion { Motion, syrup_speed }
-import ../paint
 import ../stage { step_seconds }
 import ../tint
 
 pub data Crown { center: Vec2, radii: Vec2, blaze: Rgb = black }
 
-fn Crown.contains(self, at: Vec2) -> Bool {
+pub fn Crown.contains(self, at: Vec2) -> Bool {
+  if (at.x - @center.x).abs() > @radii.x { return false }
+
   (x, y) = ((at.x - @center.x) / @radii.x, (at.y - @center.y) / @radii.y)
   x * x + y * y < 1
 }
@@ -23,11 +24,7 @@ pub fn Crown.act_on(self, edit grain: Motion) {
   grain.speed = syrup_speed * 0.8
 }
 
-pub fn Crown.kindle(edit self, grains: [Grain<Motion>]) {
-  var held = paint.empty
-  for grain in grains {
-    if grain.motion.phase == :trickling and @contains(grain.motion.at) { held[Int(grain.hue)] += 1 }
-  }
-
+// `held` is the light that's among the leaves now.
+pub fn Crown.kindle(edit self, held: Paint) {
   @blaze = @blaze.mix(tint.of_paint(held) / 1500, step_seconds * 0.7)
 }

@@ -1,5 +1,8 @@
 // A whole garden, grown from one seed.
 import shading { Vec2, vec2 }
+import ../ledger { Grain }
+import ../motion { Motion }
+import ../paint
 import ../stage
 import ./crown { Crown }
 import ./flowers
@@ -10,16 +13,16 @@ import ./trees { Variety }
 // runoff curls around.
 pub type Garden {
   pub readonly seed: Int,
-  pub growth: F32 = 1,
+  pub readonly growth: F32,
   pub readonly parts: List<Part>,
-  pub crowns: List<Crown>,
+  pub readonly crowns: List<Crown>,
   pub readonly knots: List<Vec2>,
 }
 
 // The middle is left clear for the rainbow. The outer trees only show in a wide window.
 const tree_places: [F32; tree_count] = [-101, -51, 55, 104]
 
-pub fn Garden.new(seed: Int) -> Garden {
+pub fn Garden.new(seed: Int, growth: F32 = 1) -> Garden {
   var nursery = Nursery(seed)
   first = nursery.below(Variety.all.size)
   crowns = List.filled_by(tree_count, id => {
@@ -29,7 +32,20 @@ pub fn Garden.new(seed: Int) -> Garden {
 
   knots = tie_knots(edit nursery)
   flowers.sow_border(edit nursery)
-  Garden { seed, parts: nursery.parts, crowns, knots }
+  Garden { seed, growth, parts: nursery.parts, crowns, knots }
+}
+
+pub fn Garden.step(edit self, falling: [Grain<Motion>]) {
+  @growth = min(@growth + stage.step_seconds / 5, 1)
+
+  var held = [paint.empty; tree_count]
+  for grain in falling {
+    if grain.motion.phase != :trickling { continue }
+    id = @crowns.find_where(top => top.contains(grain.motion.at)) else continue
+    held[id][Int(grain.hue)] += 1
+  }
+
+  for id in 0..tree_count { @crowns[id].kindle(held[id]) }
 }
 
 // The knots are spaced along the bed, and each moves onto a root if there's one near.

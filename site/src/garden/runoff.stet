@@ -28,8 +28,8 @@ pub fn Runoff.step(edit self) {
   @steps = (@steps + 1) % steps_per_layer
   if @steps != 0 { return }
 
-  newest = List.filled_by(bed_count, bed => @layers[bed].mix(@seeping_into(bed), 0.4))
-  @layers = newest + @layers[..@layers.size - bed_count]
+  for k in reverse bed_count..@layers.size { @layers[k] = @layers[k - bed_count] }
+  for bed in 0..bed_count { @layers[bed] = @layers[bed].mix(@seeping_into(bed), 0.4) }
   @fresh.fill(black)
 }
 

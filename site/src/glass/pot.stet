@@ -1,6 +1,6 @@
 // Round-bellied paint pots. Light packs ever tighter in them, so they never overflow.
 import shading { Vec2, direction, fract, sin, vec2 }
-import ../ledger { Ledger, PotId }
+import ../ledger { Ledger, Paint, PotId }
 import ../motion { Motion, syrup_speed }
 import ../paint
 import ../stage { step_seconds }
@@ -38,11 +38,16 @@ pub fn act_on(pot: Piece, edit grain: Motion) {
   }
 }
 
-// A grain is caught when it reaches the paint, or the bottom of the pot.
-pub fn has_caught(pot: Piece, surface: F32, grain: Motion) -> Bool {
-  can_touch(pot, grain)
-    and grain.at.y - pot.at.y > min(surface, radius - 2.5)
-    and (grain.at - pot.at).length() <= radius - 0.5
+// The inside of a pot, below its paint's surface or near its bottom, where grains come to rest.
+pub data Well { pot: Piece, id: PotId, top: F32 }
+
+pub fn well_of(glass: Piece, pots: [Paint]) -> Well? {
+  :pot(id) = glass.kind else return none
+  Well { pot: glass, id, top: glass.at.y + min(surface_y(paint.size(pots[id])), radius - 2.5) }
+}
+
+pub fn Well.has_caught(self, grain: Motion) -> Bool {
+  grain.at.y > @top and can_touch(@pot, grain) and (grain.at - @pot.at).length() <= radius - 0.5
 }
 
 // Light that's sliding down the funnel passes behind a pot, so that a pot can stand in the funnel.
