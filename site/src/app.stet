@@ -59,7 +59,7 @@ task play {
 }
 
 view Page() {
-  <main class="dark">
+  <main class="dark" on.keydown={input.press_key(event)}>
     <canvas
       role="img"
       aria-label="Sunlight pours over a wall and through a prism, and its rainbow drips into a garden."

@@ -93,7 +93,7 @@ test "a pot fills with blue paint, a tree blazes with it, and a finger stirs the
   expect leaves(tab).count(color => color.b > 130) >= 9
 }
 
-test "paint outlasts a lost GPU, and the buttons pour it back and replant the garden" {
+test "paint outlasts a lost GPU, and the buttons and keys work" {
   set_time_limit(1200s)
   tab = open_world()
   expect tab.is_visible("0 grains borrowed") and tab.attribute("Daydream", "aria-pressed") == "true"
@@ -117,4 +117,15 @@ test "paint outlasts a lost GPU, and the buttons pour it back and replant the ga
   draw_after(tab, 9s)
   expect borrowed(tab) == 0 and tab.attribute("Daydream", "aria-pressed") == "false"
   expect grass(tab).count(is_green) >= 8
+
+  tab.click("Help")
+  expect tab.is_visible("Drag through the light to stir it.") and tab.is_visible("Tip or turn it")
+  tab.click("Back to the garden")
+
+  // The keys slide the last pot along the wall into the stream.
+  for _ in Glass.all { tab.press("n") }
+  for _ in 0..8 { tab.press("left") }
+  for _ in 0..4 { tab.press("down") }
+  wait(2s)
+  expect borrowed(tab) > 100
 }

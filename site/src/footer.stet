@@ -1,9 +1,13 @@
 // The words and buttons along the bottom of the page.
 import icons { Icon }
+import ./help { Help }
 import ./input { ask }
 import ./visit { Summary }
 
 pub view Footer(summary: Summary) {
+  var shows_help = false
+
+  if @shows_help { <Help on.close={@shows_help = false}/> }
   <footer>
     <div class="words">
       <h1 class="sr-only">"Borrowing Blue from the Afternoon"</h1>
@@ -30,6 +34,7 @@ pub view Footer(summary: Summary) {
       <button class="small" on.click={ask(:next_seed)}>
         <Icon name={icons.sprout}/>"New seed"
       </button>
+      <button class="small icon" aria-label="Help" on.click={@shows_help = true}>"?"</button>
     </div>
   </footer>
 }

@@ -1,9 +1,20 @@
 // Turns the browser's events into requests, and keeps them until the next frame.
 import shading { Vec2, vec2 }
+import widgets/shortcuts { Command }
 import ./hand { Gesture }
 import ./stage
 import ./visit { Request }
 
+pub live keys = [
+  Command { id: Request.select_next, label: "Choose the next piece of glass", keys: "n" },
+  Command { id: Request.work, label: "Tip or turn it", keys: "t" },
+  Command { id: Request.nudge(vec2(-2, 0)), label: "Move it left", keys: "left" },
+  Command { id: Request.nudge(vec2(2, 0)), label: "Move it right", keys: "right" },
+  Command { id: Request.nudge(vec2(0, -2)), label: "Move it up", keys: "up" },
+  Command { id: Request.nudge(vec2(0, 2)), label: "Move it down", keys: "down" },
+]
+
+var listener = shortcuts.Listener()
 var requests: List<Request> = []
 
 // The pointer that's down. Any other finger is ignored until it lifts.
@@ -11,6 +22,10 @@ var pressed_id: Int? = none
 
 pub fn ask(request: Request) { @requests.push(request) }
 pub fn take_requests() -> List<Request> { replace(edit @requests, []) }
+
+pub fn press_key(event: KeyEvent) {
+  if @listener.press(event, @keys) is some(request) { ask(request) }
+}
 
 pub fn press(event: PointerEvent) {
   if event.button != 0 or is_stray(event) { return }

@@ -1,12 +1,13 @@
 // One person's visit: the world, and whoever is moving its glassware.
-import shading { Camera2d }
+import shading { Camera2d, Vec2 }
+import ./glass/piece { Piece }
 import ./hand { Gesture, Hand }
 import ./hour { Hour }
 import ./paint
 import ./routine { Dance, Routine }
 import ./world { World }
 
-pub type Request = gesture(Gesture) | dance(Dance) | next_seed
+pub type Request = gesture(Gesture) | dance(Dance) | next_seed | select_next | nudge(Vec2) | work
 
 // What the page says in words.
 pub data Summary {
@@ -19,10 +20,12 @@ pub data Summary {
 
 const first_seed = 1
 
+// `selected` is the piece that the keyboard moves.
 pub type Visit {
   pub readonly world: World,
   hand: Hand = Hand(),
   routine: Routine = Routine(:daydream),
+  selected: Size? = none,
 }
 
 pub fn Visit.new() -> Visit { Visit { world: World(first_seed) } }
@@ -30,6 +33,7 @@ pub fn Visit.new() -> Visit { Visit { world: World(first_seed) } }
 pub fn Visit.grant(edit self, request: Request) {
   match request {
     :gesture(gesture) => {
+      @selected = none
       @hand.follow(gesture, edit @world.glassware)
 
       // Handling the glass wakes it from its daydream, but stirring doesn't.
@@ -37,7 +41,16 @@ pub fn Visit.grant(edit self, request: Request) {
     }
     :dance(dance) => @routine = Routine(dance)
     :next_seed => @world.replant(@world.garden.seed + 1)
+    :select_next => @selected = (@selected.map(index => index + 1) else 0) % @world.glassware.size
+    :nudge(offset) => @handle_selected((edit glass) => glass.carry_to(glass.goal + offset))
+    :work => @handle_selected((edit glass) => glass.work())
   }
+}
+
+fn Visit.handle_selected(edit self, change: fn(edit Piece)) {
+  index = @selected else return
+  change(edit @world.glassware[index])
+  @routine = Routine(:still)
 }
 
 pub fn Visit.step(edit self, view: Camera2d) {
@@ -47,7 +60,9 @@ pub fn Visit.step(edit self, view: Camera2d) {
   @world.step()
 }
 
-pub fn Visit.chosen(self) -> Size? { @hand.chosen(@world.glassware) }
+pub fn Visit.chosen(self) -> Size? {
+  if @selected is none { @hand.chosen(@world.glassware) } else { @selected }
+}
 
 pub fn Visit.summary(self) -> Summary {
   Summary {

@@ -1,0 +1,19 @@
+// How to play.
+import widgets/dialog
+import widgets/shortcuts
+import ./input
+
+pub view Help(on.close) {
+  <dialog.Dialog aria-label="How to play" class="stack" on.close={on.close()}>
+    <h2>"Borrowing Blue from the Afternoon"</h2>
+    <p>"Every colour that you collect goes missing from the garden."</p>
+    <ul>
+      <li>"Drag a pot, a prism or the funnel anywhere."</li>
+      <li>"Tap a pot to tip it: over a tree, through a prism, or into another pot."</li>
+      <li>"Tap a prism, or scroll over it, to turn it."</li>
+      <li>"Drag through the light to stir it."</li>
+    </ul>
+    <shortcuts.Sheet commands={input.keys}/>
+    <button class="primary" on.click={on.close()}>"Back to the garden"</button>
+  </dialog.Dialog>
+}
