@@ -1,7 +1,8 @@
 // Everything that moves, and the order in which it moves. None of it needs a GPU.
-import shading { Vec2 }
+import shading { Vec2, vec2, white }
 import ./eddies { Wake }
 import ./garden/beds { Beds }
+import ./garden/butterflies { Butterfly, Lure }
 import ./garden/garden { Garden }
 import ./garden/runoff { Runoff }
 import ./glass/funnel
@@ -11,8 +12,10 @@ import ./glass/prism
 import ./glass/set
 import ./ledger { Ledger }
 import ./motion { Motion }
+import ./paint
 import ./spectrum { Hue }
 import ./stage
+import ./tint
 
 // Prisms can throw light back up into the funnel, where it would circle and pile up for ever. So a
 // grain slips through all glass once it has been in the air for this many seconds.
@@ -24,6 +27,7 @@ pub type World {
   pub readonly garden: Garden,
   pub readonly beds: Beds = Beds(),
   pub readonly runoff: Runoff = Runoff(),
+  pub readonly swarm: List<Butterfly> = butterflies.hatch(),
   pub glassware: List<Piece>,
   pub finger: Vec2? = none,
   wake: Wake = Wake(),
@@ -66,6 +70,27 @@ pub fn World.step(edit self) {
   @beds.step()
   @runoff.step()
   @garden.step(@light.falling)
+  lures = @lures()
+  for edit butterfly in @swarm { butterfly.fly(lures, @beds, time) }
+}
+
+// A pot never outshines a sunlit bed, but a blazing tree can.
+fn World.lures(self) -> List<Lure> {
+  var lures = @garden.crowns.map(crown => Lure {
+    at: crown.center - vec2(0, crown.radii.y),
+    light: crown.blaze.min(white),
+  })
+
+  for glass in @glassware {
+    :pot(id) = glass.kind else continue
+    held = @light.pots[id]
+    lures.push(Lure {
+      at: glass.at,
+      light: tint.of_paint(held) / F32(paint.size(held) + 500) * 0.2,
+    })
+  }
+
+  lures
 }
 
 fn meet_glassware(glassware: [Piece], hue: Hue, edit grain: Motion, time: F32) {

@@ -1,6 +1,3 @@
-import shading { vec2 }
-import ./paint
-
 const first_pot = Int(set.Glass.first_pot)
 
 fn run_for(edit world: World, seconds: Int) {

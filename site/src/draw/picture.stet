@@ -17,6 +17,7 @@ import ./sky
 import ./soil
 import ./syrup
 import ./wall
+import ./wings
 
 // The plants stay on the GPU from one frame to the next.
 pub type Picture { pub readonly seed: Int, parts: gpu.Buffer<Part>, knots: gpu.Buffer<Vec2> }
@@ -61,6 +62,7 @@ pub fn Picture.draw(self, canvas: HTMLCanvasElement, world: World, view: Camera2
     sky.draw_sun(edit pass)
     for crown in world.garden.crowns { blaze.draw_sparks(edit pass, crown, lighting.time) }
     glassware.draw(edit pass, world, chosen, lighting)
+    wings.draw(edit pass, world.swarm, lighting.time)
   })
 
   bloom = film.blur(edit frame, scene, view, 6)
