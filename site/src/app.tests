@@ -4,9 +4,10 @@ import shading { vec2 }
 import test_tabs { BrowserTab, TestColor, css, wait }
 import ./glass/set { Glass, under_blue, under_green }
 import ./viewer {
-  color_at, colors_along, drag, draw_after, is_black, is_blue, is_gold, is_green, is_red, is_white,
-  open_world, point_at, tap,
+  color_at, colors_along, drag, draw_after, is_black, is_blue, is_gold, is_green, is_pale, is_red,
+  is_white, open_world, point_at, tap,
 }
+import ./world { World }
 
 with test_tabs
 
@@ -46,6 +47,17 @@ test "taking the blue turns noon to gold, and taking the green too makes a red s
   expect marbled.any(is_red) and marbled.any(is_green) and marbled.any(is_blue)
   before = border(tab)
   expect before.count(is_blue) >= 6 and before.count(is_red) >= 2 and before.count(is_green) >= 6
+
+  // The edges of a spare prism, a pot and the funnel catch the light.
+  for edge in [vec2(-73.8, 33.4), vec2(13.4, 9), vec2(-18, 62.6)] {
+    expect colors_along(tab, edge - 0.8, edge + 0.8, 9).any(is_pale)
+  }
+
+  expect colors_along(tab, vec2(30, 22), vec2(35, 22), 6).any(is_green)  // This is the ivy.
+  blue_butterflies = World(1).swarm.filter(butterfly => butterfly.pigment.b > 1)
+  expect blue_butterflies.count(
+    butterfly => colors_along(tab, butterfly.at - 1, butterfly.at + 1, 7).any(is_blue)
+  ) >= 4
 
   // The cornflowers go out, and the poppies don't.
   drag(tab, Glass.first_pot.home, under_blue)

@@ -6,6 +6,7 @@ pub const width: F32 = 156
 pub const height: F32 = 104
 
 pub const ground_y: F32 = 84
+pub const stream_x: F32 = -20
 pub const sun: Vec2 = vec2(-56, 9)
 
 // The world moves in steps of this length, whatever the screen's frame rate.

@@ -63,3 +63,4 @@ pub fn colors_along(tab: BrowserTab, from: Vec2, to: Vec2, count: Size) -> List<
 }
 
 pub fn is_black(color: TestColor) -> Bool { max(color.r, max(color.g, color.b)) < 35 }
+pub fn is_pale(color: TestColor) -> Bool { min(color.r, min(color.g, color.b)) > 135 }

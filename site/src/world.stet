@@ -46,7 +46,11 @@ pub fn World.new(seed: Int) -> World {
 // The light and the pots carry on as they were.
 pub fn World.replant(edit self, seed: Int) { @garden = Garden(seed, growth: 0) }
 
-pub fn World.time(self) -> F32 { F32(@steps) * stage.step_seconds }
+// The seconds by which things sway and swirl. They start again each hour, before an F32 gets
+// coarse.
+pub fn World.time(self) -> F32 {
+  F32(@steps % (3600 * stage.steps_per_second)) * stage.step_seconds
+}
 
 pub fn World.step(edit self) {
   @steps += 1
@@ -74,7 +78,8 @@ pub fn World.step(edit self) {
   for edit butterfly in @swarm { butterfly.fly(lures, @beds, time) }
 }
 
-// A pot never outshines a sunlit bed, but a blazing tree can.
+// A pot counts as dimmer than a sunlit bed, so it only tempts the butterflies that are going
+// without.
 fn World.lures(self) -> List<Lure> {
   var lures = @garden.crowns.map(crown => Lure {
     at: crown.center - vec2(0, crown.radii.y),

@@ -19,7 +19,7 @@ pub fn flame(crown: Crown, part: Part, at: Vec2, time: F32) -> Rgb {
 
   lick = noise(part.from * 0.25 + vec2(0, time * 1.4)) * (0.4 + noise(part.from * 9) * 1.1)
   color = strength(crown).mix(one_strand(strength(crown), part.to.x * 0.37 + time * 0.1), 0.4)
-  color * (0.15 + lick.powi(3) * 22)
+  color * (0.1 + lick.powi(4) * 11)
 }
 
 data Spark { at: Vec2, color: Rgb }

@@ -18,6 +18,8 @@ import ./lighting { Lighting }
 // What a pot holds. Two of its own hues swirl through the colour that they all mix to.
 data Contents { surface_y: F32, mixed: Rgb, warm: Rgb, cool: Rgb }
 
+const halo_radius: F32 = 17
+
 data Model { glass: Piece, contents: Contents, is_chosen: Bool }
 
 pub fn draw(edit pass: RenderPass, world: World, chosen: Size?, lighting: Lighting) {
@@ -50,7 +52,7 @@ fn Model.quad(self) -> Quad {
     return Quad.rectangle(@glass.at - vec2(0, 2.5), vec2(54, 16), 0)
   }
 
-  Quad.square(@glass.at, 11)
+  Quad.square(@glass.at, halo_radius)
 }
 
 fn Model.color_at(self, at: Vec2, lighting: Lighting) -> Rgba {
@@ -67,7 +69,7 @@ fn Model.color_at(self, at: Vec2, lighting: Lighting) -> Rgba {
       inside = @contents.color_at(local, at - @glass.at, lighting)
 
       // The paint outshines the glass's haze, which would otherwise turn it chalky.
-      glass * (1 - inside.a * 0.85) + inside
+      glass * (1 - inside.a * 0.85) + inside + @contents.halo(at - @glass.at) * (1 - glass.a)
     }
   }
 }
@@ -118,7 +120,9 @@ fn pot_outline(local: Vec2) -> F32 {
 fn pot_color(local: Vec2, offset: Vec2, sheen: Rgb, lighting: Lighting) -> Rgba {
   toward_sun = offset.normalize_or_zero().dot(vec2(-0.97, -0.1))
   gleam = smoothstep(0.4, 0.15, (offset.length() - 4.6).abs()) * smoothstep(0.8, 0.97, toward_sun)
-  body = clear_glass(pot_outline(local), sheen, lighting) + sheen.with_alpha(0.3) * gleam
+  outline = pot_outline(local)
+  smoked = black.with_alpha(lighting.cover(outline + 0.5) * 0.25)
+  body = clear_glass(outline, sheen, lighting) + smoked + sheen.with_alpha(0.3) * gleam
 
   from_rim = vec2(max(local.x.abs() - pot.lip.x + 0.3, 0), local.y - pot.lip.y)
   brass = rgb(1, 0.62, 0.2) * sheen * (0.7 - from_rim.y * 1.2 + sin(local.x * 0.7 + 4) * 0.25)
@@ -136,4 +140,10 @@ fn Contents.color_at(self, local: Vec2, offset: Vec2, lighting: Lighting) -> Rgb
   swirled = @mixed.mix(if vein > 0 { @warm } else { @cool }, vein.powi(6) * 0.35)
   roundness = 1.15 - (offset.length() / pot.radius).powi(2) * 0.7
   (swirled * (roundness + smoothstep(0.6, 0, depth) * 1.5)).opaque() * cover
+}
+
+// The fuller a pot is, the more it glows.
+fn Contents.halo(self, offset: Vec2) -> Rgba {
+  fullness = smoothstep(pot.radius, -3, @surface_y)
+  (@mixed * (fullness * smoothstep(halo_radius, 0, offset.length()).powi(3) * 0.35)).with_alpha(0)
 }

@@ -39,7 +39,9 @@ fn palette_for(daylight: Rgb) -> Palette {
   white_part = min(daylight.r, min(daylight.g, daylight.b))
   yellow_part = smoothstep(0.14, 0.7, min(daylight.r, daylight.g) - white_part) * 0.85
   red_part = saturate((daylight.r - white_part) * 0.9 - yellow_part)
-  rest = rgb(0, saturate(daylight.g - daylight.r), daylight.b - white_part) + rgb(0.02, 0.02, 0.03)
+  green_part = saturate(daylight.g - daylight.r)
+  warmth = smoothstep(0.35, 0, green_part)
+  rest = rgb(0, green_part, daylight.b - white_part + green_part * 0.25) + rgb(0.015, 0.018, 0.04)
   twilight = Palette {
     zenith: rest * 0.05,
     horizon: rest * 0.5,
@@ -47,7 +49,7 @@ fn palette_for(daylight: Rgb) -> Palette {
     hill: rest * 0.02,
   }
 
-  noon * white_part + gold * yellow_part + furnace * red_part + twilight
+  noon * white_part + (gold * yellow_part + furnace * red_part) * warmth + twilight
 }
 
 pub fn color_at(at: Vec2, lighting: Lighting) -> Rgb {

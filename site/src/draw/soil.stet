@@ -11,7 +11,7 @@ import ./lighting { Lighting }
 import ./patterns { billows, one_strand }
 
 // How far down the oldest runoff has got.
-const stain_depth: F32 = 42
+const stain_depth: F32 = 54
 
 // The runoff's layers, with a row of pixels for each.
 pub data Stain { layers: Texture, sunk: F32 }
@@ -54,11 +54,11 @@ fn marbling(place: Vec2, stain: Stain, time: F32) -> Rgb {
     stain.layers.sample(vec2(beds.across(place.x), depth - stain.sunk / F32(layer_count))).rgb()
   brightness = (1 - exp(tint.peak(light) * -1.1)) * smoothstep(1, 0.1, depth)
 
-  sinking = (place.y - time * 2) * 0.05
+  sinking = (place.y - time * 3.6) * 0.05
   streaks =
     noise(vec2(place.x * 0.7, sinking)) * 0.6 + noise(vec2(place.x * 2.1, sinking * 2)) * 0.4
   vein = smoothstep(0.46, 0.8, streaks)
-  puddle = exp(max(depth, 0) * -30) * brightness * 3
+  puddle = exp(max(depth, 0) * -48) * brightness * 3
   (one_strand(tint.wet(light), place.x * 0.075) * (0.008 + vein * 0.8) + tint.wet(light) * puddle)
     * brightness
 }

@@ -19,7 +19,7 @@ pub fn color_at(at: Vec2, lighting: Lighting) -> Rgb {
   from_beds = lighting.beds_at(at.x) * (exp((at.y - stage.ground_y) * 0.07) * 0.5)
   under_coping = 0.3 + smoothstep(0, 4, depth - coping_depth) * 0.7
   face = stones(at)
-    * ((lighting.daylight * rgb(0.09, 0.1, 0.17) + 0.012) * under_coping + from_beds + glow * 1.1)
+    * ((lighting.daylight * rgb(0.09, 0.1, 0.17) + 0.035) * under_coping + from_beds + glow * 1.1)
   face.mix(
     coping(at, depth) * (lighting.daylight * 0.8 + glow + 0.02),
     lighting.cover(depth - coping_depth),

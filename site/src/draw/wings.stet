@@ -6,14 +6,23 @@ import ../garden/butterflies { Butterfly }
 import ./plants { shine }
 
 pub fn draw(edit pass: RenderPass, swarm: [Butterfly], time: F32) {
-  pass.draw_quads(gpu.Buffer.of(swarm), :alpha, butterfly => quad_of(butterfly, time), (pixel, butterfly) => color_at(pixel.uv * 2 - 1, butterfly))
+  pass.draw_quads(
+    gpu.Buffer.of(swarm),
+    :alpha,
+    butterfly => quad_of(butterfly, time),
+    (pixel, butterfly) => color_at(pixel.uv * 2 - 1, butterfly),
+  )
 }
 
 // It leans into its flight, and bobs with each beat of its wings.
 fn quad_of(butterfly: Butterfly, time: F32) -> Quad {
   beat = sin(time * 15 + butterfly.quirk)
   across = direction(butterfly.velocity.x * 0.08) * 1.9
-  Quad { center: butterfly.at + vec2(0, beat * 0.2), across: across * (0.62 + beat * 0.38), down: across.perpendicular() * 0.85 }
+  Quad {
+    center: butterfly.at + vec2(0, beat * 0.2),
+    across: across * (0.62 + beat * 0.38),
+    down: across.perpendicular() * 0.85,
+  }
 }
 
 // Each side has a long forewing and a round hindwing, with a dark border.

@@ -6,6 +6,7 @@ import ../paint
 import ../stage
 import ./crown { Crown }
 import ./flowers
+import ./ivy
 import ./parts { Nursery, Part, tree_count }
 import ./trees { Variety }
 
@@ -25,6 +26,7 @@ const tree_places: [F32; tree_count] = [-101, -51, 55, 104]
 pub fn Garden.new(seed: Int, growth: F32 = 1) -> Garden {
   var nursery = Nursery(seed)
   first = nursery.below(Variety.all.size)
+  ivy.hang(edit nursery)
   crowns = List.filled_by(tree_count, id => {
     x = tree_places[id] + nursery.between(-4, 4)
     trees.grow(edit nursery, id, Variety.all[(first + id) % Variety.all.size], x)

@@ -5,7 +5,7 @@ import ../tint
 import ./beds { bed_count, bed_width }
 
 pub const layer_count = 64
-const steps_per_layer = 20
+const steps_per_layer = 14
 
 // `layers` has a colour for each bed of each layer, and `fresh` is gathering for the next one.
 pub type Runoff { pub readonly layers: List<Rgb>, fresh: List<Rgb>, steps: Int = 0 }
@@ -29,7 +29,7 @@ pub fn Runoff.step(edit self) {
   if @steps != 0 { return }
 
   for k in reverse bed_count..@layers.size { @layers[k] = @layers[k - bed_count] }
-  for bed in 0..bed_count { @layers[bed] = @layers[bed].mix(@seeping_into(bed), 0.4) }
+  for bed in 0..bed_count { @layers[bed] = @layers[bed].mix(@seeping_into(bed), 0.3) }
   @fresh.fill(black)
 }
 

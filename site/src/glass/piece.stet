@@ -45,9 +45,11 @@ pub fn Piece.work(edit self) {
   }
 }
 
-// A pot tips toward the nearer end of the garden.
+// A pot tips away from the place where the stream falls.
 pub fn Piece.tip(edit self) {
-  if @kind is :pot(_) { @goal_angle = pot.pouring_angle.copysign(@at.x) }
+  if @kind is :pot(_) {
+    @goal_angle = pot.pouring_angle.copysign(@at.x - stage.stream_x)
+  }
 }
 
 pub fn Piece.twist(edit self, angle: F32) {
