@@ -28,8 +28,8 @@ main > footer {
 .words small { color: #d9d0c2; font-variant-numeric: tabular-nums; }
 
 footer .row { --gap: 0.35rem; }
-footer button { pointer-events: auto; color: inherit; background: #000a; border-color: #fff4; }
-footer button:hover { border-color: #fffa; }
+footer button { pointer-events: auto; color: inherit; background: #2a2420d9; }
+footer button:hover { background: #4a4038; }
 footer button[aria-pressed="true"] { color: #1b1408; background: #f1e3c4; }
 
 /* A low window needs its height for the garden. */
@@ -37,4 +37,9 @@ footer button[aria-pressed="true"] { color: #1b1408; background: #f1e3c4; }
   main > footer { flex-wrap: nowrap; padding-block: 0.3rem; }
   footer .row { flex: none; }
   .words p { font-size: 0.9rem; }
+}
+
+@media (max-width: 480px) {
+  .words p { font-size: 0.9rem; }
+  footer button svg { display: none; }
 }
