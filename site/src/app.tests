@@ -2,7 +2,7 @@
 // picture is checked for several things.
 import shading { vec2 }
 import test_tabs { BrowserTab, TestColor, css, wait }
-import ./glass/set { Glass, under_blue, under_green }
+import ./glass/set { Glass, under_blue, under_green, under_red }
 import ./viewer {
   color_at, colors_along, drag, draw_after, is_black, is_blue, is_gold, is_green, is_pale, is_red,
   is_white, open_world, point_at, tap,
@@ -30,7 +30,7 @@ fn borrowed(tab: BrowserTab) -> Int {
     else panic("no count is shown")
 }
 
-test "taking the blue turns noon to gold, and taking the green too makes a red sunset" {
+test "taking the blue turns noon to gold, the green makes a red sunset, and the red makes night" {
   set_time_limit(1200s)
   tab = open_world()
   draw_after(tab, 0s)
@@ -73,6 +73,11 @@ test "taking the blue turns noon to gold, and taking the green too makes a red s
   expect tab.is_visible("A furnace-red sunset.") and is_red(sky(tab)) and not is_gold(sky(tab))
   fresh = soil(tab, 85.5)
   expect fresh.any(is_red) and not fresh.any(is_green) and not fresh.any(is_blue)
+
+  drag(tab, Glass.third_pot.home, under_red)
+  draw_after(tab, 11s)
+  expect tab.is_visible("Night. The whole afternoon is somewhere else.")
+  expect grass(tab).all(is_black) and leaves(tab).all(is_black)
 }
 
 test "a pot fills with blue paint, a tree blazes with it, and a finger stirs the rainbow" {

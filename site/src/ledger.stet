@@ -63,6 +63,10 @@ pub fn Ledger.collect<Motion>(edit self, index: Size, pot: PotId) {
     }
   }
 
+  claim every k, grain in @falling {
+    grain.hue == (old @falling)[if k == index { @falling.size } else { k }].hue
+  }
+
   claim @rays == old @rays and @garden == old @garden
 
   grain = @falling.swap_remove(index)
@@ -75,6 +79,10 @@ pub fn Ledger.land<Motion>(edit self, index: Size) {
   spec hue = Int(old @falling[index].hue)
   claim every k in 0..hue_count {
     @garden[k] == (old @garden)[k] + (if k == hue { 1 } else { 0 })
+  }
+
+  claim every k, grain in @falling {
+    grain.hue == (old @falling)[if k == index { @falling.size } else { k }].hue
   }
 
   claim @rays == old @rays and @pots == old @pots
@@ -107,4 +115,13 @@ pub proof fn together_makes_white<Motion>(ledger: Ledger<Motion>) {
   claim Hue.all.sum(hue => poured_together(ledger, hue) * hue.r) == ledger.rays * ray_light
   claim Hue.all.sum(hue => poured_together(ledger, hue) * hue.g) == ledger.rays * ray_light
   claim Hue.all.sum(hue => poured_together(ledger, hue) * hue.b) == ledger.rays * ray_light
+}
+
+// However the light is borrowed, the garden never gets more of a hue than the sun gave, and it's
+// owed nothing once the pots and the air are empty.
+pub proof fn garden_is_repaid<Motion>(ledger: Ledger<Motion>, hue: Hue) {
+  claim ledger.garden[Int(hue)] <= ledger.rays
+  claim if ledger.falling.is_empty() and ledger.pots.all(paint => paint[Int(hue)] == 0) {
+    ledger.garden[Int(hue)] == ledger.rays
+  }
 }
