@@ -19,6 +19,7 @@ pub data Motion {
   age: F32 = 0,
   airtime: F32 = 0,
   inside_prisms: u8 = 0,
+  has_met_leaves: Bool = false,
 }
 
 pub const syrup_speed: F32 = 10

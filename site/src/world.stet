@@ -3,6 +3,7 @@ import shading { Vec2, vec2, white }
 import ./eddies { Wake }
 import ./garden/beds { Beds }
 import ./garden/butterflies { Butterfly, Lure }
+import ./garden/crown { Crown }
 import ./garden/garden { Garden }
 import ./garden/runoff { Runoff }
 import ./glass/funnel
@@ -63,12 +64,7 @@ pub fn World.step(edit self) {
   }
 
   @wake.step(@finger)
-  @light.move((hue, edit grain) => {
-    grain.flow(time)
-    @wake.act_on(edit grain)
-    meet_glassware(@glassware, hue, edit grain, time)
-    for crown in @garden.crowns { crown.act_on(edit grain) }
-  })
+  @light.move((hue, edit grain) => fall(hue, edit grain, @wake, @glassware, @garden.crowns, time))
 
   @settle_grains()
   @beds.step()
@@ -96,6 +92,14 @@ fn World.lures(self) -> List<Lure> {
   }
 
   lures
+}
+
+// Moves one grain through one step.
+fn fall(hue: Hue, edit grain: Motion, wake: Wake, glassware: [Piece], crowns: [Crown], time: F32) {
+  grain.flow(time)
+  wake.act_on(edit grain)
+  meet_glassware(glassware, hue, edit grain, time)
+  for crown in crowns { crown.act_on(edit grain) }
 }
 
 fn meet_glassware(glassware: [Piece], hue: Hue, edit grain: Motion, time: F32) {

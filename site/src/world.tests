@@ -105,3 +105,35 @@ test "a pot of green that's tipped over one tree sets that tree alone blazing gr
   expect blaze.g > 0.5 and blaze.r < blaze.g / 2 and blaze.b < blaze.g / 10
   expect world.garden.crowns.count(crown => crown.blaze != shading.black) == 1
 }
+
+// A tree that stands in the sun's stream.
+const tree = Crown { center: vec2(stage.stream_x, 54), radii: vec2(19, 12) }
+
+test "glass that's left in a tree doesn't trap the light" (x: i8, y: i8, turn: u8, ray: u8) {
+  at = tree.center + vec2(F32(x), F32(y)) / 8
+  for glass in [Piece(:prism, at, angle: F32(turn)), Piece(:funnel, at)] {
+    for hue in Hue.all {
+      var grain = motion.from_sun(ray), steps_in_tree = 0
+      while grain.at.y < stage.ground_y and grain.airtime < longest_detour {
+        fall(hue, edit grain, Wake(), [glass], [tree], grain.airtime)
+        if tree.contains(grain.at) { steps_in_tree += 1 }
+      }
+
+      expect grain.at.y >= stage.ground_y and steps_in_tree < 10 * stage.steps_per_second
+    }
+  }
+}
+
+test "the leaves don't undo the bend of a prism that's among them" {
+  headings = Hue.all.map(hue => {
+    var grain = motion.from_sun(4)  // This ray is in the middle of the stream.
+    while grain.inside_prisms == 0 and grain.at.y < stage.ground_y {
+      fall(hue, edit grain, Wake(), [Piece(:prism, tree.center)], [tree], grain.airtime)
+    }
+
+    grain.heading
+  })
+
+  gaps = headings.map(heading => headings[0].cross(heading).abs())
+  for k in 1..gaps.size { expect gaps[k] > gaps[k - 1] }
+}

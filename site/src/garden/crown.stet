@@ -19,6 +19,10 @@ pub fn Crown.act_on(self, edit grain: Motion) {
   if grain.phase == :trickling or not @contains(grain.at) { return }
 
   grain.enter(:trickling)
+
+  // A grain is only turned once, or the leaves would keep throwing it back at any glass among them.
+  if grain.has_met_leaves { return }
+  grain.has_met_leaves = true
   inward = (@center - grain.at).normalize_or_zero()
   grain.heading = inward.rotate(direction(round(grain.lane * 5.4) * 0.24 + grain.lane * 0.1))
   grain.speed = syrup_speed * 0.8
