@@ -38,7 +38,9 @@ pub fn Ledger.new<Motion>() -> Ledger<Motion> {
 // The sun gives one ray, whose grains all set out together.
 pub fn Ledger.shine<Motion: Plain>(edit self, motion: Motion) {
   claim @rays == old @rays + 1 and @pots == old @pots and @garden == old @garden
-  claim every k, grain in old @falling { @falling[k].hue == grain.hue }
+  claim @falling.size == old @falling.size + hue_count
+  claim every k, grain in old @falling { identical(@falling[k], grain) }
+  claim every k in old @falling.size..@falling.size { identical(@falling[k].motion, motion) }
 
   for hue in Hue.all { @falling.push(Grain { hue, motion }) }
   @rays += 1
@@ -48,7 +50,7 @@ pub fn Ledger.shine<Motion: Plain>(edit self, motion: Motion) {
 pub fn Ledger.move<Motion>(edit self, step: fn(Hue, edit Motion)) {
   claim @falling.size == old @falling.size
   claim every k, grain in old @falling { @falling[k].hue == grain.hue }
-  claim @pots == old @pots and @garden == old @garden
+  claim @rays == old @rays and @pots == old @pots and @garden == old @garden
 
   for edit grain in @falling { step(grain.hue, edit grain.motion) }
 }
@@ -63,8 +65,9 @@ pub fn Ledger.collect<Motion>(edit self, index: Size, pot: PotId) {
     }
   }
 
+  claim @falling.size == old @falling.size - 1
   claim every k, grain in @falling {
-    grain.hue == (old @falling)[if k == index { @falling.size } else { k }].hue
+    identical(grain, (old @falling)[if k == index { @falling.size } else { k }])
   }
 
   claim @rays == old @rays and @garden == old @garden
@@ -81,8 +84,9 @@ pub fn Ledger.land<Motion>(edit self, index: Size) {
     @garden[k] == (old @garden)[k] + (if k == hue { 1 } else { 0 })
   }
 
+  claim @falling.size == old @falling.size - 1
   claim every k, grain in @falling {
-    grain.hue == (old @falling)[if k == index { @falling.size } else { k }].hue
+    identical(grain, (old @falling)[if k == index { @falling.size } else { k }])
   }
 
   claim @rays == old @rays and @pots == old @pots
@@ -94,10 +98,16 @@ pub fn Ledger.land<Motion>(edit self, index: Size) {
 // Sets one of a pot's grains falling again, if it has any of that hue.
 pub fn Ledger.pour<Motion: Plain>(edit self, pot: PotId, hue: Hue, motion: Motion) {
   spec has_any = old @pots[pot][Int(hue)] > 0
-  claim @pots[pot][Int(hue)] == max(old @pots[pot][Int(hue)] - 1, 0)
+  claim every other in 0..pot_count {
+    every k in 0..hue_count {
+      is_poured = has_any and other == pot and k == Int(hue)
+      @pots[other][k] == (old @pots)[other][k] - (if is_poured { 1 } else { 0 })
+    }
+  }
+
   claim @falling.size == old @falling.size + (if has_any { 1 } else { 0 })
-  claim if has_any { @falling[@falling.size - 1].hue == hue }
-  claim every k, grain in old @falling { @falling[k].hue == grain.hue }
+  claim if has_any { identical(@falling[@falling.size - 1], Grain { hue, motion }) }
+  claim every k, grain in old @falling { identical(@falling[k], grain) }
   claim @rays == old @rays and @garden == old @garden
 
   if @pots[pot][Int(hue)] == 0 { return }

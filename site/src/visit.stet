@@ -31,6 +31,9 @@ pub type Visit {
 pub fn Visit.new() -> Visit { Visit { world: World(first_seed) } }
 
 pub fn Visit.grant(edit self, request: Request) {
+  // No button, key or gesture makes, moves or spills a grain. Only the world's steps do.
+  claim identical(@world.light, old @world.light)
+
   match request {
     :gesture(gesture) => {
       @selected = none

@@ -45,3 +45,19 @@ test "a pot of blue, poured into a pot of the gold that it left, makes white pai
 fn paint_in(visit: Visit, id: Size) -> shading.Rgb {
   tint.vivid(tint.of_paint(visit.world.light.pots[id]))
 }
+
+test "a new seed grows another garden, and leaves the paint in the pots" {
+  set_time_limit(120s)
+  var visit = Visit()
+  carry(edit visit, :first_pot, set.under_blue)
+  carry(edit visit, :third_pot, set.under_red)
+  stay(edit visit, 3)
+  before = copy visit.world
+  sizes = before.light.pots.map(paint.size)
+  expect sizes[0] > 100 and sizes[2] > 100
+
+  visit.grant(:next_seed)
+  expect visit.world.garden.parts != before.garden.parts
+  expect visit.world.light == before.light and visit.world.glassware == before.glassware
+  expect visit.summary().seed == 2 and visit.summary().borrowed == sizes[0] + sizes[2]
+}

@@ -45,7 +45,11 @@ pub fn World.new(seed: Int) -> World {
 }
 
 // The light and the pots carry on as they were.
-pub fn World.replant(edit self, seed: Int) { @garden = Garden(seed, growth: 0) }
+pub fn World.replant(edit self, seed: Int) {
+  claim identical(self, World { ..old self, garden: @garden })
+
+  @garden = Garden(seed, growth: 0)
+}
 
 // The seconds by which things sway and swirl. They start again each hour, before an F32 gets
 // coarse.
