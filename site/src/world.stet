@@ -11,10 +11,10 @@ import ./glass/piece { Piece }
 import ./glass/pot
 import ./glass/prism
 import ./glass/set
-import ./ledger { Ledger }
+import ./ledger { Ledger, Paint, PotId, pot_count }
 import ./motion { Motion }
 import ./paint
-import ./spectrum { Hue }
+import ./spectrum { Hue, hue_count }
 import ./stage
 import ./tint
 
@@ -58,11 +58,23 @@ pub fn World.time(self) -> F32 {
 }
 
 pub fn World.step(edit self) {
+  claim @light.rays == old @light.rays + 1
+
+  // Paint only leaves a pot that's tipped.
+  claim every id in 0..pot_count {
+    if is_upright(@glassware, id) { has_kept(@light.pots[id], (old @light).pots[id]) }
+  }
+
   @steps += 1
   @light.shine(motion.from_sun(@light.rays))
 
   time = @time()
-  for edit glass in @glassware {
+  for k, edit glass in @glassware {
+    invariant @light.rays == old @light.rays + 1
+    invariant every id in 0..pot_count {
+      if is_upright(@glassware[..k], id) { @light.pots[id] == (old @light).pots[id] }
+    }
+
     glass.glide()
     if glass.kind is :pot(id) { pot.pour(edit glass, id, edit @light, time) }
   }
@@ -77,6 +89,12 @@ pub fn World.step(edit self) {
   lures = @lures()
   for edit butterfly in @swarm { butterfly.fly(lures, @beds, time) }
 }
+
+spec fn is_upright(glassware: [Piece], id: PotId) -> Bool {
+  every glass in glassware { if glass.kind == :pot(id) { glass.angle.abs() < 1 } }
+}
+
+spec fn has_kept(now: Paint, before: Paint) -> Bool { every k in 0..hue_count { now[k] >= before[k] } }
 
 // A pot counts as dimmer than a sunlit bed, so it only tempts the butterflies that are going
 // without.
@@ -120,6 +138,18 @@ fn meet_glassware(glassware: [Piece], hue: Hue, edit grain: Motion, time: F32) {
 
 // Takes the grains that have reached the ground or some paint out of the air.
 fn World.settle_grains(edit self) {
+  claim @light.rays == old @light.rays
+  claim every id in 0..pot_count { has_kept(@light.pots[id], (old @light).pots[id]) }
+
+  // A grain only goes into a pot that it's inside, and that's standing up.
+  claim before Ledger<Motion>.collect(light, index, id) {
+    any glass in old @glassware {
+      glass.kind == :pot(id)
+        and glass.angle.abs() < 1
+        and (light.falling[index].motion.at - glass.at).length() < pot.radius
+    }
+  }
+
   wells = @glassware.filter_map(glass => pot.well_of(glass, @light.pots))
   for index in reverse 0..@light.falling.size {
     grain = @light.falling[index]

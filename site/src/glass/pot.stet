@@ -1,6 +1,6 @@
 // Round-bellied paint pots. Light packs ever tighter in them, so they never overflow.
 import shading { Vec2, direction, fract, sin, vec2 }
-import ../ledger { Ledger, Paint, PotId }
+import ../ledger { Ledger, Paint, PotId, pot_count }
 import ../motion { Motion, syrup_speed }
 import ../paint
 import ../stage { step_seconds }
@@ -12,6 +12,7 @@ pub const lip: Vec2 = vec2(6.2, -5.2)
 const neck_y: F32 = -2.4
 
 pub const pouring_angle: F32 = 1.9
+const spilling_angle: F32 = 1.2
 
 // Pouring waits while this many grains are in the air, which bounds the work of a step.
 const most_falling = 30_000
@@ -19,7 +20,7 @@ const most_falling = 30_000
 // A pot that's whisked through the rainbow picks nothing up, so its paint stays pure on the way.
 fn is_collecting(pot: Piece) -> Bool { pot.angle.abs() < 0.6 and (pot.goal - pot.at).length() < 1 }
 
-// The paint's surface, which rises quickly at first and never quite reaches the neck.
+// The paint's surface, which rises quickly at first and never reaches the lip.
 pub fn surface_y(grains: Int) -> F32 {
   fullness = (F32(grains) / (F32(grains) + 6000)).sqrt()
   radius - 0.5 - fullness * 9
@@ -57,7 +58,13 @@ fn can_touch(pot: Piece, grain: Motion) -> Bool {
 
 // A tipped pot pours its hues in the proportions in which it holds them, and then stands up.
 pub fn pour(edit pot: Piece, id: PotId, edit light: Ledger<Motion>, time: F32) {
-  if pot.angle.abs() < 1.2 or light.falling.size >= most_falling { return }
+  claim every other in 0..pot_count { other == id or light.pots[other] == (old light).pots[other] }
+  claim light.rays == old light.rays and light.garden == old light.garden
+  claim if old pot.angle.abs() < spilling_angle or old light.falling.size >= most_falling {
+    identical(light, old light)
+  }
+
+  if pot.angle.abs() < spilling_angle or light.falling.size >= most_falling { return }
 
   if light.pots[id] == paint.empty { pot.goal_angle = 0 }
   for _ in 0..min(3 + paint.size(light.pots[id]) / 200, 16) {

@@ -1,3 +1,5 @@
+import ../spectrum { Hue, hue_count }
+
 test "a tipped pot waits while the air is crowded, and loses nothing" {
   var light = Ledger.new<Motion>(), tipped = Piece(:pot(0), vec2(0, 30), angle: pouring_angle)
   while light.falling.size <= most_falling { light.shine(motion.from_sun(0)) }
@@ -17,4 +19,51 @@ test "a pot only collects while it's upright and at rest" {
     glass => well_of(glass, [paint.empty])?.has_caught(grain) == true
   )
   expect catches == [true, false, false]
+}
+
+// The middle pot has this paint, and the rest of the sun's light has landed.
+fn light_with(held: Paint) -> Ledger<Motion> {
+  var light = Ledger.new<Motion>()
+  while light.pots[1] != held {
+    light.shine(motion.from_sun(0))
+    for k in reverse 0..hue_count {
+      if light.pots[1][k] < held[k] { light.collect(k, 1) } else { light.land(k) }
+    }
+  }
+
+  light
+}
+
+// Empties a pot, and returns the most grains by which any hue got ahead of its share or behind it.
+fn unevenness_of_pouring(held: Paint) -> Int {
+  var light = light_with(held), tipped = Piece(:pot(1), vec2(0, 30), angle: pouring_angle)
+  var worst = 0
+  while light.pots[1] != paint.empty {
+    before = paint.size(light.pots[1])
+    pour(edit tipped, 1, edit light, 0)
+    left = paint.size(light.pots[1])
+    expect left < before
+    for k, count in light.pots[1] {
+      worst = max(worst, (count - held[k] * left / paint.size(held)).abs())
+    }
+  }
+
+  worst
+}
+
+test "white paint stays white for as long as it pours" {
+  expect unevenness_of_pouring([600; hue_count]) <= 5
+}
+
+test "any paint pours in the proportions in which it's held" (counts: [u8; hue_count]) {
+  var held = paint.empty
+  for k, count in counts { held[k] = count }
+  expect unevenness_of_pouring(held) <= 5
+}
+
+test "a pot never overflows, however much it holds" {
+  grain = Motion { ..motion.from_sun(0), at: vec2(0, 4.5) }
+  held: Paint = [each(1, 1000, 1_000_000_000); hue_count]
+  expect surface_y(paint.size(held)) > lip.y
+  expect well_of(Piece(:pot(0), Vec2.zero()), [held])?.has_caught(grain) == true
 }
