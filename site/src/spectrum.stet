@@ -23,8 +23,11 @@ pub const hue_count = 12
 // A ray is one grain of every hue, and gives this much light in each of r, g and b.
 pub const ray_light = 600
 
-// How strongly a prism acts on the light that enters it, as a percentage. It's never nothing.
-pub type Power = Int where 1 <= it <= 100
+// How strongly a prism acts on the light that enters it, as a percentage. It's least when the light
+// meets a face squarely.
+pub const least_power = 55
+
+pub type Power = Int where least_power <= it <= 100
 
 pub const bends_per_radian = 100_000
 

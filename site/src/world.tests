@@ -137,3 +137,15 @@ test "the leaves don't undo the bend of a prism that's among them" {
   gaps = headings.map(heading => headings[0].cross(heading).abs())
   for k in 1..gaps.size { expect gaps[k] > gaps[k - 1] }
 }
+
+test "each of the three prisms bends a grain for itself, even when they're piled up" {
+  turns = [1, 2, 3].map(count => {
+    var glassware = set.at_home()
+    for k in 0..count { glassware[k] = Piece(:prism, vec2(0, 40)) }
+    var grain = Motion { ..motion.from_sun(0), at: vec2(-2, 39), heading: vec2(0, 1) }
+    meet_glassware(glassware, :red, edit grain, 0)
+    grain.heading.x
+  })
+
+  for k, turn in turns { expect turn.is_near(F32(k + 1) * 0.11, 0.01) }
+}
