@@ -1,7 +1,7 @@
 // Everything that moves, and the order in which it moves. None of it needs a GPU.
 import shading { Vec2, vec2, white }
 import ./eddies { Wake }
-import ./garden/beds { Beds }
+import ./garden/beds { Beds, bed_count }
 import ./garden/butterflies { Butterfly, Lure }
 import ./garden/crown { Crown }
 import ./garden/garden { Garden }
@@ -11,7 +11,7 @@ import ./glass/piece { Piece }
 import ./glass/pot
 import ./glass/prism
 import ./glass/set
-import ./ledger { Ledger, Paint, PotId, pot_count }
+import ./ledger { Grain, Ledger, Paint, PotId, pot_count }
 import ./motion { Motion }
 import ./paint
 import ./spectrum { Hue, hue_count }
@@ -91,10 +91,14 @@ pub fn World.step(edit self) {
 }
 
 spec fn is_upright(glassware: [Piece], id: PotId) -> Bool {
-  every glass in glassware { if glass.kind == :pot(id) { glass.angle.abs() < 1 } }
+  every glass in glassware {
+    if glass.kind == :pot(id) { glass.angle.abs() < 1 }
+  }
 }
 
-spec fn has_kept(now: Paint, before: Paint) -> Bool { every k in 0..hue_count { now[k] >= before[k] } }
+spec fn has_kept(now: Paint, before: Paint) -> Bool {
+  every k in 0..hue_count { now[k] >= before[k] }
+}
 
 // A pot counts as dimmer than a sunlit bed, so it only tempts the butterflies that are going
 // without.
@@ -136,8 +140,40 @@ fn meet_glassware(glassware: [Piece], hue: Hue, edit grain: Motion, time: F32) {
   }
 }
 
+spec fn has_landed(grain: Grain<Motion>, hue: Hue) -> Bool {
+  grain.hue == hue and grain.motion.at.y >= stage.ground_y
+}
+
+spec fn is_on_bed(grain: Grain<Motion>, hue: Hue, bed: Int) -> Bool {
+  has_landed(grain, hue) and beds.bed_at(grain.motion.at.x) == bed
+}
+
+// The garden has gained just those of these grains that are on the ground, in the ledger, and in
+// the bed and the soil where each one lies.
+spec fn has_soaked_up(
+  now: World,
+  before: World,
+  grains: [Grain<Motion>],
+  hue: Hue,
+  bed: Int,
+) -> Bool {
+  require 0 <= bed < bed_count
+
+  k = Int(hue)
+  here = grains.count(grain => is_on_bed(grain, hue, bed))
+  in_open = grains.count(grain => is_on_bed(grain, hue, bed) and grain.motion.phase != :trickling)
+  now.light.garden[k] == before.light.garden[k] + grains.count(grain => has_landed(grain, hue))
+    and now.beds.fresh[bed].pool[k] == before.beds.fresh[bed].pool[k] + here
+    and now.beds.fresh[bed].wash[k] == before.beds.fresh[bed].wash[k] + in_open
+    and now.runoff.fresh[bed][k] == before.runoff.fresh[bed][k] + here
+}
+
 // Takes the grains that have reached the ground or some paint out of the air.
 fn World.settle_grains(edit self) {
+  claim every hue: Hue {
+    every bed in 0..bed_count { has_soaked_up(self, old self, old @light.falling, hue, bed) }
+  }
+
   claim @light.rays == old @light.rays
   claim every id in 0..pot_count { has_kept(@light.pots[id], (old @light).pots[id]) }
 
@@ -152,6 +188,14 @@ fn World.settle_grains(edit self) {
 
   wells = @glassware.filter_map(glass => pot.well_of(glass, @light.pots))
   for index in reverse 0..@light.falling.size {
+    invariant index <= @light.falling.size
+    invariant every k in 0..index { identical(@light.falling[k], (old @light.falling)[k]) }
+    invariant every hue: Hue {
+      every bed in 0..bed_count {
+        has_soaked_up(self, old self, (old @light.falling)[index..], hue, bed)
+      }
+    }
+
     grain = @light.falling[index]
     if grain.motion.at.y >= stage.ground_y {
       @beds.soak(grain.motion.at.x, grain.hue, grain.motion.phase == :trickling)

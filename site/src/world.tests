@@ -149,3 +149,22 @@ test "each of the three prisms bends a grain for itself, even when they're piled
 
   for k, turn in turns { expect turn.is_near(F32(k + 1) * 0.11, 0.01) }
 }
+
+// The middle of the bed that has the most blue.
+fn bluest_place(row: [shading.Rgb]) -> F32 {
+  most = row.max_by(light => light.b) else panic("there are no beds")
+  bed = row.find(most) else panic("it's in the row")
+  (F32(bed - bed_count / 2) + 0.5) * beds.bed_width
+}
+
+test "light brightens the beds and stains the soil on the side where it lands" {
+  x: F32 = each(-50, 50)
+  var world = World { light: Ledger.new(), garden: Garden(1), glassware: [] }
+  for _ in 0..stage.steps_per_second {
+    world.light.shine(Motion { ..motion.from_sun(0), at: vec2(x, stage.ground_y), phase: :poured })
+    world.step()
+  }
+
+  expect bluest_place(world.beds.shining).is_near(x, beds.bed_width / 2)
+  expect bluest_place(world.runoff.layers[..bed_count]).is_near(x, beds.bed_width / 2)
+}

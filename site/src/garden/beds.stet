@@ -1,6 +1,8 @@
 // The light that has soaked into the flower beds. It spreads out from where each grain lands, and
 // fades in a few seconds, so the garden only has a colour for as long as that keeps arriving.
 import shading { Rgb, black, exp }
+import ../ledger { Paint }
+import ../paint
 import ../spectrum { Hue, hue_count }
 import ../stage { step_seconds }
 import ../tint
@@ -8,11 +10,17 @@ import ../tint
 pub const bed_count = 48
 pub const bed_width: F32 = 7
 
-data Landing { pool: Rgb = black, wash: Rgb = black }
+// `pool` counts the grains that have landed on a bed, and `wash` those that didn't drip from a tree.
+pub data Landing { pool: Paint = paint.empty, wash: Paint = paint.empty }
 
 // `fresh` landed in this step. It passes through `soaking` on its way to `shining`, which evens out
 // the drips. A bed near the whole of the sun's stream shines at about 1.
-pub type Beds { fresh: List<Landing>, soaking: List<Rgb>, pub readonly shining: List<Rgb> }
+pub type Beds {
+  pub readonly fresh: List<Landing>,
+  pub readonly soaking: List<Rgb>,
+  pub readonly shining: List<Rgb>,
+}
+  claim @fresh.size == bed_count and @soaking.size == bed_count and @shining.size == bed_count
 
 pub fn Beds.new() -> Beds {
   dark = List.filled(bed_count, black)
@@ -23,25 +31,27 @@ pub fn Beds.new() -> Beds {
 pub fn across(x: F32) -> F32 { x / (bed_width * F32(bed_count)) + 0.5 }
 
 pub fn bed_at(x: F32) -> Int {
+  claim 0 <= result < bed_count
+
   (across(x) * F32(bed_count)).to_int_clamped(0, bed_count - 1)
 }
 
 // Light makes a bright pool where it lands. Under the open sky it also washes along the whole
 // border, but what drips from a tree stays in that tree's shade.
 pub fn Beds.soak(edit self, x: F32, hue: Hue, is_sheltered: Bool) {
-  light = tint.of_hue(hue) / F32(hue_count)
   edit landing = @fresh[bed_at(x)]
-  landing.pool += light
-  if not is_sheltered { landing.wash += light }
+  landing.pool[Int(hue)] += 1
+  if not is_sheltered { landing.wash[Int(hue)] += 1 }
 }
 
 pub fn Beds.step(edit self) {
   rate = step_seconds * 1.3
   for edit light in @soaking { light *= 1 - rate }
   for source, landing in @fresh {
-    if landing.pool == black { continue }
+    if landing.pool == paint.empty { continue }
+    (pool, wash) = (tint.of_paint(landing.pool), tint.of_paint(landing.wash))
     for bed in 0..bed_count {
-      @soaking[bed] += landing.light_at(F32(bed - source) * bed_width) * rate
+      @soaking[bed] += spread(pool, wash, F32(bed - source) * bed_width) * (rate / F32(hue_count))
     }
   }
 
@@ -49,8 +59,8 @@ pub fn Beds.step(edit self) {
   @fresh.fill(Landing {})
 }
 
-fn Landing.light_at(self, distance: F32) -> Rgb {
-  @pool * (exp(-(distance / 11).powi(2)) * 0.6) + @wash / (1 + (distance / 110).powi(2))
+fn spread(pool: Rgb, wash: Rgb, distance: F32) -> Rgb {
+  pool * (exp(-(distance / 11).powi(2)) * 0.6) + wash / (1 + (distance / 110).powi(2))
 }
 
 // The light over the whole garden, which is white for the whole of the sun's stream.

@@ -29,3 +29,13 @@ test "light that drips from a tree only reaches the beds below it" {
   water(edit beds, -50, Hue.all, 6, is_sheltered: true)
   expect beds.shining[bed_at(-50)].b > 0.5 and beds.shining[bed_at(0)].b < 0.001
 }
+
+test bed_at {
+  -1000 => 0
+  -160  => 1
+  -0.5  => 23
+  0.5   => 24
+  6.5   => 24
+  7.5   => 25
+  1000  => 47
+}
