@@ -106,7 +106,10 @@ pub fn Ledger.pour<Motion: Plain>(edit self, pot: PotId, hue: Hue, motion: Motio
   }
 
   claim @falling.size == old @falling.size + (if has_any { 1 } else { 0 })
-  claim if has_any { identical(@falling[@falling.size - 1], Grain { hue, motion }) }
+  claim if has_any {
+    identical(@falling[@falling.size - 1], Grain { hue, motion })
+  }
+
   claim every k, grain in old @falling { identical(@falling[k], grain) }
   claim @rays == old @rays and @garden == old @garden
 

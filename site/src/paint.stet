@@ -9,7 +9,10 @@ pub fn size(paint: Paint) -> Int { paint.sum(count => Int(count)) }
 // The hue of one grain, when they're numbered from 0 in order from red to violet.
 pub fn hue_of_grain(paint: Paint, number: Size) -> Hue? {
   claim if result is some(hue) { paint[Int(hue)] > 0 }
-  claim if result is some(hue) { paint[..Int(hue)].sum() <= number < paint[..Int(hue) + 1].sum() }
+  claim if result is some(hue) {
+    paint[..Int(hue)].sum() <= number < paint[..Int(hue) + 1].sum()
+  }
+
   claim (result is none) == (number >= paint.sum())
 
   var rest = number

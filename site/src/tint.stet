@@ -1,5 +1,6 @@
 // The colours that grains give, alone and mixed.
 import shading { Rgb, black, mix, rgb, smoothstep }
+import ./channels { Channel, amount, lacks }
 import ./ledger { Paint }
 import ./spectrum { Hue, hue_count, ray_light }
 
@@ -10,6 +11,10 @@ pub fn of_hue(hue: Hue) -> Rgb {
 
 // The light of a heap of grains.
 pub fn of_paint(paint: Paint) -> Rgb {
+  claim every channel: Channel {
+    if lacks(paint, channel) { amount(result, channel) == 0 }
+  }
+
   var sum = black
   for hue in Hue.all { sum += of_hue(hue) * F32(paint[Int(hue)]) }
   sum
@@ -24,5 +29,5 @@ pub fn vivid(color: Rgb) -> Rgb { color / max(peak(color), 0.0001) }
 pub fn wet(color: Rgb) -> Rgb {
   full = vivid(color)
   paleness = smoothstep(0.1, 0.6, min(full.r, min(full.g, full.b)))
-  full.map(amount => max(amount, 0).pow(mix(1.7, 0.7, paleness)))
+  full.map(level => max(level, 0).pow(mix(1.7, 0.7, paleness)))
 }

@@ -59,6 +59,9 @@ pub fn World.time(self) -> F32 {
 
 pub fn World.step(edit self) {
   claim @light.rays == old @light.rays + 1
+  claim every id, crown in @garden.crowns {
+    garden.fades_unless_lit(crown, (old @garden).crowns[id], @light.falling)
+  }
 
   // Paint only leaves a pot that's tipped.
   claim every id in 0..pot_count {

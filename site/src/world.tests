@@ -91,7 +91,7 @@ test "no arrangement of glass keeps light in the air" (places: [(i8, u8, u8); 7]
   }
 }
 
-test "a pot of green that's tipped over one tree sets that tree alone blazing green" {
+test "a pot of green that's tipped over one tree sets that tree alone blazing green for a while" {
   set_time_limit(120s)
   var world = World.new(1)
   place_pot(edit world, 0, set.under_green)
@@ -104,6 +104,9 @@ test "a pot of green that's tipped over one tree sets that tree alone blazing gr
   blaze = world.garden.crowns[1].blaze
   expect blaze.g > 0.5 and blaze.r < blaze.g / 2 and blaze.b < blaze.g / 10
   expect world.garden.crowns.count(crown => crown.blaze != shading.black) == 1
+
+  run_for(edit world, 15)
+  expect tint.peak(world.garden.crowns[1].blaze) < 0.01
 }
 
 // A tree that stands in the sun's stream.

@@ -10,7 +10,8 @@ import ../tint
 pub const bed_count = 48
 pub const bed_width: F32 = 7
 
-// `pool` counts the grains that have landed on a bed, and `wash` those that didn't drip from a tree.
+// `pool` counts the grains that have landed on a bed, and `wash` those that didn't drip from a
+// tree.
 pub data Landing { pool: Paint = paint.empty, wash: Paint = paint.empty }
 
 // `fresh` landed in this step. It passes through `soaking` on its way to `shining`, which evens out

@@ -1,5 +1,6 @@
 // A tree's crown, which blazes with whatever light is trickling through it.
 import shading { Rgb, Vec2, black, direction, round }
+import ../channels { Channel, amount, approach, has_faded, lacks }
 import ../ledger { Paint }
 import ../motion { Motion, syrup_speed }
 import ../stage { step_seconds }
@@ -30,5 +31,11 @@ pub fn Crown.act_on(self, edit grain: Motion) {
 
 // `held` is the light that's among the leaves now.
 pub fn Crown.kindle(edit self, held: Paint) {
-  @blaze = @blaze.mix(tint.of_paint(held) / 1500, step_seconds * 0.7)
+  claim every channel: Channel {
+    if lacks(held, channel) {
+      has_faded(amount(@blaze, channel), amount(old @blaze, channel))
+    }
+  }
+
+  @blaze = approach(@blaze, tint.of_paint(held) / 1500, step_seconds * 0.7)
 }

@@ -20,9 +20,7 @@ pub fn Runoff.new() -> Runoff {
   }
 }
 
-pub fn Runoff.soak(edit self, x: F32, hue: Hue) {
-  @fresh[beds.bed_at(x)][Int(hue)] += 1
-}
+pub fn Runoff.soak(edit self, x: F32, hue: Hue) { @fresh[beds.bed_at(x)][Int(hue)] += 1 }
 
 // How far the layers have sunk since the newest was laid, as a share of a layer.
 pub fn Runoff.sunk(self) -> F32 { F32(@steps) / F32(steps_per_layer) }
@@ -33,7 +31,10 @@ pub fn Runoff.step(edit self) {
 
   for k in reverse bed_count..@layers.size { @layers[k] = @layers[k - bed_count] }
   landed = @fresh.map(grains => tint.of_paint(grains) / F32(hue_count * steps_per_layer))
-  for bed in 0..bed_count { @layers[bed] = @layers[bed].mix(seeping_into(bed, landed), 0.3) }
+  for bed in 0..bed_count {
+    @layers[bed] = @layers[bed].mix(seeping_into(bed, landed), 0.3)
+  }
+
   @fresh.fill(paint.empty)
 }
 
