@@ -6,6 +6,11 @@ pub const empty: Paint = [0; hue_count]
 
 pub fn size(paint: Paint) -> Int { paint.sum(count => Int(count)) }
 
+// No hue has fewer grains than it had.
+pub spec fn has_kept(now: Paint, before: Paint) -> Bool {
+  every k in 0..hue_count { now[k] >= before[k] }
+}
+
 // The hue of one grain, when they're numbered from 0 in order from red to violet.
 pub fn hue_of_grain(paint: Paint, number: Size) -> Hue? {
   claim if result is some(hue) { paint[Int(hue)] > 0 }

@@ -11,10 +11,11 @@ import ./glass/piece { Piece }
 import ./glass/pot
 import ./glass/prism
 import ./glass/set
-import ./ledger { Grain, Ledger, Paint, PotId, pot_count }
+import ./ledger { Ledger, PotId, pot_count }
 import ./motion { Motion }
 import ./paint
-import ./spectrum { Hue, hue_count }
+import ./settling
+import ./spectrum { Hue }
 import ./stage
 import ./tint
 
@@ -65,7 +66,7 @@ pub fn World.step(edit self) {
 
   // Paint only leaves a pot that's tipped.
   claim every id in 0..pot_count {
-    if is_upright(@glassware, id) { has_kept(@light.pots[id], (old @light).pots[id]) }
+    if is_upright(@glassware, id) { paint.has_kept(@light.pots[id], (old @light).pots[id]) }
   }
 
   @steps += 1
@@ -85,7 +86,7 @@ pub fn World.step(edit self) {
   @wake.step(@finger)
   @light.move((hue, edit grain) => fall(hue, edit grain, @wake, @glassware, @garden.crowns, time))
 
-  @settle_grains()
+  settling.settle(edit @light, @glassware, edit @beds, edit @runoff)
   @beds.step()
   @runoff.step()
   @garden.step(@light.falling)
@@ -97,10 +98,6 @@ spec fn is_upright(glassware: [Piece], id: PotId) -> Bool {
   every glass in glassware {
     if glass.kind == :pot(id) { glass.angle.abs() < 1 }
   }
-}
-
-spec fn has_kept(now: Paint, before: Paint) -> Bool {
-  every k in 0..hue_count { now[k] >= before[k] }
 }
 
 // A pot counts as dimmer than a sunlit bed, so it only tempts the butterflies that are going
@@ -139,73 +136,6 @@ fn meet_glassware(glassware: [Piece], hue: Hue, edit grain: Motion, time: F32) {
       :prism => prism.act_on(glass, 1 << k, hue, edit grain, time)
       :funnel => funnel.act_on(glass, edit grain, time)
       :pot(_) => pot.act_on(glass, edit grain)
-    }
-  }
-}
-
-spec fn has_landed(grain: Grain<Motion>, hue: Hue) -> Bool {
-  grain.hue == hue and grain.motion.at.y >= stage.ground_y
-}
-
-spec fn is_on_bed(grain: Grain<Motion>, hue: Hue, bed: Int) -> Bool {
-  has_landed(grain, hue) and beds.bed_at(grain.motion.at.x) == bed
-}
-
-// The garden has gained just those of these grains that are on the ground, in the ledger, and in
-// the bed and the soil where each one lies.
-spec fn has_soaked_up(
-  now: World,
-  before: World,
-  grains: [Grain<Motion>],
-  hue: Hue,
-  bed: Int,
-) -> Bool {
-  require 0 <= bed < bed_count
-
-  k = Int(hue)
-  here = grains.count(grain => is_on_bed(grain, hue, bed))
-  in_open = grains.count(grain => is_on_bed(grain, hue, bed) and grain.motion.phase != :trickling)
-  now.light.garden[k] == before.light.garden[k] + grains.count(grain => has_landed(grain, hue))
-    and now.beds.fresh[bed].pool[k] == before.beds.fresh[bed].pool[k] + here
-    and now.beds.fresh[bed].wash[k] == before.beds.fresh[bed].wash[k] + in_open
-    and now.runoff.fresh[bed][k] == before.runoff.fresh[bed][k] + here
-}
-
-// Takes the grains that have reached the ground or some paint out of the air.
-fn World.settle_grains(edit self) {
-  claim every hue: Hue {
-    every bed in 0..bed_count { has_soaked_up(self, old self, old @light.falling, hue, bed) }
-  }
-
-  claim @light.rays == old @light.rays
-  claim every id in 0..pot_count { has_kept(@light.pots[id], (old @light).pots[id]) }
-
-  // A grain only goes into a pot that it's inside, and that's standing up.
-  claim before Ledger<Motion>.collect(light, index, id) {
-    any glass in old @glassware {
-      glass.kind == :pot(id)
-        and glass.angle.abs() < 1
-        and (light.falling[index].motion.at - glass.at).length() < pot.radius
-    }
-  }
-
-  wells = @glassware.filter_map(glass => pot.well_of(glass, @light.pots))
-  for index in reverse 0..@light.falling.size {
-    invariant index <= @light.falling.size
-    invariant every k in 0..index { identical(@light.falling[k], (old @light.falling)[k]) }
-    invariant every hue: Hue {
-      every bed in 0..bed_count {
-        has_soaked_up(self, old self, (old @light.falling)[index..], hue, bed)
-      }
-    }
-
-    grain = @light.falling[index]
-    if grain.motion.at.y >= stage.ground_y {
-      @beds.soak(grain.motion.at.x, grain.hue, grain.motion.phase == :trickling)
-      @runoff.soak(grain.motion.at.x, grain.hue)
-      @light.land(index)
-    } else if wells.find_where(well => well.has_caught(grain.motion)) is some(k) {
-      @light.collect(index, wells[k].id)
     }
   }
 }
