@@ -35,19 +35,28 @@ pub spec fn has_faded(now: F32, before: F32) -> Bool {
   if before == 0 { now == 0 } else if is_light(before) { 0 <= now <= before * 0.99 + 1e-30 }
 }
 
+// It has faded too, apart from taking on at most a fortieth of the source's light.
+pub spec fn has_followed(now: F32, before: F32, source: F32) -> Bool {
+  if source == 0 {
+    has_faded(now, before)
+  } else if is_light(before) and is_light(source) {
+    0 <= now <= before * 0.99 + source * 0.025 + 1e-30
+  }
+}
+
 // Goes this share of the way from one light to another.
 pub fn approach(from: Rgb, to: Rgb, share: F32) -> Rgb {
-  proved require 0.011 <= share <= 0.5
+  proved require 0.011 <= share <= 0.024
   claim every channel: Channel {
-    if amount(to, channel) == 0 { has_faded(amount(result, channel), amount(from, channel)) }
+    has_followed(amount(result, channel), amount(from, channel), amount(to, channel))
   }
 
   rgb(blend(from.r, to.r, share), blend(from.g, to.g, share), blend(from.b, to.b, share))
 }
 
 fn blend(from: F32, to: F32, share: F32) -> F32 {
-  proved require 0.011 <= share <= 0.5
-  claim if to == 0 { has_faded(result, from) }
+  proved require 0.011 <= share <= 0.024
+  claim has_followed(result, from, to)
 
   from * (1 - share) + to * share
 }

@@ -22,6 +22,16 @@ pub fn settle(
   claim beds_gained(soaked, old soaked, old light.falling)
   claim soil_gained(soil, old soil, old light.falling)
 
+  // So no bed gets a hue that the ledger doesn't count.
+  claim every hue: Hue {
+    if light.garden[Int(hue)] == (old light).garden[Int(hue)] {
+      every bed, landing in soaked.fresh {
+        landing.pool[Int(hue)] == (old soaked).fresh[bed].pool[Int(hue)]
+          and landing.wash[Int(hue)] == (old soaked).fresh[bed].wash[Int(hue)]
+      }
+    }
+  }
+
   claim identical(soaked.soaking, old soaked.soaking)
     and identical(soaked.shining, old soaked.shining)
   claim light.rays == old light.rays

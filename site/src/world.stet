@@ -1,5 +1,6 @@
 // Everything that moves, and the order in which it moves. None of it needs a GPU.
 import shading { Vec2, vec2, white }
+import ./channels { Channel, gives }
 import ./eddies { Wake }
 import ./garden/beds { Beds, bed_count }
 import ./garden/butterflies { Butterfly, Lure }
@@ -11,7 +12,7 @@ import ./glass/piece { Piece }
 import ./glass/pot
 import ./glass/prism
 import ./glass/set
-import ./ledger { Ledger, PotId, pot_count }
+import ./ledger { Ledger, Paint, PotId, pot_count }
 import ./motion { Motion }
 import ./paint
 import ./settling
@@ -35,6 +36,7 @@ pub type World {
   wake: Wake = Wake(),
   steps: Int = 0,
 }
+  claim @beds.has_nothing_fresh()
 
 // The sun has been shining for a while, so that the first picture is already full of light.
 pub fn World.new(seed: Int) -> World {
@@ -60,6 +62,15 @@ pub fn World.time(self) -> F32 {
 
 pub fn World.step(edit self) {
   claim @light.rays == old @light.rays + 1
+
+  // Plants shine only with light that reaches them. The beds fade in any colour that the ledger's
+  // garden got no more of, and a tree fades in any that isn't among its leaves.
+  claim every channel: Channel {
+    if got_none(@light.garden, old @light.garden, channel) {
+      beds.have_faded(@beds, old @beds, channel)
+    }
+  }
+
   claim every id, crown in @garden.crowns {
     garden.fades_unless_lit(crown, (old @garden).crowns[id], @light.falling)
   }
@@ -92,6 +103,12 @@ pub fn World.step(edit self) {
   @garden.step(@light.falling)
   lures = @lures()
   for edit butterfly in @swarm { butterfly.fly(lures, @beds, time) }
+}
+
+spec fn got_none(now: Paint, before: Paint, channel: Channel) -> Bool {
+  every hue: Hue {
+    if gives(hue, channel) { now[Int(hue)] == before[Int(hue)] }
+  }
 }
 
 spec fn is_upright(glassware: [Piece], id: PotId) -> Bool {
