@@ -8,7 +8,7 @@ import ../garden/parts { Part }
 import ../tint
 import ./blaze
 import ./lighting { Lighting }
-import ./plant_shapes { stalk_margin }
+import ./plant_shapes { Surface, stalk_margin }
 
 // What a surface gives back of the light that reaches it. A strong pigment answers only to its own
 // part of the spectrum, so without blue a cornflower is black, and not a dull green.
@@ -68,11 +68,21 @@ fn color_at(pixel: Fragment, part: Part, crowns: [Crown], lighting: Lighting) ->
   if cover == 0 { return none }
 
   light = lighting.beds_at(at.x) + lighting.glow_at(at) * 1.2
-  var color = shine(surface.pigment, light) + light * surface.wax
-  if part.tree is some(id) {
-    dryness = 1 - tint.peak(blaze.strength(crowns[id]))
-    color = color * dryness + blaze.flame(crowns[id], part, at, lighting.time)
-  }
+  lit_color(part, surface, at, light, crowns, lighting.time).with_alpha(cover)
+}
 
-  color.with_alpha(cover)
+// All that a plant shows: its pigment and its wax in the light that reaches it, and its tree's
+// flame.
+fn lit_color(
+  part: Part,
+  surface: Surface,
+  at: Vec2,
+  light: Rgb,
+  crowns: [Crown],
+  time: F32,
+) -> Rgb {
+  color = shine(surface.pigment, light) + light * surface.wax
+  id = part.tree else return color
+  dryness = 1 - tint.peak(blaze.strength(crowns[id]))
+  color * dryness + blaze.flame(crowns[id], part, at, time)
 }

@@ -1,5 +1,7 @@
-import shading { rgb, white }
+import shading { black, rgb, white }
+import ../channels { Channel, amount }
 import ../garden/flowers { Species }
+import ../garden/parts { Shape, TreeId, tree_count }
 
 fn color_of(bytes: [u8; 3]) -> Rgb { rgb(F32(bytes[0]), F32(bytes[1]), F32(bytes[2])) / 255 }
 
@@ -16,4 +18,59 @@ test "without the blues a cornflower is black, and a poppy hardly notices" {
   expect shine(Species.cornflower.pigment, white) == Species.cornflower.pigment
   expect tint.peak(shine(Species.cornflower.pigment, gold)) < 0.005
   expect shine(Species.poppy.pigment, gold).r > 0.9
+}
+
+// One pixel of some part of a plant, at some moment.
+data Spot { shape: Shape, pigment: [u8; 3], place: (i8, i8), at: (i8, u8), time: u16 }
+
+fn Spot.color(self, light: Rgb, tree: TreeId?, blazes: [Rgb]) -> Rgb {
+  at = vec2(F32(@at.0), F32(@at.1))
+  part = Part {
+    shape: @shape,
+    from: at,
+    to: at + 1,
+    radius: 1,
+    pigment: color_of(@pigment),
+    foot: at,
+    give: 0,
+    tree,
+  }
+
+  surface = plant_shapes.surface_of(part, vec2(F32(@place.0), F32(@place.1)) / 128, at)
+  crowns = blazes.map(glow => Crown { center: at, radii: vec2(9, 9), blaze: glow })
+  lit_color(part, surface, at, light, crowns, F32(@time) / 20)
+}
+
+test "with its wax and its flame, a plant shows no colour that hasn't reached it" (
+  spot: Spot,
+  tree: TreeId?,
+  light: [u8; 3],
+  own_blaze: [u8; 3],
+) {
+  (channel, filter) =
+    each((Channel.red, rgb(0, 1, 1)), (Channel.green, rgb(1, 0, 1)), (Channel.blue, rgb(1, 1, 0)))
+
+  // Every other tree is blazing white.
+  var blazes = [white * 3; tree_count]
+  if tree is some(id) { blazes[id] = color_of(own_blaze) * filter * 3 }
+  expect amount(spot.color(color_of(light) * filter * 3, tree, blazes), channel) == 0
+}
+
+test "a tree is drawn with its own flame" (spot: Spot) {
+  (blazing, drawn) = (each(0..tree_count), each(0..tree_count))
+  var blazes = [black; tree_count]
+  blazes[blazing] = rgb(0, 0, 2)
+  color = spot.color(black, drawn, blazes)
+  if drawn == blazing { expect color.b > 0.05 } else { expect color == black }
+}
+
+test "one tree's blaze doesn't dim any other plant" (spot: Spot, tree: TreeId?) {
+  var blazes = [white * 3; tree_count]
+  if tree is some(id) { blazes[id] = black }
+  expect spot.color(white, tree, blazes) == spot.color(white, none, [black; tree_count])
+}
+
+test "a plant is dark once its light and its blaze have all but faded" (spot: Spot, tree: TreeId?) {
+  faint = white * 0.0001
+  expect tint.peak(spot.color(faint, tree, [faint; tree_count])) < 0.01
 }
