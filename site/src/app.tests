@@ -25,12 +25,17 @@ fn soil(tab: BrowserTab, y: F32) -> List<TestColor> {
   colors_along(tab, vec2(-20, y), vec2(28, y), 40)
 }
 
+// A line across the tree on the right, or on the left if `side` is -1.
+fn across_tree(tab: BrowserTab, side: F32, y: F32) -> List<TestColor> {
+  colors_along(tab, vec2(44 * side, y), vec2(66 * side, y), 20)
+}
+
 fn borrowed(tab: BrowserTab) -> Int {
   tab.texts(css(".borrowed"))[0].cut(' ').0.replace(",", "").to_int()
     else panic("no count is shown")
 }
 
-test "taking the blue turns noon to gold, the green makes a red sunset, and the red makes night" {
+test "taking blue, green and red makes gold, sunset and night, and then one tree gets the blue" {
   set_time_limit(1200s)
   tab = open_world()
   draw_after(tab, 0s)
@@ -78,6 +83,23 @@ test "taking the blue turns noon to gold, the green makes a red sunset, and the 
   draw_after(tab, 11s)
   expect tab.is_visible("Night. The whole afternoon is somewhere else.")
   expect grass(tab).all(is_black) and leaves(tab).all(is_black)
+
+  // One pot takes the whole stream, and the blue is poured over the tree on the right.
+  over_tree = vec2(52, 27)
+  drag(tab, under_red, vec2(stage.stream_x, 21))
+  wait(5s)
+  drag(tab, under_blue, over_tree)
+  wait(1s)
+  tap(tab, over_tree)
+  draw_after(tab, 9s)
+  expect across_tree(tab, 1, 54).all(is_blue) and across_tree(tab, 1, 76).count(is_blue) >= 6
+  expect across_tree(tab, 1, 85.5).count(color => color.b > 100) >= 15
+
+  // The left stays dark, apart from the ivy that's beside the stream.
+  expect grass(tab).all(is_black) and leaves(tab).all(is_black)
+  expect across_tree(tab, -1, 76).all(is_black)
+  expect across_tree(tab, -1, 85.5).count(color => color.b > 100) == 0
+  expect colors_along(tab, vec2(-42, 22), vec2(-36, 22), 6).all(color => color.g > 40)
 }
 
 test "a pot fills with blue paint, a tree blazes with it, and a finger stirs the rainbow" {
@@ -119,14 +141,17 @@ test "paint outlasts a lost GPU, and the buttons and keys work" {
   wait(16s)
   expect 300 < borrowed(tab) < 800
 
+  before_loss = borrowed(tab)
   tab.lose_gpu(missing_for: 3s)
   wait(2500ms)
   expect tab.is_visible("This page needs WebGPU.")
   wait(3s)
-  expect borrowed(tab) > 500
+  before_seed = borrowed(tab)
+  expect before_seed > max(before_loss, 500)
 
   tab.click("New seed")
   draw_after(tab, 0s)
+  expect before_seed <= borrowed(tab) < before_seed + 100
   expect is_white(color_at(tab, vec2(-20, 20)))
   expect tab.is_visible("Seed 2") and grass(tab).count(is_green) == 0
 
@@ -134,6 +159,7 @@ test "paint outlasts a lost GPU, and the buttons and keys work" {
   draw_after(tab, 9s)
   expect borrowed(tab) == 0 and tab.attribute("Daydream", "aria-pressed") == "false"
   expect grass(tab).count(is_green) >= 8
+  expect leaves(tab).count(color => color.r > color.g + 30) >= 9  // This seed has a cherry there.
 
   tab.click("Help")
   expect tab.is_visible("Drag through the light to stir it.") and tab.is_visible("Tip or turn it")

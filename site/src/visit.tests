@@ -61,3 +61,17 @@ test "a new seed grows another garden, and leaves the paint in the pots" {
   expect visit.world.light == before.light and visit.world.glassware == before.glassware
   expect visit.summary().seed == 2 and visit.summary().borrowed == sizes[0] + sizes[2]
 }
+
+test "pouring it all back empties all three pots, and night turns to noon" {
+  set_time_limit(300s)
+  var visit = Visit()
+  carry(edit visit, :first_pot, set.under_blue)
+  carry(edit visit, :second_pot, set.under_green)
+  carry(edit visit, :third_pot, set.under_red)
+  stay(edit visit, 10)
+  expect visit.summary().hour == :night
+
+  visit.grant(:dance(:pouring_back))
+  stay(edit visit, 25)
+  expect visit.world.light.pots.all(held => held == paint.empty) and visit.summary().hour == :noon
+}
