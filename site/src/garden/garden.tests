@@ -28,11 +28,14 @@ test "a grain kindles the tree that it trickles through, in its own colour, and 
   expect garden.crowns.count(top => top.blaze != shading.black) == 1
 }
 
-test "each tree's leaves are at its own crown" (seed: Int) {
+test "each crown's flame belongs to the leaves in it, and the wood and roots under it" (seed: Int) {
   set_time_limit(120s)
   garden = Garden(seed)
   for id, top in garden.crowns {
-    leaves = garden.parts.filter(part => part.tree == id and part.shape == :leaf)
+    own = garden.parts.filter(part => part.tree == id)
+    expect own.all(part => part.foot.x.is_near(top.center.x, 3.1))
+
+    leaves = own.filter(part => part.shape == :leaf)
     expect leaves.size > 1000
     expect leaves.count(leaf => top.contains(leaf.from)) > leaves.size * 8 / 10
   }
