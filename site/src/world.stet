@@ -80,6 +80,12 @@ pub fn World.step(edit self) {
     if is_upright(@glassware, id) { paint.has_kept(@light.pots[id], (old @light).pots[id]) }
   }
 
+  // Nothing goes around the claims of `settle`.
+  claim never uses Ledger.collect except [settling.settle]
+  claim never uses Ledger.land except [settling.settle]
+  claim never uses Beds.soak except [settling.settle]
+  claim never uses Runoff.soak except [settling.settle]
+
   @steps += 1
   @light.shine(motion.from_sun(@light.rays))
 
