@@ -18,24 +18,41 @@ It needs a browser with WebGPU.
 
 A ray of sunlight is one grain of each of twelve hues. The grains that are drawn are the ones that the proofs count.
 
-| Rule | Proved | Only tested |
-|-|-|-|
-| Each grain keeps its colour for life. | Moving a grain can't change its hue, and no grain of any hue is lost, or made by anything but the sun. A grain that's caught, lands or is poured is counted under its own hue. | That grains are drawn in their colours. |
-| Violet always bends more than red. | At any one strength of glass, each hue's bend is greater than that of the hue before it, and less than a right angle. | That one prism turns grains in that order, however it's placed. A second prism may turn them back the other way. |
-| What's in the pots is what the garden went without. | For each hue, the garden lacks exactly what's in the pots and what's still falling. | Which grains a pot catches, and that falling grains come down in the end. |
-| All of it together makes white. | The pots, the air and the garden add up to equal red, green and blue, and to as much as the sun gave. | That blue poured into a pot of the leftover gold comes out within 5% of white. |
-| Plants shine only with light that reaches them. | Nothing. | The beds have no red, green or blue that didn't land, pigments add none, and on the screen the cornflowers go black without blue, and the grass and leaves without any light. |
+**Each grain keeps its colour for life.**
+- Proved: moving a grain can't change its hue, and no grain is lost, or made by anything but the sun. A grain that's caught, lands or is poured is counted under its own hue.
+- Only tested: that grains are drawn in their colours.
 
-Nothing is proved about motion or the shaders. The page's tests look in the picture for each kind of thing, on a software GPU, so its speed on a real one hasn't been measured.
+**Violet always bends more than red.**
+- Proved: a prism picks a larger turn for any violet grain than for any red one, wherever and however each meets the glass. For grains that arrive together, the turns are all to one side, grow from each hue to the next, and are less than a right angle. A prism turns a grain as it enters, and not again until the grain has got clear and come back.
+- The proof stops at the angle that's picked, and is about one meeting. A second prism, or a second meeting with the same one, may turn a grain back the other way.
+- Only tested: where a prism's faces are, that a ray's grains stay together until they meet one, and that their paths then fan out in order, under gravity and while the prism is carried and turned.
+
+**What's in the pots is what the garden went without.**
+- Proved: for each hue, the garden lacks exactly what's in the pots and what's still falling. A grain only goes into an upright pot that it's inside. An upright pot loses nothing, and pouring one pot leaves the others as they were. Granting a button, key or gesture, "New seed" included, changes no grain by itself.
+- Only tested: that a pot does catch the light that falls into it and empties when it's tipped, that falling grains come down in the end, and that the page keeps its paint through a new seed or a lost GPU.
+
+**All of it together makes white.**
+- Proved: the pots, the air and the garden add up to equal red, green and blue, and to as much as the sun gave.
+- Only tested: that blue poured into a pot of the leftover gold comes out within 5% of white, and that a pot pours each hue within five grains of its share.
+
+**Plants shine only with light that reaches them.**
+- Proved of the beds: each bed, and the soil under it, is handed exactly the grains that land on it, and those are the ones that the ledger counts. In any step in which no red lands in the garden, the red that's soaking into each bed fades by at least a hundredth, and the bed's shine follows it down. A dark bed stays dark. The same goes for green and blue.
+- Proved of the trees: a tree's blaze fades in the same way in any colour that no falling grain among its leaves has.
+- The proofs stop at those amounts of light, before anything is drawn. They don't say how bright a bed or a tree gets while a colour is arriving, or how far along the border that spreads.
+- Only tested: which bed or crown a place is in, that arriving light does brighten it, and the stain in the soil. That a plant's pigment, wax and flame show no colour that's missing from its light and from its own tree's blaze. On the screen, that the cornflowers go black without blue, that the grass and leaves do without any light, and that a pour over one tree leaves the other side dark.
+
+Nothing is proved about the grains' paths or the shaders, and none of these rules rests on a check at run time. The proofs are about steps that finish: some indexes and sums are still guarded as the page runs. The page's tests look in the picture for each kind of thing, on a software GPU, so its speed on a real one hasn't been measured.
 
 Where the brief was silent:
 - Pots never overflow, and one that's being carried quickly or is tipped collects nothing. Pouring waits while 30,000 grains are in the air.
 - Light that lands in the open spreads along the whole border, and light that drips from a tree stays under it. Plants are also lit by light that's falling close by.
 - A grain that has been in the air for 40 seconds slips through all glass, so that prisms can't trap it.
+- A prism that's pulled ahead of a grain bends it again if the grain catches up.
+- Leaves turn a grain aside only once in its fall, so a prism or the funnel still works inside a tree.
 - The wall, the soil, the sky and the glass keep a faint light of their own, so that you can find your way at night.
 
 ## The code
 
-It's all in site/src. spectrum.stet and ledger.stet have the proved rules, in whole numbers. world.stet moves everything, with glass/ and garden/, and needs no GPU. draw/ has the shaders, starting at picture.stet. visit.stet joins the world to a person's hand or to a routine, and app.stet is the page.
+It's all in site/src. spectrum.stet and ledger.stet count the light in whole numbers, and settling.stet hands it to the pots and the garden. world.stet moves everything, with glass/ and garden/, and needs no GPU. The claims about a whole step are on `World.step`, and channels.stet says what they mean by fading. draw/ has the shaders, starting at picture.stet. visit.stet joins the world to a person's hand or to a routine, and app.stet is the page.
 
 The page uses Stet's look, icons, dialog and shortcuts. It leaves out extra/gestures, which pans and zooms a whole picture while this one carries single pieces, and tooltips, since the buttons say what they do.
