@@ -2,7 +2,7 @@
 import shading { Vec2, vec2, white }
 import ./channels { Channel, gives }
 import ./eddies { Wake }
-import ./garden/beds { Beds, bed_count }
+import ./garden/beds { Beds }
 import ./garden/butterflies { Butterfly, Lure }
 import ./garden/crown { Crown }
 import ./garden/garden { Garden }

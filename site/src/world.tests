@@ -157,7 +157,7 @@ test "each of the three prisms bends a grain for itself, even when they're piled
 fn bluest_place(row: [shading.Rgb]) -> F32 {
   most = row.max_by(light => light.b) else panic("there are no beds")
   bed = row.find(most) else panic("it's in the row")
-  (F32(bed - bed_count / 2) + 0.5) * beds.bed_width
+  (F32(bed - beds.bed_count / 2) + 0.5) * beds.bed_width
 }
 
 test "light brightens the beds and stains the soil on the side where it lands" {
@@ -169,5 +169,5 @@ test "light brightens the beds and stains the soil on the side where it lands" {
   }
 
   expect bluest_place(world.beds.shining).is_near(x, beds.bed_width / 2)
-  expect bluest_place(world.runoff.layers[..bed_count]).is_near(x, beds.bed_width / 2)
+  expect bluest_place(world.runoff.layers[..beds.bed_count]).is_near(x, beds.bed_width / 2)
 }

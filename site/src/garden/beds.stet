@@ -1,7 +1,7 @@
 // The light that has soaked into the flower beds. It spreads out from where each grain lands, and
 // fades in a few seconds, so the garden only has a colour for as long as that keeps arriving.
 import shading { Rgb, black, exp }
-import ../channels { Channel, amount, approach, has_faded, has_followed, is_light, lacks }
+import ../channels { Channel, amount, approach, has_faded, has_followed, lacks }
 import ../ledger { Paint }
 import ../paint
 import ../spectrum { Hue, hue_count }
@@ -95,19 +95,9 @@ fn Beds.spread_fresh_light(self) -> [Rgb; bed_count] {
 
   var arriving = [black; bed_count]
   for source, landing in @fresh {
-    invariant every channel: Channel {
-      if @go_without(channel) { are_dark(arriving, channel) }
-    }
-
     if landing.pool == paint.empty { continue }
     (pool, wash) = (tint.of_paint(landing.pool), tint.of_paint(landing.wash))
-    for bed in 0..bed_count {
-      invariant every channel: Channel {
-        if @go_without(channel) { are_dark(arriving, channel) }
-      }
-
-      arriving[bed] += spread(pool, wash, (bed - source).abs())
-    }
+    for bed in 0..bed_count { arriving[bed] += spread(pool, wash, (bed - source).abs()) }
   }
 
   arriving

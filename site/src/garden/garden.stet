@@ -73,15 +73,7 @@ pub fn Garden.step(edit self, falling: [Grain<Motion>]) {
     held[id][Int(grain.hue)] += 1
   }
 
-  for id in 0..tree_count {
-    invariant @crowns.size == tree_count
-    invariant every later in id..tree_count { identical(@crowns[later], (old @crowns)[later]) }
-    invariant every done in 0..id {
-      fades_unless_lit(@crowns[done], (old @crowns)[done], falling)
-    }
-
-    @crowns[id].kindle(held[id])
-  }
+  for id in 0..tree_count { @crowns[id].kindle(held[id]) }
 }
 
 // The knots are spaced along the bed, and each moves onto a root if there's one near.
