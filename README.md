@@ -25,7 +25,7 @@ A ray of sunlight is one grain of each of twelve hues. The grains that are drawn
 **Violet always bends more than red.**
 - Proved: a prism picks a larger turn for any violet grain than for any red one, wherever and however each meets the glass. For grains that arrive together, the turns are all to one side, grow from each hue to the next, and are less than a right angle. A prism turns a grain as it enters, and not again until the grain has got clear and come back.
 - The proof stops at the angle that's picked, and is about one meeting. A second prism, or a second meeting with the same one, may turn a grain back the other way.
-- Only tested: where a prism's faces are, that a ray's grains stay together until they meet one, and that their paths then fan out in order, under gravity and while the prism is carried and turned.
+- Only tested: where a prism's faces are, that each step offers every grain to every prism, that a ray's grains stay together until they meet one, and that their paths then fan out in order, under gravity and while the prism is carried and turned.
 
 **What's in the pots is what the garden went without.**
 - Proved: for each hue, the garden lacks exactly what's in the pots and what's still falling. A grain only goes into an upright pot that it's inside. An upright pot loses nothing, and pouring one pot leaves the others as they were. Granting a button, key or gesture, "New seed" included, changes no grain by itself.
@@ -38,7 +38,7 @@ A ray of sunlight is one grain of each of twelve hues. The grains that are drawn
 **Plants shine only with light that reaches them.**
 - Proved of the beds: each bed, and the soil under it, is handed exactly the grains that land on it, and those are the ones that the ledger counts. In any step in which no red lands in the garden, the red that's soaking into each bed fades by at least a hundredth, and the bed's shine follows it down. A dark bed stays dark. The same goes for green and blue.
 - Proved of the trees: a tree's blaze fades in the same way in any colour that no falling grain among its leaves has.
-- The proofs stop at those amounts of light, before anything is drawn. They don't say how bright a bed or a tree gets while a colour is arriving, or how far along the border that spreads.
+- The proofs stop at those amounts of light, before anything is drawn, and take it that each starts the step between 0 and 1e30. They don't say how bright a bed or a tree gets while a colour is arriving, or how far along the border that spreads.
 - Only tested: which bed or crown a place is in, that arriving light does brighten it, and the stain in the soil. That a plant's pigment, wax and flame show no colour that's missing from its light and from its own tree's blaze. On the screen, that the cornflowers go black without blue, that the grass and leaves do without any light, and that a pour over one tree leaves the other side dark.
 
 Nothing is proved about the grains' paths or the shaders, and none of these rules rests on a check at run time. The proofs are about steps that finish: some indexes and sums are still guarded as the page runs. The page's tests look in the picture for each kind of thing, on a software GPU, so its speed on a real one hasn't been measured.
