@@ -172,3 +172,18 @@ test "paint outlasts a lost GPU, and the buttons and keys work" {
   wait(2s)
   expect borrowed(tab) > 100
 }
+
+test "the garden is still there when its GPU was lost and found while the tab was hidden" {
+  set_time_limit(1200s)
+  tab = open_world()
+  drag(tab, Glass.first_pot.home, under_blue)
+  wait(1s)
+  before = borrowed(tab)
+
+  tab.hide()
+  tab.lose_gpu(missing_for: 1s)
+  wait(5s)
+  tab.show()
+  draw_after(tab, 200ms)
+  expect borrowed(tab) > before > 0 and grass(tab).count(is_green) >= 8
+}
