@@ -187,3 +187,29 @@ test "the garden is still there when its GPU was lost and found while the tab wa
   draw_after(tab, 200ms)
   expect borrowed(tab) > before > 0 and grass(tab).count(is_green) >= 8
 }
+
+fn set_shown(tab: BrowserTab, is_shown: Bool) {
+  if is_shown { tab.show() } else { tab.hide() }
+}
+
+test "the world goes on after a lost GPU, whichever parts of that the tab was shown for" {
+  set_time_limit(1200s)
+  tab = open_world()
+  drag(tab, Glass.first_pot.home, under_blue)
+  wait(1s)
+  for missing_for in [0s, 3s] {
+    for sees_loss in [true, false] {
+      for sees_return in [true, false] {
+        before = borrowed(tab)
+        set_shown(tab, sees_loss)
+        tab.lose_gpu(missing_for: missing_for)
+        wait(1s)
+        set_shown(tab, sees_return)
+        wait(missing_for + 1100ms)
+        tab.show()
+        wait(200ms)
+        expect borrowed(tab) > before
+      }
+    }
+  }
+}
