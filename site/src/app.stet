@@ -10,15 +10,17 @@ import ./visit { Summary, Visit }
 
 var screen: HTMLCanvasElement? = none
 var has_gpu: Bool? = none
+var picture: Picture? = none
 var summary = Summary {}
 
-// A browser may take its GPU away, as after a long sleep, and then have none for a while.
+// A browser may take its GPU away, as after a long sleep, and then have none for a while. The
+// picture is dropped here, since a hidden tab may get no frame until the GPU is back.
 task find_gpu {
   loop {
     @has_gpu = await gpu.start()
     if @has_gpu == true {
       await gpu.lost()
-      @has_gpu = none
+      (@has_gpu, @picture) = (none, none)
     }
 
     await sleep(2s)
@@ -31,12 +33,11 @@ task play {
 
   // Filling the world with light takes a moment, so the page is allowed to load first.
   var last_frame = await Window.next_frame(), steps_due = 0.25
-  var visit = Visit(), picture: Picture? = none
+  var visit = Visit()
   loop {
     now = await Window.next_frame()
     seconds = (now - replace(edit last_frame, now)) / 1000.0
     if @has_gpu != true {
-      picture = none
       _ = input.take_requests()
       continue
     }
@@ -53,8 +54,8 @@ task play {
     }
 
     @summary = visit.summary()
-    if picture?.seed != visit.world.garden.seed { picture = Picture(visit.world.garden) }
-    if picture is some(ready) { ready.draw(canvas, visit.world, view, visit.chosen()) }
+    if @picture?.seed != visit.world.garden.seed { @picture = Picture(visit.world.garden) }
+    if @picture is some(ready) { ready.draw(canvas, visit.world, view, visit.chosen()) }
   }
 }
 
