@@ -213,3 +213,18 @@ test "the world goes on after a lost GPU, whichever parts of that the tab was sh
     }
   }
 }
+
+test "a pot that's let go while the GPU is away doesn't follow the pointer" {
+  set_time_limit(1200s)
+  tab = open_world()
+  point_at(tab, Glass.first_pot.home)
+  tab.pointer_down()
+  wait(100ms)
+  tab.lose_gpu(missing_for: 1s)
+  tab.pointer_up()
+  wait(2500ms)
+
+  point_at(tab, under_blue)
+  wait(1s)
+  expect borrowed(tab) == 0
+}
