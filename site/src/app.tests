@@ -228,3 +228,42 @@ test "a pot that's let go while the GPU is away doesn't follow the pointer" {
   wait(1s)
   expect borrowed(tab) == 0
 }
+
+type Interruption = lost_gpu | hidden_tab | help | new_seed
+
+fn lift_during(tab: BrowserTab, interruption: Interruption) {
+  match interruption {
+    :lost_gpu => tab.lose_gpu(missing_for: 0s)
+    :hidden_tab => tab.hide()
+    :help => tab.press_in("Help", "enter")
+    :new_seed => tab.press_in("New seed", "enter")
+  }
+
+  wait(100ms)
+  tab.pointer_up()
+  match interruption {
+    :lost_gpu => wait(2100ms)
+    :hidden_tab => tab.show()
+    :help => tab.press("escape")
+    :new_seed => {}
+  }
+}
+
+test "whatever interrupts a drag, nothing is held once the pointer is up" {
+  set_time_limit(1200s)
+  tab = open_world()
+  (throat, bare_wall, holding) = (Glass.funnel.home, vec2(25, 30), css("canvas.can-grab"))
+  for interruption in Interruption.all {
+    point_at(tab, throat)
+    tab.pointer_down()
+    point_at(tab, throat + vec2(3, 0))
+    point_at(tab, throat)
+    wait(100ms)
+    expect tab.count(holding) == 1
+
+    lift_during(tab, interruption)
+    point_at(tab, bare_wall)
+    wait(100ms)
+    expect tab.count(holding) == 0
+  }
+}
