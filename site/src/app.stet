@@ -38,7 +38,9 @@ task play {
     now = await Window.next_frame()
     seconds = (now - replace(edit last_frame, now)) / 1000.0
     if @has_gpu != true {
+      // Nobody can see what they're doing. The release may be among what's dropped, so let go.
       _ = input.take_requests()
+      visit.grant(:gesture(:cancel))
       continue
     }
 

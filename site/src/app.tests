@@ -240,12 +240,12 @@ fn lift_during(tab: BrowserTab, interruption: Interruption) {
   }
 
   wait(100ms)
+  tab.show()
   tab.pointer_up()
   match interruption {
     :lost_gpu => wait(2100ms)
-    :hidden_tab => tab.show()
     :help => tab.press("escape")
-    :new_seed => {}
+    :hidden_tab | :new_seed => {}
   }
 }
 
