@@ -59,6 +59,14 @@ test "one pot can take just the blues and another the greens, and the garden goe
   expect arriving == [:red, :scarlet, :orange, :amber]
 }
 
+test "a pot under the blue fills even if it stands down in the funnel" {
+  set_time_limit(120s)
+  var world = World.new(1)
+  place_pot(edit world, 0, set.under_blue + vec2(0, 7))
+  run_for(edit world, 2)
+  expect hues_in(world, 0) == [:cyan, :azure, :blue, :violet]
+}
+
 test "pouring a pot back gives the garden just what it would have had all along" {
   set_time_limit(120s)
   var borrowed = World.new(1), untouched = World.new(1)
