@@ -179,3 +179,54 @@ test "light brightens the beds and stains the soil on the side where it lands" {
   expect bluest_place(world.beds.shining).is_near(x, beds.bed_width / 2)
   expect bluest_place(world.runoff.layers[..beds.bed_count]).is_near(x, beds.bed_width / 2)
 }
+
+// Something that overlaps a pot.
+type Clutter = nothing | funnel | prism | leaves | finger
+
+// A place beside the sun's stream, anywhere from the sun down to the height of the trees.
+fn beside_stream(along: u8, aside: i8) -> Vec2 {
+  var grain = motion.from_sun(4)
+  for _ in 0..Int(along) * 7 / 4 { grain.flow(grain.airtime) }
+  grain.at + vec2(F32(aside) / 32, 4)
+}
+
+// Follows a grain from the sun, and expects the pot to catch it if it comes down through the mouth.
+fn expect_no_leak(glassware: [Piece], crowns: [Crown], wake: Wake, hue: Hue, ray: Int) {
+  well = pot.well_of(glassware[first_pot], [paint.empty]) else panic("that's a pot")
+  var grain = motion.from_sun(ray), has_fallen_in = false
+  while grain.at.y < stage.ground_y and grain.airtime < 70 {
+    before = grain.at - well.pot.at
+    fall(hue, edit grain, wake, glassware, crowns, grain.airtime)
+    if well.has_caught(grain) { return }
+
+    now = grain.at - well.pot.at
+    is_in_mouth = before.y < pot.lip.y + 1 <= now.y and now.x.abs() < pot.lip.x - 1
+    if is_in_mouth and grain.phase != :sliding { has_fallen_in = true }
+  }
+
+  expect not has_fallen_in
+}
+
+test "a pot keeps all that falls into it, wherever it stands and whatever overlaps it" (
+  along: u8,
+  aside: i8,
+  offset: (i8, i8),
+  turn: u8,
+) {
+  at = beside_stream(along, aside)
+  near = at + vec2(F32(offset.0), F32(offset.1)) / 12
+  var glassware = set.at_home().map(glass => Piece(glass.kind, vec2(70, 0)))
+  var crowns = List<Crown>(), wake = Wake()
+  glassware[first_pot] = Piece(:pot(0), at)
+  match each(Clutter.all) {
+    :nothing => {}
+    :funnel => glassware[Int(set.Glass.funnel)] = Piece(:funnel, near)
+    :prism => glassware[0] = Piece(:prism, near, angle: F32(turn))
+    :leaves => crowns.push(Crown { ..tree, center: near + vec2(0, tree.radii.y) })
+    :finger => for k in 0..12 {
+      wake.step(near + shading.direction(F32(turn)) * F32(k) * 0.3)
+    }
+  }
+
+  for hue in Hue.all { expect_no_leak(glassware, crowns, wake, hue, Int(hue)) }
+}
