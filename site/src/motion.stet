@@ -4,8 +4,8 @@ import shading { Vec2, fract, saturate, sin, vec2 }
 import ./stage { step_seconds }
 
 // What last happened to a grain: it left the sun, met a prism, landed on the funnel's dish, ran out
-// of the funnel or a pot, or fell into a tree.
-pub type Phase = sunlit | combed | sliding | poured | trickling
+// of the funnel or a pot, or fell into a pot or a tree.
+pub type Phase = sunlit | combed | sliding | poured | potted | trickling
 
 // `lane` is the grain's place across its stream, from -1 to 1, and `age` is the seconds that it has
 // spent in this phase, out of `airtime` in all. `inside_prisms` has a bit for each prism that it's

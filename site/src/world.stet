@@ -146,6 +146,15 @@ fn World.lures(self) -> List<Lure> {
 // Moves one grain through one step.
 fn fall(hue: Hue, edit grain: Motion, wake: Wake, glassware: [Piece], crowns: [Crown], time: F32) {
   grain.flow(time)
+
+  // A pot shelters what's in it from anything that overlaps the pot, or the light would be led out.
+  for glass in glassware {
+    if glass.kind is :pot(_) and pot.surrounds(glass, grain) {
+      pot.draw_to_bottom(glass, edit grain)
+      return
+    }
+  }
+
   wake.act_on(edit grain)
   meet_glassware(glassware, hue, edit grain, time)
   for crown in crowns { crown.act_on(edit grain) }

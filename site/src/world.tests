@@ -62,7 +62,7 @@ test "one pot can take just the blues and another the greens, and the garden goe
 test "a pot under the blue fills even if it stands down in the funnel" {
   set_time_limit(120s)
   var world = World.new(1)
-  place_pot(edit world, 0, set.under_blue + vec2(0, 7))
+  place_pot(edit world, 0, set.under_blue + vec2(1.5, 7))
   run_for(edit world, 2)
   expect hues_in(world, 0) == [:cyan, :azure, :blue, :violet]
 }

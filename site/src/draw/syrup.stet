@@ -53,6 +53,7 @@ fn smear_size(motion: Motion) -> Vec2 {
     :combed => vec2(2.6, 0.7).mix(vec2(1.25, 1.15), saturate(motion.age / 2.5))
     :sliding => vec2(2, 0.9)
     :poured => vec2(2, 1).mix(vec2(3.6, 1.2), saturate(motion.age * 3))
+    :potted => vec2(1.5, 1.15)
     :trickling => vec2(0.7, 0.28)
   }
 }

@@ -26,14 +26,25 @@ pub fn surface_y(grains: Int) -> F32 {
   radius - 0.5 - fullness * 9
 }
 
-// Light runs in at the mouth, and slides around the outside of the belly.
+// Whether a grain is in the pot's mouth or its belly.
+pub fn surrounds(pot: Piece, grain: Motion) -> Bool {
+  if not can_touch(pot, grain) { return false }
+
+  local = grain.at - pot.at
+  (lip.y < local.y < neck_y and local.x.abs() < lip.x) or local.length() <= radius - 0.5
+}
+
+pub fn draw_to_bottom(pot: Piece, edit grain: Motion) {
+  grain.enter(:potted)
+  grain.heading = (pot.at + vec2(0, radius * 0.6) - grain.at).normalize_or_zero()
+}
+
+// Light slides around the outside of the belly.
 pub fn act_on(pot: Piece, edit grain: Motion) {
   if not can_touch(pot, grain) { return }
 
   local = grain.at - pot.at
-  if lip.y < local.y < neck_y and local.x.abs() < lip.x {
-    grain.heading = (vec2(0, radius * 0.6) - local).normalize_or_zero()
-  } else if local.y >= neck_y and radius - 0.5 < local.length() < radius + 0.7 {
+  if local.y >= neck_y and radius - 0.5 < local.length() < radius + 0.7 {
     grain.at.x += (syrup_speed * step_seconds).copysign(local.x)
     grain.heading = vec2(0, 1)
   }
