@@ -75,3 +75,14 @@ test "pouring it all back empties all three pots, and night turns to noon" {
   stay(edit visit, 25)
   expect visit.world.light.pots.all(held => held == paint.empty) and visit.summary().hour == :noon
 }
+
+test "pouring it all back includes the light that was thrown up over the pots" {
+  set_time_limit(300s)
+  var visit = Visit()
+  carry(edit visit, :second_prism, vec2(-40, 7))
+  stay(edit visit, 4)
+
+  visit.grant(:dance(:pouring_back))
+  stay(edit visit, 14)
+  expect visit.summary().borrowed == 0
+}
