@@ -2,6 +2,8 @@
 import shading { Vec2, vec2 }
 import ./glass/piece { Piece }
 import ./glass/set { Glass, under_blue, under_green, under_red }
+import ./ledger { Paint }
+import ./paint
 import ./stage { steps_per_second }
 
 type Move = send(Glass, Vec2) | turn(Glass, F32) | tip(Glass) | tidy | tip_all
@@ -30,7 +32,8 @@ const daydream_cues: List<(Int, Move)> = [
   (146, :turn(:first_prism, 0)),
 ]
 
-const pouring_back_cues: List<(Int, Move)> = [(0, :tidy), (3, :tip_all)]
+// How long the glass takes to drift home.
+const tidying_seconds = 3
 
 pub type Dance = still | daydream | pouring_back
 
@@ -38,15 +41,25 @@ pub type Routine { pub readonly dance: Dance, steps: Int = 0 }
 
 pub fn Routine.new(dance: Dance) -> Routine { Routine { dance } }
 
-pub fn Routine.step(edit self, edit glassware: [Piece]) {
+pub fn Routine.step(edit self, edit glassware: [Piece], pots: [Paint]) {
   match @dance {
     :still => {}
     :daydream =>
       perform(daydream_cues, @steps % (daydream_seconds * steps_per_second), edit glassware)
-    :pouring_back => perform(pouring_back_cues, @steps, edit glassware)
+    :pouring_back => pour_back(@steps, edit glassware, pots)
   }
 
   @steps += 1
+}
+
+// Light that was thrown high can fall into a pot after it has emptied, so it may have to tip again.
+fn pour_back(step: Int, edit glassware: [Piece], pots: [Paint]) {
+  if step == 0 { tidy(edit glassware) }
+  if step < tidying_seconds * steps_per_second { return }
+
+  for edit glass in glassware {
+    if glass.kind is :pot(id) and pots[id] != paint.empty { glass.tip() }
+  }
 }
 
 // A cue is a move, and the second at which it's made.

@@ -1,5 +1,4 @@
 import ./hour { Hour }
-import ./paint
 import ./tint
 import ./world { World }
 
@@ -8,7 +7,7 @@ test "the daydream passes through a whole day, blazes both trees, and gives ever
   var dreamer = World.new(1), dream = Routine(:daydream)
   var hours = Set<Hour>(), blazed = Set<Int>()
   for _ in 0..daydream_seconds * steps_per_second {
-    dream.step(edit dreamer.glassware)
+    dream.step(edit dreamer.glassware, dreamer.light.pots)
     dreamer.step()
     _ = hours.add(Hour.of(dreamer.beds.daylight()))
     for id, crown in dreamer.garden.crowns {

@@ -57,7 +57,7 @@ fn Visit.handle_selected(edit self, change: fn(edit Piece)) {
 }
 
 pub fn Visit.step(edit self, view: Camera2d) {
-  @routine.step(edit @world.glassware)
+  @routine.step(edit @world.glassware, @world.light.pots)
   for edit glass in @world.glassware { glass.keep_within(view) }
   @world.finger = @hand.stirring_at()
   @world.step()
