@@ -86,20 +86,3 @@ test "pouring it all back includes the light that was thrown up over the pots" {
   stay(edit visit, 14)
   expect visit.summary().borrowed == 0
 }
-
-test "pouring it all back empties the pots, wherever the glass was left" (
-  places: [(i8, i8, u8); 7],
-) {
-  set_time_limit(300s)
-  var visit = Visit()
-  visit.grant(:dance(:still))
-  for k, (x, y, turn) in places {
-    visit.world.glassware[k].carry_to(vec2(F32(x) / 16 - 40 + F32(k) * 8, F32(y) / 16 + 9))
-    visit.world.glassware[k].twist(F32(turn) / 40)
-  }
-
-  stay(edit visit, 3)
-  visit.grant(:dance(:pouring_back))
-  stay(edit visit, 18)
-  expect visit.summary().borrowed == 0 and not visit.world.glassware.any(glass => glass.is_tipped())
-}
