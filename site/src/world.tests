@@ -230,3 +230,28 @@ test "a pot keeps all that falls into it, wherever it stands and whatever overla
 
   for hue in Hue.all { expect_no_leak(glassware, crowns, wake, hue, Int(hue)) }
 }
+
+test "a tipped pot pours even while prisms keep the whole stream circling" {
+  set_time_limit(600s)
+  var world = World {
+    light: Ledger.new(),
+    garden: Garden(1),
+    glassware: [
+      Piece(:prism, vec2(-32.9, 43), angle: -0.16),
+      Piece(:prism, vec2(-15, 39.5), angle: 0.32),
+      Piece(:prism, vec2(-16.4, 38.6), angle: 2.22),
+      Piece(:funnel, vec2(-24, 41.1)),
+      Piece(:pot(0), stage.sun),
+    ],
+  }
+
+  run_for(edit world, 1)
+  place_pot(edit world, 0, vec2(30, 30))
+  run_for(edit world, 44)
+  before = paint.size(world.light.pots[0])
+  expect before > 100 and world.light.falling.size > 30_000
+
+  world.glassware[first_pot].tip()
+  run_for(edit world, 2)
+  expect paint.size(world.light.pots[0]) < before - 100
+}
