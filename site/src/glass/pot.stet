@@ -75,6 +75,11 @@ pub fn pour(edit pot: Piece, id: PotId, edit light: Ledger<Motion>, time: F32) {
     identical(light, old light)
   }
 
+  // Paint is never stuck in a pot that's on its side.
+  claim if old pot.angle.abs() >= 1.5 and paint.size((old light).pots[id]) > 0 {
+    paint.size(light.pots[id]) < paint.size((old light).pots[id])
+  }
+
   if pot.angle.abs() < spilling_angle or light.falling.size >= most_falling { return }
 
   if light.pots[id] == paint.empty { pot.goal_angle = 0 }
