@@ -14,7 +14,8 @@ const neck_y: F32 = -2.4
 pub const pouring_angle: F32 = 1.9
 const spilling_angle: F32 = 1.2
 
-// Pouring waits while this many grains are in the air, which bounds the work of a step.
+// Pouring slows to a drip while this many grains are in the air, which limits the work of a step.
+// It can't just wait, since prisms can keep more than this circling for as long as the sun shines.
 const most_falling = 30_000
 
 // A pot that's whisked through the rainbow picks nothing up, so its paint stays pure on the way.
@@ -71,8 +72,9 @@ fn can_touch(pot: Piece, grain: Motion) -> Bool {
 pub fn pour(edit pot: Piece, id: PotId, edit light: Ledger<Motion>, time: F32) {
   claim every other in 0..pot_count { other == id or light.pots[other] == (old light).pots[other] }
   claim light.rays == old light.rays and light.garden == old light.garden
-  claim if old pot.angle.abs() < spilling_angle or old light.falling.size >= most_falling {
-    identical(light, old light)
+  claim if old pot.angle.abs() < spilling_angle { identical(light, old light) }
+  claim if old light.falling.size >= most_falling {
+    light.falling.size <= old light.falling.size + 1
   }
 
   // Paint is never stuck in a pot that's on its side.
@@ -80,14 +82,20 @@ pub fn pour(edit pot: Piece, id: PotId, edit light: Ledger<Motion>, time: F32) {
     paint.size(light.pots[id]) < paint.size((old light).pots[id])
   }
 
-  if pot.angle.abs() < spilling_angle or light.falling.size >= most_falling { return }
+  if pot.angle.abs() < spilling_angle { return }
 
-  if light.pots[id] == paint.empty { pot.goal_angle = 0 }
-  for _ in 0..min(3 + paint.size(light.pots[id]) / 200, 16) {
+  held = paint.size(light.pots[id])
+  if held == 0 { pot.goal_angle = 0 }
+  flow = if light.falling.size >= most_falling { 1 } else { min(3 + held / 200, 16) }
+  for poured in 0..min(flow, held) {
+    invariant paint.size(light.pots[id]) == held - poured
+    invariant light.falling.size == old light.falling.size + poured
+
     left = paint.size(light.pots[id])
     share = fract(F32(left % 985) * 0.414214)
-    number = (share * F32(left)).to_int_clamped(0, max(left - 1, 0))
-    hue = paint.hue_of_grain(light.pots[id], number) else return
+    number = (share * F32(left)).to_int_clamped(0, left - 1)
+    prove 0 <= number < light.pots[id].sum()  // So no claim rests on the panic.
+    hue = paint.hue_of_grain(light.pots[id], number) else panic("it has that many grains")
     light.pour(id, hue, over_lip(pot, motion.lane_for(left), time))
   }
 }

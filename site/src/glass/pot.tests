@@ -1,11 +1,11 @@
 import ../spectrum { Hue, hue_count }
 
-test "a tipped pot waits while the air is crowded, and loses nothing" {
+test "a tipped pot only drips while the air is crowded" {
   var light = Ledger.new<Motion>(), tipped = Piece(:pot(0), vec2(0, 30), angle: pouring_angle)
   while light.falling.size <= most_falling { light.shine(motion.from_sun(0)) }
-  light.collect(0, 0)
+  for _ in 0..4 { light.collect(0, 0) }
   pour(edit tipped, 0, edit light, 0)
-  expect paint.size(light.pots[0]) == 1 and tipped.is_tipped()
+  expect paint.size(light.pots[0]) == 3 and tipped.is_tipped()
 
   while light.falling.size >= most_falling { light.land(0) }
   pour(edit tipped, 0, edit light, 0)
