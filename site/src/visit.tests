@@ -86,3 +86,14 @@ test "pouring it all back includes the light that was thrown up over the pots" {
   stay(edit visit, 14)
   expect visit.summary().borrowed == 0
 }
+
+test "the caption holds still while one pot takes the greens" {
+  set_time_limit(300s)
+  var visit = Visit()
+  carry(edit visit, :first_pot, set.under_green)
+  stay(edit visit, 12)
+  for _ in 0..5 * stage.steps_per_second {
+    visit.step(stage.view(1.5))
+    expect visit.summary().hour == :violet
+  }
+}
