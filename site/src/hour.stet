@@ -2,29 +2,32 @@
 import shading { Rgb }
 import ./tint
 
-pub table Hour | caption: Str {
-  noon         | "Noon. The garden has every colour."
-  gold         | "A golden afternoon. The cornflowers are going black."
-  sunset       | "A furnace-red sunset."
-  violet       | "A violet dusk. The leaves miss their green."
-  sea          | "Undersea light. The poppies are going black."
-  green        | "A green twilight."
-  blue         | "The blue hour."
-  night        | "Night. The whole afternoon is somewhere else."
+// `lit` says whether there's enough red, green and blue.
+pub table Hour | lit: (Bool, Bool, Bool) | caption: Str {
+  noon         | (true, true, true)      | "Noon. The garden has every colour."
+  gold         | (true, true, false)     | "A golden afternoon. The cornflowers are going black."
+  sunset       | (true, false, false)    | "A furnace-red sunset."
+  violet       | (true, false, true)     | "A violet dusk. The leaves miss their green."
+  sea          | (false, true, true)     | "Undersea light. The poppies are going black."
+  green        | (false, true, false)    | "A green twilight."
+  blue         | (false, false, true)    | "The blue hour."
+  night        | (false, false, false)   | "Night. The whole afternoon is somewhere else."
 }
 
-pub fn Hour.of(daylight: Rgb) -> Hour {
-  enough = max(min(tint.peak(daylight), 1) * 0.45, 0.1)
-  lit_by(daylight.r > enough, daylight.g > enough, daylight.b > enough)
+// The hour that follows this one. Daylight ripples as the drops land, so it takes more of a colour
+// to bring it back than to keep it.
+pub fn Hour.next(self, daylight: Rgb) -> Hour {
+  enough = max(min(tint.peak(daylight), 1) * 0.5, 0.1)
+  (red, green, blue) = @lit
+  lit = (
+    is_lit(daylight.r / enough, red),
+    is_lit(daylight.g / enough, green),
+    is_lit(daylight.b / enough, blue),
+  )
+
+  Hour.all.first_where(hour => hour.lit == lit) else panic("every mixture has its hour")
 }
 
-table lit_by(red: Bool, green: Bool, blue: Bool) -> Hour {
-  true  | true  | true  => :noon
-  true  | true  | false => :gold
-  true  | false | false => :sunset
-  true  | false | true  => :violet
-  false | true  | true  => :sea
-  false | true  | false => :green
-  false | false | true  => :blue
-  false | false | false => :night
+fn is_lit(level: F32, was_lit: Bool) -> Bool {
+  level > (if was_lit { 1 } else { 1.3 })
 }

@@ -26,6 +26,7 @@ pub type Visit {
   hand: Hand = Hand(),
   routine: Routine = Routine(:daydream),
   selected: Size? = none,
+  hour: Hour = :noon,
 }
 
 pub fn Visit.new() -> Visit { Visit { world: World(first_seed) } }
@@ -61,6 +62,7 @@ pub fn Visit.step(edit self, view: Camera2d) {
   for edit glass in @world.glassware { glass.keep_within(view) }
   @world.finger = @hand.stirring_at()
   @world.step()
+  @hour = @hour.next(@world.beds.daylight())
 }
 
 pub fn Visit.chosen(self) -> Size? {
@@ -69,7 +71,7 @@ pub fn Visit.chosen(self) -> Size? {
 
 pub fn Visit.summary(self) -> Summary {
   Summary {
-    hour: Hour.of(@world.beds.daylight()),
+    hour: @hour,
     borrowed: @world.light.pots.sum(paint.size),
     seed: @world.garden.seed,
     is_daydream: @routine.dance == :daydream,
