@@ -1,5 +1,6 @@
 import shading { vec2 }
 import ./glass/set { Glass }
+import ./spectrum { Hue }
 import ./stage
 import ./tint
 
@@ -96,4 +97,15 @@ test "the caption holds still while one pot takes the greens" {
     visit.step(stage.view(1.5))
     expect visit.summary().hour == :violet
   }
+}
+
+test "the garden isn't said to have every colour while a pot takes all its yellow" {
+  set_time_limit(300s)
+  var visit = Visit()
+  carry(edit visit, :first_pot, vec2(-2, 55))
+  stay(edit visit, 8)
+  yellow = visit.world.light.garden[Int(Hue.yellow)]
+  stay(edit visit, 4)
+  expect visit.world.light.garden[Int(Hue.yellow)] == yellow
+  expect not visit.summary().hour.caption.contains("every colour")
 }
