@@ -70,6 +70,11 @@ pub fn Visit.chosen(self) -> Size? {
 }
 
 pub fn Visit.summary(self) -> Summary {
+  // The page never says that the garden has every colour while one of them is in a pot.
+  claim if result.hour == :noon {
+    every held in @world.light.pots { held == paint.empty }
+  }
+
   Summary {
     hour: @hour,
     borrowed: @world.light.pots.sum(paint.size),
