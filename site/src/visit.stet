@@ -75,9 +75,10 @@ pub fn Visit.summary(self) -> Summary {
     every held in @world.light.pots { held == paint.empty }
   }
 
+  borrowed = @world.light.pots.sum(paint.size)
   Summary {
-    hour: @hour,
-    borrowed: @world.light.pots.sum(paint.size),
+    hour: if @hour == :noon and borrowed > 0 { :thin_noon } else { @hour },
+    borrowed,
     seed: @world.garden.seed,
     is_daydream: @routine.dance == :daydream,
     can_grab: @chosen() is not none,
