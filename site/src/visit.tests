@@ -109,3 +109,15 @@ test "the garden isn't said to have every colour while a pot takes all its yello
   expect visit.world.light.garden[Int(Hue.yellow)] == yellow
   expect not visit.summary().hour.caption.contains("every colour")
 }
+
+test "scrolling over the funnel doesn't call off the pouring back" {
+  set_time_limit(300s)
+  var visit = Visit()
+  carry(edit visit, :first_pot, set.under_blue)
+  stay(edit visit, 1)
+
+  visit.grant(:dance(:pouring_back))
+  for gesture in [Gesture.move(Glass.funnel.home), :twist(0.2)] { visit.grant(:gesture(gesture)) }
+  stay(edit visit, 6)
+  expect visit.summary().borrowed == 0
+}
