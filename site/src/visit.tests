@@ -121,3 +121,19 @@ test "scrolling over the funnel doesn't call off the pouring back" {
   stay(edit visit, 6)
   expect visit.summary().borrowed == 0
 }
+
+test "a gesture ends a dance just when it picks up a piece or changes one" {
+  set_time_limit(120s)
+  var visit = Visit()
+  for glass in Glass.all {
+    at = glass.home
+    for gesture in [Gesture.move(at + 1), :twist(0), :twist(0.2), :release, :press(at), :cancel] {
+      visit.grant(:gesture(:move(at)))
+      visit.grant(:dance(:daydream))
+      before = copy visit.world.glassware
+      visit.grant(:gesture(gesture))
+      is_handled = gesture is :press(_) or visit.world.glassware != before
+      expect visit.summary().is_daydream == not is_handled
+    }
+  }
+}
