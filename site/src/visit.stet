@@ -38,10 +38,12 @@ pub fn Visit.grant(edit self, request: Request) {
   match request {
     :gesture(gesture) => {
       @selected = none
+      before = copy @world.glassware
       @hand.follow(gesture, edit @world.glassware)
 
       // Handling the glass wakes it from its daydream, but stirring doesn't.
-      if gesture is :press(_) | :twist(_) and @chosen() is not none { @routine = Routine(:still) }
+      is_picked_up = gesture is :press(_) and @chosen() is not none
+      if is_picked_up or @world.glassware != before { @routine = Routine(:still) }
     }
     :dance(dance) => @routine = Routine(dance)
     :next_seed => @world.replant(@world.garden.seed + 1)
