@@ -267,3 +267,19 @@ test "whatever interrupts a drag, nothing is held once the pointer is up" {
     expect tab.count(holding) == 0
   }
 }
+
+test "the light can be stirred with the keyboard alone" {
+  set_time_limit(1200s)
+  tab = open_world()
+
+  // The last pot goes beside the stream, where it catches nothing until the light is stirred.
+  for _ in Glass.all { tab.press("n") }
+  for _ in 0..2 { tab.press("left") }
+  for _ in 0..4 { tab.press("down") }
+  wait(1s)
+  expect borrowed(tab) == 0
+
+  tab.press("s")
+  wait(3s)
+  expect borrowed(tab) > 0
+}
