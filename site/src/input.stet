@@ -5,7 +5,7 @@ import ./hand { Gesture }
 import ./stage
 import ./visit { Request }
 
-pub live keys = [
+pub const keys: List<Command<Request>> = [
   Command { id: Request.select_next, label: "Choose the next piece of glass", keys: "n" },
   Command { id: Request.work, label: "Tip or turn it", keys: "t" },
   Command { id: Request.nudge(vec2(-2, 0)), label: "Move it left", keys: "left" },
@@ -24,7 +24,7 @@ pub fn ask(request: Request) { @requests.push(request) }
 pub fn take_requests() -> List<Request> { replace(edit @requests, []) }
 
 pub fn press_key(event: KeyEvent) {
-  if @listener.press(event, @keys) is some(request) { ask(request) }
+  if @listener.press(event, keys) is some(request) { ask(request) }
 }
 
 pub fn press(event: PointerEvent) {
