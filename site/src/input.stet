@@ -12,6 +12,9 @@ pub const keys: List<Command<Request>> = [
   Command { id: Request.nudge(vec2(2, 0)), label: "Move it right", keys: "right" },
   Command { id: Request.nudge(vec2(0, -2)), label: "Move it up", keys: "up" },
   Command { id: Request.nudge(vec2(0, 2)), label: "Move it down", keys: "down" },
+  Command { id: Request.twist(-0.05), label: "Turn a prism a little left", keys: "shift+left" },
+  Command { id: Request.twist(0.05), label: "Turn it a little right", keys: "shift+right" },
+  Command { id: Request.stir, label: "Stir the light around the chosen piece", keys: "s" },
 ]
 
 var listener = shortcuts.Listener()

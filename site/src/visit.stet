@@ -1,5 +1,6 @@
 // One person's visit: the world, and whoever is moving its glassware.
-import shading { Camera2d, Vec2 }
+import math { tau }
+import shading { Camera2d, Vec2, direction }
 import ./glass/piece { Piece }
 import ./hand { Gesture, Hand }
 import ./hour { Hour }
@@ -7,7 +8,15 @@ import ./paint
 import ./routine { Dance, Routine }
 import ./world { World }
 
-pub type Request = gesture(Gesture) | dance(Dance) | next_seed | select_next | nudge(Vec2) | work
+pub type Request =
+  | gesture(Gesture)
+  | dance(Dance)
+  | next_seed
+  | select_next
+  | nudge(Vec2)
+  | work
+  | twist(F32)
+  | stir
 
 // What the page says in words.
 pub data Summary {
@@ -20,12 +29,17 @@ pub data Summary {
 
 const first_seed = 1
 
+// A stir by the keyboard draws a finger once around a piece.
+const stirring_steps = 90
+const stirring_radius: F32 = 11
+
 // `selected` is the piece that the keyboard moves.
 pub type Visit {
   pub readonly world: World,
   hand: Hand = Hand(),
   routine: Routine = Routine(:daydream),
   selected: Size? = none,
+  stirring_steps_left: Size = 0,
   hour: Hour = :noon,
 }
 
@@ -50,21 +64,33 @@ pub fn Visit.grant(edit self, request: Request) {
     :select_next => @selected = (@selected.map(index => index + 1) else 0) % @world.glassware.size
     :nudge(offset) => @handle_selected((edit glass) => glass.carry_to(glass.goal + offset))
     :work => @handle_selected((edit glass) => glass.work())
+    :twist(angle) => @handle_selected((edit glass) => glass.twist(angle))
+    :stir => if @stirring_steps_left == 0 { @stirring_steps_left = stirring_steps }
   }
 }
 
 fn Visit.handle_selected(edit self, change: fn(edit Piece)) {
   index = @selected else return
+  before = copy @world.glassware[index]
   change(edit @world.glassware[index])
-  @routine = Routine(:still)
+  if @world.glassware[index] != before { @routine = Routine(:still) }
 }
 
 pub fn Visit.step(edit self, view: Camera2d) {
   @routine.step(edit @world.glassware, @world.light.pots)
   for edit glass in @world.glassware { glass.keep_within(view) }
-  @world.finger = @hand.stirring_at()
+  @world.finger = @finger()
+  @stirring_steps_left = max(@stirring_steps_left - 1, 0)
   @world.step()
   @hour = @hour.next(@world.beds.daylight())
+}
+
+// Where the light is being stirred. Until a piece is chosen, the keyboard goes around the first.
+fn Visit.finger(self) -> Vec2? {
+  if @stirring_steps_left == 0 { return @hand.stirring_at() }
+
+  angle = F32(@stirring_steps_left) / F32(stirring_steps) * -tau
+  @world.glassware[@selected else 0].at + direction(angle) * stirring_radius
 }
 
 pub fn Visit.chosen(self) -> Size? {

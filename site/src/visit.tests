@@ -137,3 +137,19 @@ test "a gesture ends a dance just when it picks up a piece or changes one" {
     }
   }
 }
+
+test "a stir by the keyboard goes once around its piece, and leaves the daydream alone" {
+  set_time_limit(120s)
+  var visit = Visit(), sides = Set<(Bool, Bool)>()
+  for _ in 0..=Int(Glass.funnel) { visit.grant(:select_next) }
+
+  // The funnel can't be tipped or turned.
+  for request in [Request.work, :twist(0.05), :stir] { visit.grant(request) }
+  for _ in 0..2 * stage.steps_per_second {
+    visit.step(stage.view(1.5))
+    at = visit.world.finger else continue
+    _ = sides.add((at.x > Glass.funnel.home.x, at.y > Glass.funnel.home.y))
+  }
+
+  expect sides.size == 4 and visit.world.finger is none and visit.summary().is_daydream
+}
