@@ -77,6 +77,9 @@ fn Visit.handle_selected(edit self, change: fn(edit Piece)) {
 }
 
 pub fn Visit.step(edit self, view: Camera2d) {
+  // The ledger is never started afresh, as when a daydream comes round again.
+  claim @world.light.rays == old @world.light.rays + 1
+
   @routine.step(edit @world.glassware, @world.light.pots)
   for edit glass in @world.glassware { glass.keep_within(view) }
   @world.finger = @finger()

@@ -89,6 +89,11 @@ pub proof fn violet_always_turns_more(one: Piece, violet: Motion, other: Piece, 
   claim turn_of(one, :violet, violet).abs() > turn_of(other, :red, red).abs()
 }
 
+// No turn reaches a right angle, so a larger one can never look like a smaller one.
+pub proof fn turns_less_than_a_right_angle(prism: Piece, hue: Hue, grain: Motion) {
+  claim turn_of(prism, hue, grain).abs() * 100 < 157 * spectrum.bends_per_radian
+}
+
 // Each hue's speed pulses to its own beat. The quick grains catch the slow ones, and make drops.
 fn dripping_speed(hue: Hue, time: F32) -> F32 {
   syrup_speed * (1 + sin(time * 9 + F32(Int(hue)) * 2.4) * 0.05)
