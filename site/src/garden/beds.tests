@@ -13,6 +13,23 @@ test "beds shine with no red, green or blue that didn't land" (hue: Hue, x: i16)
   }
 }
 
+test "daylight is just the light that's landing, however little of a colour that has" (
+  counts: [u8; hue_count],
+) {
+  var hues = List<Hue>(), beds = Beds()
+  for hue in Hue.all { hues.grow_by(Int(counts[Int(hue)] % 4), hue) }
+  water(edit beds, 4, hues, 7)
+
+  daylight = beds.daylight() * F32(spectrum.ray_light)
+  for (level, landed) in [
+    (daylight.r, hues.sum(hue => F32(hue.r))),
+    (daylight.g, hues.sum(hue => F32(hue.g))),
+    (daylight.b, hues.sum(hue => F32(hue.b))),
+  ] {
+    expect landed * 0.98 <= level <= landed * 1.02
+  }
+}
+
 test "whole sunlight makes white daylight, which is brightest where it lands and soon fades" {
   var beds = Beds()
   water(edit beds, -30, Hue.all, 6)

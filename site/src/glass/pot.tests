@@ -41,6 +41,7 @@ fn unevenness_of_pouring(held: Paint) -> Int {
   while light.pots[1] != paint.empty {
     before = paint.size(light.pots[1])
     pour(edit tipped, 1, edit light, 0)
+    while not light.falling.is_empty() { light.land(0) }
     left = paint.size(light.pots[1])
     expect left < before
     for k, count in light.pots[1] {
@@ -53,6 +54,11 @@ fn unevenness_of_pouring(held: Paint) -> Int {
 
 test "white paint stays white for as long as it pours" {
   expect unevenness_of_pouring([600; hue_count]) <= 5
+}
+
+test "ten minutes' hoard pours each hue to within a thousandth of its share" {
+  set_time_limit(120s)
+  expect unevenness_of_pouring([36_000; hue_count]) <= 36
 }
 
 test "any paint pours in the proportions in which it's held" (counts: [u8; hue_count]) {
