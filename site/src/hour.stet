@@ -19,11 +19,14 @@ pub table Hour | lit: (Bool, Bool, Bool) | caption: Str {
 // The hour that follows this one. Daylight ripples as the drops land, so it takes more of a colour
 // to bring it back than to keep it.
 pub fn Hour.next(self, daylight: Rgb) -> Hour {
-  enough = max(min(tint.peak(daylight), 1) * 0.5, 0.1)
+  enough = max(min(tint.peak(daylight), 1) * 0.4, 0.1)
+
+  // Some of the green comes with cyan and azure, which count among the blues.
+  own_green = daylight.g - daylight.b * 0.1
   (red, green, blue) = @lit
   lit = (
     is_lit(daylight.r / enough, red),
-    is_lit(daylight.g / enough, green),
+    is_lit(own_green / enough, green),
     is_lit(daylight.b / enough, blue),
   )
 
@@ -31,5 +34,5 @@ pub fn Hour.next(self, daylight: Rgb) -> Hour {
 }
 
 fn is_lit(level: F32, was_lit: Bool) -> Bool {
-  level > (if was_lit { 1 } else { 1.3 })
+  level > (if was_lit { 1 } else { 1.35 })
 }

@@ -30,3 +30,8 @@ test "each third of the rainbow that's taken gives its own hour, whatever came b
   for k in 0..hue_count { arriving[k] = [reds, greens, blues][k / 4] }
   expect each(Hour.all).next(tint.of_paint(arriving) / F32(hue_count)) == hour
 }
+
+test "an afternoon that lacks its emerald as well as its blues is still gold" {
+  daylight = tint.of_paint([1, 1, 1, 1, 1, 1, 1, 0, 0, 0, 0, 0]) / F32(hue_count)
+  expect each(Hour.all).next(daylight) == :gold
+}
