@@ -163,6 +163,7 @@ test "paint outlasts a lost GPU, and the buttons and keys work" {
 
   tab.click("Help")
   expect tab.is_visible("Drag through the light to stir it.") and tab.is_visible("Tip or turn it")
+  expect tab.bounding_box(css("dialog h2")).y > 0  // It's too long for this window, and scrolls.
   tab.click("Back to the garden")
 
   // The keys slide the last pot along the wall into the stream.

@@ -5,7 +5,7 @@ import ./input
 
 pub view Help(on.close) {
   <dialog.Dialog aria-label="How to play" class="stack" on.close={on.close()}>
-    <h2>"Borrowing Blue from the Afternoon"</h2>
+    <h2 tabindex="-1" autofocus>"Borrowing Blue from the Afternoon"</h2>
     <p>"Every colour that you collect goes missing from the garden."</p>
     <ul>
       <li>"Drag a pot, a prism or the funnel anywhere."</li>
