@@ -21,7 +21,8 @@ import ./stage
 import ./tint
 
 // Prisms can throw light back up into the funnel, where it would circle and pile up for ever. So a
-// grain slips through all glass once it has been in the air for this many seconds.
+// grain slips through the glass once it has been in the air for this many seconds, unless a pot
+// takes it in.
 const longest_detour: F32 = 40
 
 // `finger` is where someone is stirring.
