@@ -57,7 +57,7 @@ Nothing is proved about the grains' paths or the shaders, and none of these rule
 
 Where the brief was silent:
 - Pots never overflow, and one that's being carried quickly or is tipped collects nothing. Pouring slows to a drip while 30,000 grains are in the air.
-- Nothing else acts on light that's inside a resting pot. Light that's already sliding down the funnel passes behind one.
+- Nothing else acts on light that's inside a resting pot. Light that's already sliding down the funnel passes behind one, except among a tree's leaves.
 - "Pour it all back" goes on tipping any pot that has paint, until you handle the glass or start the daydream.
 - A grain that has been in the air for 40 seconds slips through the prisms and the funnel unbent, so that they can't trap it. A pot can still catch it.
 - A prism that's pulled ahead of a grain bends it again if the grain catches up.
