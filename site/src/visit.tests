@@ -1,4 +1,5 @@
 import shading { vec2 }
+import ./garden/beds
 import ./glass/set { Glass }
 import ./spectrum { Hue }
 import ./stage
@@ -152,4 +153,65 @@ test "a stir by the keyboard goes once around its piece, and leaves the daydream
   }
 
   expect sides.size == 4 and visit.world.finger is none and visit.summary().is_daydream
+}
+
+// The trees that the first garden has in view.
+const left_tree = 1
+const right_tree = 2
+
+fn blaze_of(visit: Visit, tree: Size) -> shading.Rgb { visit.world.garden.crowns[tree].blaze }
+
+fn beds_under(visit: Visit, tree: Size) -> [shading.Rgb] {
+  top = visit.world.garden.crowns[tree]
+  (first, last) = (beds.bed_at(top.center.x - top.radii.x), beds.bed_at(top.center.x + top.radii.x))
+  visit.world.beds.shining[first..last + 1]
+}
+
+fn is_blue(light: shading.Rgb) -> Bool { light.b > max(light.r, light.g) * 2 }
+
+// The first pot has twenty seconds' blue, and is set aside.
+fn with_blue() -> Visit {
+  var visit = Visit()
+  carry(edit visit, :first_pot, set.under_blue)
+  stay(edit visit, 20)
+  carry(edit visit, :first_pot, vec2(31, 66))
+  visit
+}
+
+fn with_blue_at_night() -> Visit {
+  var visit = with_blue()
+  carry(edit visit, :second_pot, vec2(-20, 21))
+  stay(edit visit, 20)
+  expect visit.summary().hour == :night
+  visit
+}
+
+// Tips the first pot there, and gives its paint ten seconds.
+fn pour_at(edit visit: Visit, at: shading.Vec2) {
+  visit.world.glassware[Int(Glass.first_pot)] = Piece(:pot(0), at)
+  visit.world.glassware[Int(Glass.first_pot)].tip()
+  stay(edit visit, 10)
+}
+
+test "blue that's poured over one tree at night, or funnelled onto it, leaves the far side dark" {
+  set_time_limit(300s)
+  (funnel_at, pot_at) = each((Glass.funnel.home, vec2(52, 27)), (vec2(55, 30), vec2(52, 12)))
+  var visit = with_blue_at_night()
+  visit.world.glassware[Int(Glass.funnel)].carry_to(funnel_at)
+  pour_at(edit visit, pot_at)
+  expect is_blue(blaze_of(visit, right_tree)) and blaze_of(visit, right_tree).b > 2
+  expect beds_under(visit, right_tree).any(light => is_blue(light) and light.b > 1)
+
+  // A ray of sunlight gets past the second pot now and then, but none of the blue comes this far.
+  expect beds_under(visit, left_tree).all(light => tint.peak(light) < 0.01)
+  expect beds_under(visit, left_tree).all(light => light.b.is_near(light.r, 0.00001))
+}
+
+test "blue that's poured in the open at night lights the beds under both trees" {
+  set_time_limit(300s)
+  var visit = with_blue_at_night()
+  pour_at(edit visit, vec2(10, 40))
+  for tree in [left_tree, right_tree] {
+    expect beds_under(visit, tree).all(light => is_blue(light) and light.b > 1)
+  }
 }
