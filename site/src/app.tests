@@ -102,6 +102,19 @@ test "taking blue, green and red makes gold, sunset and night, and then one tree
   expect colors_along(tab, vec2(-42, 22), vec2(-36, 22), 6).all(color => color.g > 40)
 }
 
+test "the whole garden stays lit while the stream runs through one tree" {
+  set_time_limit(1200s)
+  tab = open_world()
+  drag(tab, Glass.funnel.home, vec2(-40, 30))
+  draw_after(tab, 30s)
+  expect tab.is_visible("Noon. The garden has every colour.") and is_blue(sky(tab))
+  expect tab.is_visible("0 grains borrowed") and leaves(tab).count(is_pale) >= 6
+
+  // The other tree and the cornflowers on its side are lit.
+  expect across_tree(tab, 1, 54).count(is_black) <= 2
+  expect colors_along(tab, vec2(20, 76), vec2(70, 76), 40).count(is_blue) >= 4
+}
+
 test "a pot fills with blue paint, a tree blazes with it, and a finger stirs the rainbow" {
   set_time_limit(1200s)
   tab = open_world()

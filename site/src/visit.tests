@@ -215,3 +215,59 @@ test "blue that's poured in the open at night lights the beds under both trees" 
     expect beds_under(visit, tree).all(light => is_blue(light) and light.b > 1)
   }
 }
+
+fn is_within(light: shading.Rgb, of: shading.Rgb, slack: F32) -> Bool {
+  tint.peak((light - of).map(level => level.abs())) < slack
+}
+
+// Its red, green and blue are within 5% of each other.
+fn is_white(light: shading.Rgb) -> Bool {
+  tint.peak(light) < min(light.r, min(light.g, light.b)) * 1.05
+}
+
+// Half a minute after these pieces were moved from the opening scene.
+fn after_moving(moves: [(Glass, shading.Vec2)]) -> Visit {
+  var visit = Visit()
+  for (glass, to) in moves { carry(edit visit, glass, to) }
+  stay(edit visit, 30)
+  visit
+}
+
+fn expect_full_noon(visit: Visit) {
+  expect visit.summary().hour.caption == "Noon. The garden has every colour."
+  expect is_within(visit.world.beds.daylight(), shading.white, 0.1)
+}
+
+test "it stays noon while the whole stream runs through a tree, which blazes white" {
+  set_time_limit(300s)
+  visit = after_moving([(Glass.funnel, vec2(-40, 30))])
+  expect_full_noon(visit)
+  expect is_white(blaze_of(visit, left_tree)) and blaze_of(visit, left_tree).g.is_near(1.49, 0.02)
+}
+
+test "it stays noon while a second prism throws the greens and blues through a tree" {
+  set_time_limit(300s)
+  (at, blaze) =
+    each((vec2(10, 42.6), shading.rgb(0, 0.9, 1.2)), (vec2(16, 45), shading.rgb(0.12, 0.45, 1.52)))
+  visit = after_moving([(Glass.second_prism, at)])
+  expect_full_noon(visit)
+  expect is_within(blaze_of(visit, right_tree), blaze, 0.02)
+}
+
+test "with the red in a pot and the blues through a tree, the garden only lacks the red" {
+  set_time_limit(300s)
+  alone = after_moving([(Glass.first_pot, set.under_red)])
+  visit = after_moving([(Glass.first_pot, set.under_red), (Glass.second_prism, vec2(10, 42.6))])
+  expect visit.summary().hour.caption == "Undersea light. The poppies are going black."
+  expect is_within(visit.world.beds.daylight(), alone.world.beds.daylight(), 0.1)
+}
+
+test "when sunlight and blue paint fall through one tree, only the sunlight reaches the far side" {
+  set_time_limit(300s)
+  var visit = with_blue()
+  carry(edit visit, :funnel, vec2(-40, 30))
+  stay(edit visit, 20)
+  pour_at(edit visit, vec2(-55, 12))
+  expect is_blue(blaze_of(visit, left_tree)) and blaze_of(visit, left_tree).r > 1
+  expect beds_under(visit, right_tree).all(light => is_white(light) and light.r > 0.4)
+}
