@@ -10,8 +10,9 @@ pub type PotId = Int where 0 <= it < pot_count
 // How many grains there are of each hue, from red to violet.
 pub type Paint = [Size; hue_count]
 
-// The ledger doesn't care what a grain's motion is.
-pub data Grain<Motion> { hue: Hue, motion: Motion }
+// A grain is sunlight until a pot collects it, and paint from then on. The ledger doesn't care what
+// its motion is.
+pub data Grain<Motion> { hue: Hue, is_paint: Bool = false, motion: Motion }
 
 // `rays` counts the rays that the sun has given.
 pub type Ledger<Motion> {
@@ -40,16 +41,22 @@ pub fn Ledger.shine<Motion: Plain>(edit self, motion: Motion) {
   claim @rays == old @rays + 1 and @pots == old @pots and @garden == old @garden
   claim @falling.size == old @falling.size + hue_count
   claim every k, grain in old @falling { identical(@falling[k], grain) }
-  claim every k in old @falling.size..@falling.size { identical(@falling[k].motion, motion) }
+  claim every k in old @falling.size..@falling.size {
+    identical(@falling[k].motion, motion) and not @falling[k].is_paint
+  }
 
   for hue in Hue.all { @falling.push(Grain { hue, motion }) }
   @rays += 1
 }
 
-// Lets `step` move each falling grain. It can see a grain's hue, and can't change it.
+// Lets `step` move each falling grain. It can see a grain's hue, and can't change that, or
+// whether it's paint.
 pub fn Ledger.move<Motion>(edit self, step: fn(Hue, edit Motion)) {
   claim @falling.size == old @falling.size
-  claim every k, grain in old @falling { @falling[k].hue == grain.hue }
+  claim every k, grain in old @falling {
+    @falling[k].hue == grain.hue and @falling[k].is_paint == grain.is_paint
+  }
+
   claim @rays == old @rays and @pots == old @pots and @garden == old @garden
 
   for edit grain in @falling { step(grain.hue, edit grain.motion) }
@@ -107,7 +114,7 @@ pub fn Ledger.pour<Motion: Plain>(edit self, pot: PotId, hue: Hue, motion: Motio
 
   claim @falling.size == old @falling.size + (if has_any { 1 } else { 0 })
   claim if has_any {
-    identical(@falling[@falling.size - 1], Grain { hue, motion })
+    identical(@falling[@falling.size - 1], Grain { hue, is_paint: true, motion })
   }
 
   claim every k, grain in old @falling { identical(@falling[k], grain) }
@@ -115,7 +122,7 @@ pub fn Ledger.pour<Motion: Plain>(edit self, pot: PotId, hue: Hue, motion: Motio
 
   if @pots[pot][Int(hue)] == 0 { return }
   @pots[pot][Int(hue)] -= 1
-  @falling.push(Grain { hue, motion })
+  @falling.push(Grain { hue, is_paint: true, motion })
 }
 
 // The grains of a hue in all the pots, with the leftovers in the air and in the garden.
