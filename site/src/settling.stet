@@ -22,6 +22,9 @@ pub fn settle(
   claim beds_gained(soaked, old soaked, old light.falling)
   claim soil_gained(soil, old soil, old light.falling)
 
+  // Whatever sunlight has met on its way, none of it is kept from the rest of the garden.
+  claim only_paint_was_kept(soaked, old soaked, old light.falling)
+
   // So no bed gets a hue that the ledger doesn't count.
   claim every hue: Hue {
     if light.garden[Int(hue)] == (old light).garden[Int(hue)] {
@@ -52,6 +55,7 @@ pub fn settle(
     invariant every k in 0..index { identical(light.falling[k], (old light.falling)[k]) }
     invariant garden_gained(light.garden, old light.garden, (old light.falling)[index..])
     invariant beds_gained(soaked, old soaked, (old light.falling)[index..])
+    invariant only_paint_was_kept(soaked, old soaked, (old light.falling)[index..])
     invariant soil_gained(soil, old soil, (old light.falling)[index..])
 
     grain = light.falling[index]
@@ -73,6 +77,11 @@ spec fn is_on_bed(grain: Grain<Motion>, hue: Hue, bed: Int) -> Bool {
   has_landed(grain, hue) and beds.bed_at(grain.motion.at.x) == bed
 }
 
+// Sunlight spreads along the border, and so does paint that lands in the open.
+spec fn spreads(grain: Grain<Motion>) -> Bool {
+  not grain.is_paint or grain.motion.phase != :trickling
+}
+
 spec fn garden_gained(now: Paint, before: Paint, grains: [Grain<Motion>]) -> Bool {
   every hue: Hue {
     now[Int(hue)] == before[Int(hue)] + grains.count(grain => has_landed(grain, hue))
@@ -83,10 +92,20 @@ spec fn beds_gained(now: Beds, before: Beds, grains: [Grain<Motion>]) -> Bool {
   every bed in 0..bed_count {
     every hue: Hue {
       here = grains.count(grain => is_on_bed(grain, hue, bed))
-      in_open =
-        grains.count(grain => is_on_bed(grain, hue, bed) and grain.motion.phase != :trickling)
+      spreading = grains.count(grain => is_on_bed(grain, hue, bed) and spreads(grain))
       now.fresh[bed].pool[Int(hue)] == before.fresh[bed].pool[Int(hue)] + here
-        and now.fresh[bed].wash[Int(hue)] == before.fresh[bed].wash[Int(hue)] + in_open
+        and now.fresh[bed].wash[Int(hue)] == before.fresh[bed].wash[Int(hue)] + spreading
+    }
+  }
+}
+
+// What a bed got and didn't share is no more than the paint of that hue that landed on it.
+spec fn only_paint_was_kept(now: Beds, before: Beds, grains: [Grain<Motion>]) -> Bool {
+  every bed in 0..bed_count {
+    every hue: Hue {
+      got = now.fresh[bed].pool[Int(hue)] - before.fresh[bed].pool[Int(hue)]
+      shared = now.fresh[bed].wash[Int(hue)] - before.fresh[bed].wash[Int(hue)]
+      0 <= got - shared <= grains.count(grain => is_on_bed(grain, hue, bed) and grain.is_paint)
     }
   }
 }

@@ -180,6 +180,61 @@ test "light brightens the beds and stains the soil on the side where it lands" {
   expect bluest_place(world.runoff.layers[..beds.bed_count]).is_near(x, beds.bed_width / 2)
 }
 
+// A grain that's about to land. `phase` is what it last met.
+data Drop { x: i8, hue: Hue, is_paint: Bool, phase: motion.Phase }
+
+// How the beds shine once these have all landed together.
+fn shine_from(drops: [Drop], grown: Garden) -> List<shading.Rgb> {
+  var world = World { light: Ledger.new(), garden: grown, glassware: [] }
+  for drop in drops {
+    at = vec2(F32(drop.x), stage.ground_y)
+    landing = Motion { ..motion.from_sun(0), at, heading: vec2(0, 1), phase: drop.phase, age: 5 }
+
+    // A pot takes the rest of the grain's ray, and the grain too if it's to be paint.
+    first = world.light.falling.size
+    world.light.shine(landing)
+    for k in reverse first..world.light.falling.size {
+      if drop.is_paint or world.light.falling[k].hue != drop.hue { world.light.collect(k, 0) }
+    }
+
+    if drop.is_paint { world.light.pour(0, drop.hue, landing) }
+  }
+
+  world.step()
+  world.beds.shining
+}
+
+test "sunlight lights the beds as it does in the open, whatever it met and whatever lands with it" (
+  drops: List<Drop>,
+) {
+  set_time_limit(120s)
+  grown = Garden(1)
+  in_open = drops.map(drop => if drop.is_paint { drop } else { Drop { ..drop, phase: :sunlit } })
+  expect shine_from(drops, grown) == shine_from(in_open, grown)
+}
+
+test "paint spreads as sunlight does, unless it drips from a tree, whatever lands with it" (
+  x: i8,
+  hue: Hue,
+  others: List<Drop>,
+) {
+  set_time_limit(120s)
+  (grown, phase) = (Garden(1), each(motion.Phase.all))
+  lit = shine_from(others + [Drop { x, hue, is_paint: true, phase }], grown)
+  if phase != :trickling {
+    expect lit == shine_from(others + [Drop { x, hue, is_paint: false, phase }], grown)
+    return
+  }
+
+  // It adds to the ground beneath, and not to beds that are more than a tree's width away.
+  (without, beneath) = (shine_from(others, grown), beds.bed_at(F32(x)))
+  for bed, light in lit {
+    added = tint.peak(light - without[bed])
+    if bed == beneath { expect added > 1e-5 }
+    if (bed - beneath).abs() > 6 { expect added < 1e-8 }
+  }
+}
+
 // Something that overlaps a pot.
 type Clutter = nothing | funnel | prism | leaves | finger
 
