@@ -60,7 +60,8 @@ pub fn settle(
 
     grain = light.falling[index]
     if grain.motion.at.y >= stage.ground_y {
-      soaked.soak(grain.motion.at.x, grain.hue, grain.motion.phase == :trickling)
+      is_sheltered = grain.is_paint and grain.motion.phase == :trickling
+      soaked.soak(grain.motion.at.x, grain.hue, is_sheltered)
       soil.soak(grain.motion.at.x, grain.hue)
       light.land(index)
     } else if wells.find_where(well => well.has_caught(grain.motion)) is some(k) {

@@ -11,8 +11,8 @@ import ../tint
 pub const bed_count = 48
 pub const bed_width: F32 = 7
 
-// `pool` counts the grains that have landed on a bed, and `wash` those that didn't drip from a
-// tree.
+// `pool` counts the grains that have landed on a bed, and `wash` all of those but the paint that
+// dripped from a tree.
 pub data Landing { pool: Paint = paint.empty, wash: Paint = paint.empty }
 
 // `fresh` landed in this step. It passes through `soaking` on its way to `shining`, which evens out
@@ -38,8 +38,8 @@ pub fn bed_at(x: F32) -> Int {
   (across(x) * F32(bed_count)).to_int_clamped(0, bed_count - 1)
 }
 
-// Light makes a bright pool where it lands. Under the open sky it also washes along the whole
-// border, but what drips from a tree stays in that tree's shade.
+// Light makes a bright pool where it lands. It also washes along the whole border, unless it's
+// sheltered, as paint that drips from a tree is.
 pub fn Beds.soak(edit self, x: F32, hue: Hue, is_sheltered: Bool) {
   edit landing = @fresh[bed_at(x)]
   landing.pool[Int(hue)] += 1

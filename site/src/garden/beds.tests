@@ -41,7 +41,7 @@ test "whole sunlight makes white daylight, which is brightest where it lands and
   expect tint.peak(beds.daylight()) < 0.01
 }
 
-test "light that drips from a tree only reaches the beds below it" {
+test "paint that drips from a tree only reaches the beds below it" {
   var beds = Beds()
   water(edit beds, -50, Hue.all, 6, is_sheltered: true)
   expect beds.shining[bed_at(-50)].b > 0.5 and beds.shining[bed_at(0)].b < 0.001
