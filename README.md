@@ -14,40 +14,33 @@ It needs a browser with WebGPU.
     stet prove   # proves the claims
     stet test    # runs the tests, which take a few minutes and need Chromium
 
-## Questions for the owner
-
-Each of these can be seen today, and no claim forbids it.
-
-1. **Should a tree keep light from the rest of the garden?** Light that drips from a tree stays under it. Funnel the whole stream through one, and daylight falls to 5% and night comes, with every pot empty. If it spread instead, a pour over one tree would light the whole garden.
-2. **Should a blaze use up paint?** A tree blazes with light that only passes through. With the funnel and a pot beneath it, you get back every grain. The leaves could keep a share.
-3. **How near must light come to reach a plant?** What lands in the open spreads along the whole border, and up to the trees and the ivy. Falling light glows on plants close by, so a cornflower beside a pot on the ground keeps a little of the blue that the pot takes. That glow has a trace of white, from the stream's wet shine. If only touching counted, the funnel's one rope would leave most of the garden dark.
-4. **Must violet bend more over a whole stack of prisms?** It does at each one, but a second can bend it back, as real glass does. In a sixth of 5,000 random pairs, violet ended up turned less than red. One prism never did that in 18,000 tries, still or carried. The alternative is to turn a grain the same way at every prism.
-5. **Should paint and the seed outlast a reload?** Nothing is saved.
-6. **Should a large hoard pour faster?** A pot pours at most a third faster than the sun, so an hour of the whole stream takes 45 minutes to give back.
-
 ## Its rules
 
-A ray of sunlight is one grain of each of twelve hues. The grains that are drawn are the ones that the proofs count.
+A ray of sunlight is one grain of each of twelve hues. The grains that are drawn are the ones that the proofs count. A grain is sunlight until a pot collects it, and from then on it's paint.
 
 **Each grain keeps its colour for life.**
 - Proved: moving a grain can't change its hue, and no grain is lost, or made by anything but the sun. A grain that's caught, lands or is poured is counted under its own hue.
 - Only tested: that grains are drawn in their colours.
 
-**Violet always bends more than red.**
+**Violet always bends more than red,** at each meeting with a prism. A later meeting, with that prism or another, may bend a grain back.
 - Proved: a prism picks a larger turn for any violet grain than for any red one, wherever and however each meets the glass. For grains that arrive together, the turns are all to one side, grow from each hue to the next, and are less than a right angle. A prism turns a grain as it enters, and not again until the grain has got clear and come back.
-- The proof stops at the angle that's picked, and is about one meeting. A second prism, or a second meeting with the same one, may turn a grain back the other way.
+- The proof stops at the angle that's picked.
 - Only tested: where a prism's faces are, that each step offers every grain that's outside the pots to every prism, that a ray's grains stay together until they meet one, and that their paths then fan out in order, under gravity and while the prism is carried and turned.
 
 **What's in the pots is what the garden went without.**
 - Proved: for each hue, the garden lacks exactly what's in the pots and what's still falling. A grain only goes into an upright pot that it's inside. An upright pot loses nothing, pouring a pot that's on its side always lets some of its paint go, and pouring one pot leaves the others as they were. Granting a button, key or gesture, "New seed" included, changes no grain by itself. The caption that the garden has every colour is only picked while the pots are empty.
 - Only tested: that a pot keeps the light that falls into it whatever overlaps it, that each step pours a tipped pot, that "Pour it all back" leaves the pots empty, that falling grains come down in the end, and that the page keeps its paint through a new seed or a lost GPU, even in a hidden tab.
 
+**Only the pots take light from the garden.** Sunlight that drips from a tree lights the border, the other trees and the sky as it would from that spot in the open. Paint that drips from a tree stays under it, and paint that lands in the open spreads. A tree blazes with either.
+- Proved: the sun gives only sunlight, a pot pours only paint, and nothing that a grain meets changes which it is. A bed is given every grain that lands on it to spread along the border, except for just the paint that drips from a tree.
+- Only tested: that a grain is dripping when it has come through a tree, and what the beds then do with the light. So it's only tested that the garden stays at noon while sunlight runs through a tree, and that paint poured over one tree lights the ground beneath it and not the far side, even with sunlight falling beside it.
+
 **All of it together makes white.**
 - Proved: the pots, the air and the garden add up to equal red, green and blue, and to as much as the sun gave.
 - Only tested: that blue poured into a pot of the leftover gold comes out within 5% of white, and that a pot of up to 7,200 grains pours each hue within five grains of its share. Ten minutes' white paint keeps within a thousandth.
 
-**Plants shine only with light that reaches them.**
-- Proved of the beds: each bed, and the soil under it, is handed exactly the grains that land on it, and those are the ones that the ledger counts. In any step in which no red lands in the garden, the red that's soaking into each bed fades by at least a hundredth, and the bed's shine follows it down. A dark bed stays dark. The same goes for green and blue.
+**Plants shine only with light that reaches them.** It reaches a plant by spreading along the border, or by glowing near it as it falls. That glow has a trace of white, from the stream's wet shine.
+- Proved of the beds: each bed, and the soil under it, is handed exactly the grains that land on it, and those are the ones that the ledger counts. None is kept to give its light again in the next step. In any step in which no red lands in the garden, the red that's soaking into each bed fades by at least a hundredth, and the bed's shine follows it down. A dark bed stays dark. The same goes for green and blue.
 - Proved of the trees: a tree's blaze fades in the same way in any colour that no falling grain among its leaves has.
 - The proofs stop at those amounts of light, before anything is drawn, and take it that each starts the step between 0 and 1e30. They don't say how bright a bed or a tree gets while a colour is arriving, or how far along the border that spreads.
 - So they don't cover the cornflowers going black when a pot takes the blues, since emerald still brings a trace of blue.
@@ -57,15 +50,20 @@ Nothing is proved about the grains' paths or the shaders, and none of these rule
 
 Where the brief was silent:
 - Pots never overflow, and one that's being carried quickly or is tipped collects nothing. Pouring slows to a drip while 30,000 grains are in the air.
+- A large hoard lasts, since a pot pours at most a third faster than the sun. A minute of the whole stream takes about 50 seconds to pour, and an hour's takes 45 minutes.
+- A blaze uses up no paint. A pot beneath the tree may get every grain back.
+- Paint that goes on from a tree into a prism or the funnel below it lands in the open, and so spreads.
+- Light thins as it spreads, so it makes less daylight when it lands far out: about nine tenths as much under the outer trees of a wide window, and two thirds at the border's ends.
 - Nothing else acts on light that's inside a resting pot. Light that's already sliding down the funnel passes behind one, except among a tree's leaves.
 - "Pour it all back" goes on tipping any pot that has paint, until you handle the glass or start the daydream.
 - A grain that has been in the air for 40 seconds slips through the prisms and the funnel unbent, so that they can't trap it. A pot can still catch it.
 - A prism that's pulled ahead of a grain bends it again if the grain catches up.
 - Leaves turn a grain aside only once in its fall, so a prism or the funnel still works inside a tree.
 - The wall, the soil, the sky and the glass keep a faint light of their own, so that you can find your way at night.
+- Nothing is saved over a reload.
 
 ## The code
 
-It's all in site/src. spectrum.stet and ledger.stet count the light in whole numbers, and settling.stet hands it to the pots and the garden. world.stet moves everything, with glass/ and garden/, and needs no GPU. The claims about a whole step are on `World.step`, and channels.stet says what they mean by fading. draw/ has the shaders, starting at picture.stet. visit.stet joins the world to a person's hand or to a routine, and app.stet is the page.
+It's all in site/src. spectrum.stet and ledger.stet count the light in whole numbers and tell paint from sunlight, and settling.stet hands it to the pots and the garden. world.stet moves everything, with glass/ and garden/, and needs no GPU. The claims about a whole step are on `World.step`, and channels.stet says what they mean by fading. draw/ has the shaders, starting at picture.stet. visit.stet joins the world to a person's hand or to a routine, and app.stet is the page.
 
 The page uses Stet's look, icons, dialog and shortcuts. It leaves out extra/gestures, which pans and zooms a whole picture while this one carries single pieces, and tooltips, since the buttons say what they do.
