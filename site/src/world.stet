@@ -105,6 +105,12 @@ pub fn World.step(edit self) {
   @light.move((hue, edit grain) => fall(hue, edit grain, @wake, @glassware, @garden.crowns, time))
 
   settling.settle(edit @light, @glassware, edit @beds, edit @runoff)
+
+  // This saves the claim about fading beds a long search.
+  prove every channel: Channel {
+    if got_none(@light.garden, old @light.garden, channel) { @beds.go_without(channel) }
+  }
+
   @beds.step()
   @runoff.step()
   @garden.step(@light.falling)

@@ -50,7 +50,7 @@ pub spec fn Beds.has_nothing_fresh(self) -> Bool {
   every landing in @fresh { landing == Landing {} }
 }
 
-spec fn Beds.go_without(self, channel: Channel) -> Bool {
+pub spec fn Beds.go_without(self, channel: Channel) -> Bool {
   every landing in @fresh {
     lacks(landing.pool, channel) and lacks(landing.wash, channel)
   }
