@@ -48,7 +48,18 @@ A ray of sunlight is one grain of each of twelve hues. The grains that are drawn
 
 Nothing is proved about the grains' paths or the shaders, and none of these rules rests on a check at run time. The proofs are about steps that finish: some indexes and sums are still guarded as the page runs. The page's tests look in the picture for each kind of thing, on a software GPU, so its speed on a real one hasn't been measured.
 
-Where the brief was silent:
+## Painting the wall
+
+- While you hold the brush or the sponge, a drag that misses the glass paints or washes, and doesn't stir. You hold one tool at most. Taking one up ends the daydream or the pouring back, and stands up the pots that it had tipped. Starting either puts the tool down.
+- The brush starts on the fullest pot each time it's taken up, and a tap on a pot then chooses it. With the sponge, a tap still tips a pot.
+- A stroke takes 20 grains for each unit of its length, and 15 for each of its round ends, in the proportions in which the pot holds them. A tap leaves a dab of 60. Sky and soil take none.
+- A stroke stops when its pot runs dry, and doesn't start again if the pot refills. The brush never changes pots by itself.
+- Paint stays on the wall, grain for grain, until it's sponged off or poured back. It's still borrowed, and lights no plant. Noon's caption names the wall while only the wall has any, and otherwise the pots.
+- The sponge frees all the paint that it touches, which runs down as poured paint does. While 30,000 grains are in the air it comes away a drip at a time, and goes on dripping after the sponge has left.
+- "Pour it all back" washes the wall about as fast as a pot pours. If it's called off, the paint that it hasn't reached stays.
+
+## Where the brief was silent
+
 - Pots never overflow, and one that's being carried quickly or is tipped collects nothing. Pouring slows to a drip while 30,000 grains are in the air.
 - A large hoard lasts, since a pot pours at most a third faster than the sun. A minute of the whole stream takes about 50 seconds to pour, and an hour's takes 45 minutes.
 - A blaze uses up no paint. A pot beneath the tree may get every grain back.
