@@ -1,6 +1,8 @@
-// Where every grain of sunlight is: falling, in a pot, or soaked into the garden. Other modules
-// decide how grains move, but can only make, catch or pour them through these methods. So the rules
-// here hold whatever the glassware does.
+// Where every grain of sunlight is: falling, in a pot, on the wall, or soaked into the garden.
+// Other modules decide how grains move, but can only make, catch, pour or paint them through these
+// methods. So the rules here hold whatever the glassware and the tools do.
+import ./mural { Mural, Spot, grains_at, grains_in }
+import ./paint
 import ./spectrum { Hue, hue_count, ray_light }
 
 pub const pot_count = 3
@@ -19,14 +21,16 @@ pub type Ledger<Motion> {
   pub readonly rays: Size,
   pub readonly falling: List<Grain<Motion>>,
   pub readonly pots: [Paint; pot_count],
+  pub readonly wall: Mural = Mural(),
   pub readonly garden: Paint,
 }
-  // Apart from what's still on its way, the garden lacks exactly what sits in the pots.
+  // Apart from what's still on its way, the garden lacks exactly what's in the pots and on the
+  // wall.
   claim every hue: Hue {
-    @rays - @garden[Int(hue)] == in_pots(@pots, hue) + in_air(@falling, hue)
+    @rays - @garden[Int(hue)] == in_pots(@pots, hue) + @wall.total[Int(hue)] + in_air(@falling, hue)
   }
 
-spec fn in_pots(pots: [Paint], hue: Hue) -> Int { pots.sum(paint => Int(paint[Int(hue)])) }
+spec fn in_pots(pots: [Paint], hue: Hue) -> Int { pots.sum(held => Int(held[Int(hue)])) }
 
 spec fn in_air<Motion>(grains: [Grain<Motion>], hue: Hue) -> Int {
   grains.count(grain => grain.hue == hue)
@@ -125,9 +129,63 @@ pub fn Ledger.pour<Motion: Plain>(edit self, pot: PotId, hue: Hue, motion: Motio
   @falling.push(Grain { hue, is_paint: true, motion })
 }
 
-// The grains of a hue in all the pots, with the leftovers in the air and in the garden.
+// Moves the pot's next grain to a spot, unless the pot is dry or the spot is off the wall.
+pub fn Ledger.daub<Motion>(edit self, pot: PotId, spot: Spot) {
+  spec taken = if spot.is_on_wall() { paint.next_hue(old @pots[pot]) } else { none }
+  claim every other in 0..pot_count {
+    every hue: Hue {
+      is_taken = other == pot and taken == hue
+      @pots[other][Int(hue)] == (old @pots)[other][Int(hue)] - (if is_taken { 1 } else { 0 })
+    }
+  }
+
+  claim every place: Spot {
+    every hue: Hue {
+      added = if place == spot and taken == hue { 1 } else { 0 }
+      grains_at(@wall.stuck, place, hue) == grains_at(old @wall.stuck, place, hue) + added
+    }
+  }
+
+  claim identical(@wall.loose, old @wall.loose) and identical(@falling, old @falling)
+  claim @rays == old @rays and @garden == old @garden
+
+  if not spot.is_on_wall() { return }
+  hue = paint.next_hue(@pots[pot]) else return
+  @pots[pot][Int(hue)] -= 1
+  @wall.add(spot, hue)
+}
+
+// The paint at a spot stays on the wall until `run_off` takes it.
+pub fn Ledger.loosen<Motion>(edit self, spot: Spot) {
+  claim identical(self, Ledger { ..old self, wall: @wall })
+
+  @wall.loosen(spot)
+}
+
+// Sets one loose grain falling, if there is one. `start` is told where it was.
+pub fn Ledger.run_off<Motion>(edit self, start: fn(Spot) -> Motion) {
+  claim old @falling.size <= @falling.size <= old @falling.size + 1
+  claim every k, grain in old @falling { identical(@falling[k], grain) }
+  claim every k in old @falling.size..@falling.size { @falling[k].is_paint }
+  claim identical(@wall.stuck, old @wall.stuck)
+  claim @rays == old @rays and @pots == old @pots and @garden == old @garden
+
+  (spot, hue) = @wall.shed() else return
+  @falling.push(Grain { hue, is_paint: true, motion: start(spot) })
+}
+
+// The grains of a hue that are found by going over every spot of the wall.
+spec fn on_wall(wall: Mural, hue: Hue) -> Int {
+  grains_in(wall.stuck, hue) + grains_in(wall.loose, hue)
+}
+
+// The grains of a hue in all the pots and on the wall, with the leftovers in the air and in the
+// garden.
 spec fn poured_together<Motion>(ledger: Ledger<Motion>, hue: Hue) -> Int {
-  in_pots(ledger.pots, hue) + in_air(ledger.falling, hue) + ledger.garden[Int(hue)]
+  in_pots(ledger.pots, hue)
+    + on_wall(ledger.wall, hue)
+    + in_air(ledger.falling, hue)
+    + ledger.garden[Int(hue)]
 }
 
 // Pouring everything together makes white, and as much of it as the sun gave.
@@ -138,10 +196,12 @@ pub proof fn together_makes_white<Motion>(ledger: Ledger<Motion>) {
 }
 
 // However the light is borrowed, the garden never gets more of a hue than the sun gave, and it's
-// owed nothing once the pots and the air are empty.
+// owed nothing once the pots, the wall and the air are empty.
 pub proof fn garden_is_repaid<Motion>(ledger: Ledger<Motion>, hue: Hue) {
   claim ledger.garden[Int(hue)] <= ledger.rays
-  claim if ledger.falling.is_empty() and ledger.pots.all(paint => paint[Int(hue)] == 0) {
+  claim if ledger.falling.is_empty()
+      and ledger.wall.total[Int(hue)] == 0
+      and ledger.pots.all(held => held[Int(hue)] == 0) {
     ledger.garden[Int(hue)] == ledger.rays
   }
 }

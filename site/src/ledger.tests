@@ -1,3 +1,5 @@
+import shading
+
 test "a borrowed grain is missing from the garden until it's poured out" {
   var ledger = Ledger.new<u8>()
   ledger.shine(0)
@@ -17,4 +19,69 @@ test "a borrowed grain is missing from the garden until it's poured out" {
   expect ledger.falling == [Grain { hue: :blue, is_paint: true, motion: 7 }]
   ledger.land(0)
   expect ledger.garden == [1; hue_count]
+}
+
+// Each pot has one grain of each hue from each of so many rays.
+fn with_white_paint(rays: Size) -> Ledger<Spot> {
+  var ledger = Ledger.new<Spot>()
+  for ray in 0..rays * pot_count {
+    ledger.shine(Spot { column: 0, row: 0 })
+    while not ledger.falling.is_empty() { ledger.collect(0, ray % pot_count) }
+  }
+
+  ledger
+}
+
+test "sky and soil take no paint" {
+  var ledger = with_white_paint(1)
+  (x, y, is_wall) = each(
+    (0, 14.9, false),
+    (0, 15.1, true),
+    (70, 39.9, false),
+    (70, 40.1, true),
+    (0, 83.9, true),
+    (0, 84.1, false),
+  )
+  ledger.daub(0, mural.spot_at(shading.vec2(F32(x), F32(y))))
+  expect paint.size(ledger.wall.total) == (if is_wall { 1 } else { 0 })
+  expect paint.size(ledger.pots[0]) + paint.size(ledger.wall.total) == hue_count
+}
+
+type Chore = daub(PotId, u8) | loosen(u8) | run_off
+
+fn spot_for(number: u8) -> Spot { Spot { column: i32(number % 3), row: 50 } }
+
+test "the wall matches a plain list of its grains" (chores: List<Chore>) {
+  var ledger = with_white_paint(1), stuck = List<(Spot, Hue)>(), loose = List<(Spot, Hue)>()
+  for chore in chores {
+    match chore {
+      :daub(pot, number) => {
+        before = ledger.pots[pot]
+        ledger.daub(pot, spot_for(number))
+        taken = Hue.all.filter(hue => ledger.pots[pot][Int(hue)] < before[Int(hue)])
+        expect taken.size == min(paint.size(before), 1)
+        for hue in taken { stuck.push((spot_for(number), hue)) }
+      }
+      :loosen(number) => {
+        ledger.loosen(spot_for(number))
+        loose += stuck.filter(grain => grain.0 == spot_for(number))
+        stuck.retain(grain => grain.0 != spot_for(number))
+      }
+      :run_off => {
+        ledger.run_off(spot => spot)
+        expect ledger.falling.size == min(loose.size, 1)
+        grain = ledger.falling.first() else continue
+        expect grain.is_paint
+        _ = loose.remove(loose.find((grain.motion, grain.hue)) else panic("it wasn't loose"))
+        ledger.land(0)
+      }
+    }
+
+    for spot in [spot_for(0), spot_for(1), spot_for(2)] {
+      for hue in Hue.all {
+        expect ledger.wall.paint_at(spot)[Int(hue)]
+          == (stuck + loose).count(grain => grain == (spot, hue))
+      }
+    }
+  }
 }

@@ -1,10 +1,19 @@
 // Questions about a heap of grains.
+import shading { fract }
 import ./ledger { Paint }
 import ./spectrum { Hue, hue_count }
 
 pub const empty: Paint = [0; hue_count]
 
 pub fn size(paint: Paint) -> Int { paint.sum(count => Int(count)) }
+
+pub fn together(one: Paint, other: Paint) -> Paint {
+  claim every k in 0..hue_count { result[k] == one[k] + other[k] }
+
+  var sum = one
+  for k in 0..hue_count { sum[k] += other[k] }
+  sum
+}
 
 // No hue has fewer grains than it had.
 pub spec fn has_kept(now: Paint, before: Paint) -> Bool {
@@ -27,6 +36,18 @@ pub fn hue_of_grain(paint: Paint, number: Size) -> Hue? {
   }
 
   none
+}
+
+// The hue to take next. Taking a heap grain by grain in this order keeps its proportions.
+pub fn next_hue(paint: Paint) -> Hue? {
+  claim if result is some(hue) { paint[Int(hue)] > 0 }
+  claim (result is none) == (size(paint) == 0)
+
+  left = size(paint)
+  if left == 0 { return none }
+
+  share = fract(F32(left % 985) * 0.414214)
+  hue_of_grain(paint, (share * F32(left)).to_int_clamped(0, left - 1))
 }
 
 expect hue_of_grain([2, 0, 1, 0, 0, 0, 0, 0, 0, 0, 0, 0], 1) == :red

@@ -1,5 +1,5 @@
 // Round-bellied paint pots. Light packs ever tighter in them, so they never overflow.
-import shading { Vec2, direction, fract, sin, vec2 }
+import shading { Vec2, direction, sin, vec2 }
 import ../ledger { Ledger, Paint, PotId, pot_count }
 import ../motion { Motion, syrup_speed }
 import ../paint
@@ -72,6 +72,7 @@ fn can_touch(pot: Piece, grain: Motion) -> Bool {
 pub fn pour(edit pot: Piece, id: PotId, edit light: Ledger<Motion>, time: F32) {
   claim every other in 0..pot_count { other == id or light.pots[other] == (old light).pots[other] }
   claim light.rays == old light.rays and light.garden == old light.garden
+  claim identical(light.wall, old light.wall)
   claim if old pot.angle.abs() < spilling_angle { identical(light, old light) }
   claim if old light.falling.size >= most_falling {
     light.falling.size <= old light.falling.size + 1
@@ -91,12 +92,9 @@ pub fn pour(edit pot: Piece, id: PotId, edit light: Ledger<Motion>, time: F32) {
     invariant paint.size(light.pots[id]) == held - poured
     invariant light.falling.size == old light.falling.size + poured
 
-    left = paint.size(light.pots[id])
-    share = fract(F32(left % 985) * 0.414214)
-    number = (share * F32(left)).to_int_clamped(0, left - 1)
-    prove 0 <= number < light.pots[id].sum()  // So no claim rests on the panic.
-    hue = paint.hue_of_grain(light.pots[id], number) else panic("it has that many grains")
-    light.pour(id, hue, over_lip(pot, motion.lane_for(left), time))
+    prove paint.size(light.pots[id]) > 0  // So no claim rests on the panic.
+    hue = paint.next_hue(light.pots[id]) else panic("it has that many grains")
+    light.pour(id, hue, over_lip(pot, motion.lane_for(held - poured), time))
   }
 }
 

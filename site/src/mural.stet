@@ -1,0 +1,94 @@
+// The paint on the wall, counted grain by grain in small square spots.
+import shading { Vec2, floor, vec2 }
+import ./ledger { Paint }
+import ./paint
+import ./spectrum { Hue, hue_count }
+import ./stage
+
+pub const spot_size: F32 = 0.5
+
+pub data Spot { column: i32, row: i32 }
+
+pub fn spot_at(at: Vec2) -> Spot { Spot { column: line_at(at.x), row: line_at(at.y) } }
+
+fn line_at(distance: F32) -> i32 {
+  i32(floor(distance / spot_size).to_int_clamped(-1_000_000_000, 1_000_000_000))
+}
+
+pub fn Spot.center(self) -> Vec2 { (vec2(F32(@column), F32(@row)) + 0.5) * spot_size }
+
+pub fn Spot.is_on_wall(self) -> Bool {
+  at = @center()
+  stage.wall_top(at.x) <= at.y < stage.ground_y
+}
+
+pub type Coat = Map<Spot, Paint>
+
+pub spec fn grains_at(coat: Coat, spot: Spot, hue: Hue) -> Int {
+  if coat.get(spot) is some(held) { held[Int(hue)] } else { 0 }
+}
+
+pub spec fn grains_in(coat: Coat, hue: Hue) -> Int {
+  coat.values().sum(held => Int(held[Int(hue)]))
+}
+
+// Paint is `stuck` until it's washed, and then `loose` until it has run off.
+pub type Mural {
+  pub readonly stuck: Coat = Map(),
+  pub readonly loose: Coat = Map(),
+  pub readonly total: Paint = paint.empty,
+}
+  claim every hue: Hue { @total[Int(hue)] == grains_in(@stuck, hue) + grains_in(@loose, hue) }
+
+pub fn Mural.new() -> Mural { Mural {} }
+
+// All that shows at a spot.
+pub fn Mural.paint_at(self, spot: Spot) -> Paint {
+  paint.together(@stuck.get(spot) else paint.empty, @loose.get(spot) else paint.empty)
+}
+
+pub fn Mural.add(edit self, spot: Spot, hue: Hue) {
+  claim every other: Hue {
+    @total[Int(other)] == (old @total)[Int(other)] + (if other == hue { 1 } else { 0 })
+  }
+
+  claim every place: Spot {
+    every other: Hue {
+      added = if place == spot and other == hue { 1 } else { 0 }
+      grains_at(@stuck, place, other) == grains_at(old @stuck, place, other) + added
+    }
+  }
+
+  claim identical(@loose, old @loose)
+
+  @stuck.get_or_insert(spot, paint.empty)[Int(hue)] += 1
+  @total[Int(hue)] += 1
+}
+
+pub fn Mural.loosen(edit self, spot: Spot) {
+  claim @total == old @total and not @stuck.has(spot)
+  claim every place: Spot { place == spot or @stuck.get(place) == (old @stuck).get(place) }
+
+  washed = @stuck.swap_remove(spot) else return
+  @loose[spot] = paint.together(@loose.get(spot) else paint.empty, washed)
+}
+
+// Takes one loose grain off the wall, and says where it was.
+pub fn Mural.shed(edit self) -> (Spot, Hue)? {
+  claim identical(@stuck, old @stuck)
+  claim every hue: Hue {
+    is_shed = result is some((_, shed)) and shed == hue
+    @total[Int(hue)] == (old @total)[Int(hue)] - (if is_shed { 1 } else { 0 })
+  }
+
+  claim if result is some((spot, hue)) { grains_at(old @loose, spot, hue) > 0 }
+
+  if @loose.is_empty() { return none }
+
+  spot = copy @loose.key_at(0)
+  hue = paint.next_hue(@loose[spot]) else panic("no spot is kept once it's bare")
+  @loose[spot][Int(hue)] -= 1
+  @total[Int(hue)] -= 1
+  if @loose[spot] == paint.empty { @loose.swap_remove(spot) }
+  (spot, hue)
+}
