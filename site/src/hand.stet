@@ -12,7 +12,7 @@ pub type Hand { at: Vec2? = none, is_pressed: Bool = false, grip: Grip? = none }
 pub fn Hand.new() -> Hand { Hand {} }
 
 // A press that wanders less than this is a tap.
-const tap_slack: F32 = 1.5
+pub const tap_slack: F32 = 1.5
 
 // The piece that's held, or that a press would pick up.
 pub fn Hand.chosen(self, glassware: [Piece]) -> Size? {
@@ -23,7 +23,12 @@ pub fn Hand.chosen(self, glassware: [Piece]) -> Size? {
   if glassware[nearest].distance_to(at) < 2 { nearest } else { none }
 }
 
-// A press that misses the glassware stirs the light.
+// The piece that a release would work.
+pub fn Hand.tapping(self) -> Size? {
+  if @grip is some(grip) and not grip.is_drag { grip.index } else { none }
+}
+
+// A press that misses the glassware stirs the light, or works the tool that's held.
 pub fn Hand.stirring_at(self) -> Vec2? {
   if @is_pressed and @grip is none { @at } else { none }
 }
@@ -40,7 +45,7 @@ pub fn Hand.follow(edit self, gesture: Gesture, edit glassware: [Piece]) {
       if edit @grip is some(grip) { grip.carry(at, edit glassware) }
     }
     :release => {
-      if @grip is some(grip) and not grip.is_drag { glassware[grip.index].work() }
+      if @tapping() is some(index) { glassware[index].work() }
       self = Hand { at: @at }
     }
     :cancel => self = Hand {}

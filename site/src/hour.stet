@@ -2,11 +2,12 @@
 import shading { Rgb }
 import ./tint
 
-// `lit` says whether there's enough red, green and blue. Daylight alone can't tell the two
+// `lit` says whether there's enough red, green and blue. Daylight alone can't tell the
 // noons apart, since other hues can stand in for one that's missing.
 pub table Hour | lit: (Bool, Bool, Bool) | caption: Str {
   noon         | (true, true, true)      | "Noon. The garden has every colour."
   thin_noon    | (true, true, true)      | "Noon, less what's in the pots."
+  painted_noon | (true, true, true)      | "Noon, less what's on the wall."
   gold         | (true, true, false)     | "A golden afternoon. The cornflowers are going black."
   sunset       | (true, false, false)    | "A furnace-red sunset."
   violet       | (true, false, true)     | "A violet dusk. The leaves miss their green."

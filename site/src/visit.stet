@@ -6,11 +6,13 @@ import ./hand { Gesture, Hand }
 import ./hour { Hour }
 import ./paint
 import ./routine { Dance, Routine }
+import ./tools { Tool, Tools, Touch }
 import ./world { World }
 
 pub type Request =
   | gesture(Gesture)
   | dance(Dance)
+  | toggle(Tool)
   | next_seed
   | select_next
   | nudge(Vec2)
@@ -18,13 +20,17 @@ pub type Request =
   | twist(F32)
   | stir
 
-// What the page says in words.
+// What the page says in words. `in_pot` counts the grains in the brush's pot.
 pub data Summary {
   hour: Hour = :noon,
   borrowed: Int = 0,
   seed: Int = first_seed,
   is_daydream: Bool = true,
   can_grab: Bool = false,
+  tool: Tool? = none,
+  in_pot: Int = 0,
+  on_wall: Int = 0,
+  has_run_dry: Bool = false,
 }
 
 const first_seed = 1
@@ -36,6 +42,7 @@ const stirring_radius: F32 = 11
 // `selected` is the piece that the keyboard moves.
 pub type Visit {
   pub readonly world: World,
+  pub readonly tools: Tools = Tools(),
   hand: Hand = Hand(),
   routine: Routine = Routine(:daydream),
   selected: Size? = none,
@@ -46,20 +53,16 @@ pub type Visit {
 pub fn Visit.new() -> Visit { Visit { world: World(first_seed) } }
 
 pub fn Visit.grant(edit self, request: Request) {
-  // No button, key or gesture makes, moves or spills a grain. Only the world's steps do.
-  claim identical(@world.light, old @world.light)
+  // With no tool in hand, no button, key or gesture makes, moves or spills a grain.
+  claim if old @tools.held is none { identical(@world.light, old @world.light) }
 
   match request {
-    :gesture(gesture) => {
-      @selected = none
-      before = copy @world.glassware
-      @hand.follow(gesture, edit @world.glassware)
-
-      // Handling the glass wakes it from its daydream, but stirring doesn't.
-      is_picked_up = gesture is :press(_) and @chosen() is not none
-      if is_picked_up or @world.glassware != before { @routine = Routine(:still) }
+    :gesture(gesture) => @follow(gesture)
+    :dance(dance) => {
+      @routine = Routine(dance)
+      if dance != :still { @tools.put_down() }
     }
-    :dance(dance) => @routine = Routine(dance)
+    :toggle(tool) => if @tools.held == tool { @tools.put_down() } else { @take_up(tool) }
     :next_seed => @world.replant(@world.garden.seed + 1)
     :select_next => @selected = (@selected.map(index => index + 1) else 0) % @world.glassware.size
     :nudge(offset) => @handle_selected((edit glass) => glass.carry_to(glass.goal + offset))
@@ -67,6 +70,41 @@ pub fn Visit.grant(edit self, request: Request) {
     :twist(angle) => @handle_selected((edit glass) => glass.twist(angle))
     :stir => if @stirring_steps_left == 0 { @stirring_steps_left = stirring_steps }
   }
+}
+
+fn Visit.follow(edit self, gesture: Gesture) {
+  @selected = none
+  if gesture == :release and @hand.tapping() is some(index) and @tools.dip_in(@world.glassware[index]) {
+    @hand.follow(:cancel, edit @world.glassware)
+    return
+  }
+
+  before = copy @world.glassware
+  @hand.follow(gesture, edit @world.glassware)
+
+  // Handling the glass wakes it from its daydream, but stirring doesn't.
+  is_picked_up = gesture is :press(_) and @chosen() is not none
+  if is_picked_up or @world.glassware != before { @routine = Routine(:still) }
+
+  match gesture {
+    :press(at) => @touch(if is_picked_up { :cancel } else { :press(at) })
+    :move(at) => @touch(:move(at))
+    :release => @touch(:lift)
+    :cancel => @touch(:cancel)
+    :twist(_) => {}
+  }
+}
+
+fn Visit.touch(edit self, touch: Touch) { @world.apply(edit @tools, touch) }
+
+// The pots that a dance has tipped stand up, since a tap with the brush couldn't save their paint.
+fn Visit.take_up(edit self, tool: Tool) {
+  if @routine.dance != :still {
+    for edit glass in @world.glassware { glass.stand_up() }
+  }
+
+  @routine = Routine(:still)
+  @tools.take_up(tool, @world.light.pots)
 }
 
 fn Visit.handle_selected(edit self, change: fn(edit Piece)) {
@@ -90,7 +128,7 @@ pub fn Visit.step(edit self, view: Camera2d) {
 
 // Where the light is being stirred. Until a piece is chosen, the keyboard goes around the first.
 fn Visit.finger(self) -> Vec2? {
-  if @stirring_steps_left == 0 { return @hand.stirring_at() }
+  if @stirring_steps_left == 0 { return if @tools.held is none { @hand.stirring_at() } else { none } }
 
   angle = F32(@stirring_steps_left) / F32(stirring_steps) * -tau
   @world.glassware[@selected else 0].at + direction(angle) * stirring_radius
@@ -101,17 +139,22 @@ pub fn Visit.chosen(self) -> Size? {
 }
 
 pub fn Visit.summary(self) -> Summary {
-  // The page never says that the garden has every colour while one of them is in a pot.
+  // The page never says that the garden has every colour while one is in a pot or on the wall.
   claim if result.hour == :noon {
-    every held in @world.light.pots { held == paint.empty }
+    every held in @world.light.pots { held == paint.empty } and @world.light.wall.total == paint.empty
   }
 
-  borrowed = @world.light.pots.sum(paint.size)
+  (in_pots, on_wall) = (@world.light.pots.sum(paint.size), paint.size(@world.light.wall.total))
+  noon: Hour = if in_pots > 0 { :thin_noon } else if on_wall > 0 { :painted_noon } else { :noon }
   Summary {
-    hour: if @hour == :noon and borrowed > 0 { :thin_noon } else { @hour },
-    borrowed,
+    hour: if @hour == :noon { noon } else { @hour },
+    borrowed: in_pots + on_wall,
     seed: @world.garden.seed,
     is_daydream: @routine.dance == :daydream,
     can_grab: @chosen() is not none,
+    tool: @tools.held,
+    in_pot: paint.size(@world.light.pots[@tools.pot]),
+    on_wall,
+    has_run_dry: @tools.has_run_dry(),
   }
 }

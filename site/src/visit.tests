@@ -5,11 +5,11 @@ import ./spectrum { Hue }
 import ./stage
 import ./tint
 
-fn stay(edit visit: Visit, seconds: Int) {
+pub fn stay(edit visit: Visit, seconds: Int) {
   for _ in 0..seconds * stage.steps_per_second { visit.step(stage.view(1.5)) }
 }
 
-fn carry(edit visit: Visit, glass: Glass, to: shading.Vec2) {
+pub fn carry(edit visit: Visit, glass: Glass, to: shading.Vec2) {
   from = visit.world.glassware[Int(glass)].at
   for gesture in [Gesture.press(from), :move(to), :release] { visit.grant(:gesture(gesture)) }
 }
@@ -156,21 +156,21 @@ test "a stir by the keyboard goes once around its piece, and leaves the daydream
 }
 
 // The trees that the first garden has in view.
-const left_tree = 1
-const right_tree = 2
+pub const left_tree = 1
+pub const right_tree = 2
 
-fn blaze_of(visit: Visit, tree: Size) -> shading.Rgb { visit.world.garden.crowns[tree].blaze }
+pub fn blaze_of(visit: Visit, tree: Size) -> shading.Rgb { visit.world.garden.crowns[tree].blaze }
 
-fn beds_under(visit: Visit, tree: Size) -> [shading.Rgb] {
+pub fn beds_under(visit: Visit, tree: Size) -> [shading.Rgb] {
   top = visit.world.garden.crowns[tree]
   (first, last) = (beds.bed_at(top.center.x - top.radii.x), beds.bed_at(top.center.x + top.radii.x))
   visit.world.beds.shining[first..last + 1]
 }
 
-fn is_blue(light: shading.Rgb) -> Bool { light.b > max(light.r, light.g) * 2 }
+pub fn is_blue(light: shading.Rgb) -> Bool { light.b > max(light.r, light.g) * 2 }
 
 // The first pot has twenty seconds' blue, and is set aside.
-fn with_blue() -> Visit {
+pub fn with_blue() -> Visit {
   var visit = Visit()
   carry(edit visit, :first_pot, set.under_blue)
   stay(edit visit, 20)
@@ -221,7 +221,7 @@ fn is_within(light: shading.Rgb, of: shading.Rgb, slack: F32) -> Bool {
 }
 
 // Its red, green and blue are within 5% of each other.
-fn is_white(light: shading.Rgb) -> Bool {
+pub fn is_white(light: shading.Rgb) -> Bool {
   tint.peak(light) < min(light.r, min(light.g, light.b)) * 1.05
 }
 

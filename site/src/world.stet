@@ -19,6 +19,7 @@ import ./settling
 import ./spectrum { Hue }
 import ./stage
 import ./tint
+import ./tools { Tools, Touch }
 
 // Prisms can throw light back up into the funnel, where it would circle and pile up for ever. So a
 // grain slips through the glass once it has been in the air for this many seconds, unless a pot
@@ -53,6 +54,11 @@ pub fn World.replant(edit self, seed: Int) {
   claim identical(self, World { ..old self, garden: @garden })
 
   @garden = Garden(seed, growth: 0)
+}
+
+// Lets a tool work on the wall.
+pub fn World.apply(edit self, edit tools: Tools, touch: Touch) {
+  tools.apply(touch, edit @light)
 }
 
 // The seconds by which things sway and swirl. They start again each hour, before an F32 gets

@@ -40,7 +40,7 @@ pub fn Piece.keep_within(edit self, view: Camera2d) {
 pub fn Piece.work(edit self) {
   match @kind {
     :prism => @twist(math.tau / 18)
-    :pot(_) => if @is_tipped() { @goal_angle = 0 } else { @tip() }
+    :pot(_) => if @is_tipped() { @stand_up() } else { @tip() }
     :funnel => {}
   }
 }
@@ -50,6 +50,10 @@ pub fn Piece.tip(edit self) {
   if @kind is :pot(_) {
     @goal_angle = pot.pouring_angle.copysign(@at.x - stage.stream_x)
   }
+}
+
+pub fn Piece.stand_up(edit self) {
+  if @kind is :pot(_) { @goal_angle = 0 }
 }
 
 pub fn Piece.twist(edit self, angle: F32) {

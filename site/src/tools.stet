@@ -1,0 +1,60 @@
+// The tool that's in a person's hand, and what it's doing to the wall.
+import shading { Vec2, vec2 }
+import ./brush { Stroke }
+import ./glass/piece { Piece }
+import ./ledger { Ledger, Paint, PotId, pot_count }
+import ./motion { Motion }
+import ./paint
+
+pub type Tool = | brush
+
+// A tool that's lifted finishes its stroke, and one that's canceled leaves it as it is.
+pub type Touch = press(Vec2) | move(Vec2) | lift | cancel
+
+// `pot` is the brush's pot. `tip` is where the tool is, and `stroke` is the last that was begun.
+pub type Tools {
+  pub readonly held: Tool? = none,
+  pub readonly pot: PotId = 0,
+  pub readonly tip: Vec2 = vec2(4, 24),
+  pub readonly is_down: Bool = false,
+  stroke: Stroke? = none,
+}
+
+pub fn Tools.new() -> Tools { Tools {} }
+
+pub fn Tools.take_up(edit self, tool: Tool, pots: [Paint; pot_count]) {
+  claim @held == tool
+  claim every other in pots { paint.size(other) <= paint.size(pots[@pot]) }
+
+  var fullest: PotId = 0
+  for id in 0..pot_count {
+    if paint.size(pots[id]) > paint.size(pots[fullest]) { fullest = id }
+  }
+
+  self = Tools { held: tool, pot: fullest, tip: @tip }
+}
+
+pub fn Tools.put_down(edit self) { self = Tools { tip: @tip } }
+
+// Returns false unless it's the brush that's held and the piece is a pot.
+pub fn Tools.dip_in(edit self, glass: Piece) -> Bool {
+  (some(:brush), :pot(id)) = (@held, glass.kind) else return false
+  self = Tools { held: :brush, pot: id, tip: @tip }
+  true
+}
+
+pub fn Tools.apply(edit self, touch: Touch, edit light: Ledger<Motion>) {
+  if @held is none { return }
+
+  if touch is :press(at) | :move(at) { @tip = at }
+  match touch {
+    :press(_) => @stroke = brush.begin(@pot, @tip, edit light)
+    :move(_) => if @is_down and edit @stroke is some(stroke) { stroke.follow(@tip, edit light) }
+    :lift => if @is_down and edit @stroke is some(stroke) { stroke.finish(@tip, edit light) }
+    :cancel => {}
+  }
+
+  if touch is not :move(_) { @is_down = touch is :press(_) }
+}
+
+pub fn Tools.has_run_dry(self) -> Bool { @stroke?.has_run_dry == true }

@@ -1,0 +1,152 @@
+// Whole visits with a tool in hand.
+import ./glass/set { Glass }
+import ./spectrum { Hue }
+import ./visit { Visit, carry, is_white, stay, with_blue }
+import ./stage
+import ./tint
+
+// Drags from each place to the next, in so many steps of the world.
+fn drag(edit guest: Visit, path: [Vec2], steps: Int = 1) {
+  guest.grant(:gesture(:press(path[0])))
+  for leg in 1..path.size {
+    for k in 1..=steps {
+      guest.grant(:gesture(:move(path[leg - 1].mix(path[leg], F32(k) / F32(steps)))))
+      guest.step(stage.view(1.5))
+    }
+  }
+
+  guest.grant(:gesture(:release))
+}
+
+// Goes back and forth, from one place down to the other, for about this many units.
+fn scribble(from: Vec2, to: Vec2, length: Int) -> List<Vec2> {
+  legs = length / (to.x - from.x).to_int_clamped(1, 100)
+  List.filled_by(
+    legs + 1,
+    k => vec2(if k % 2 == 0 { from.x } else { to.x }, from.mix(to, F32(k) / F32(legs)).y),
+  )
+}
+
+const line: List<Vec2> = [vec2(0, 22), vec2(25, 22)]
+
+// The pot has had time to settle where it was set aside.
+fn with_blue_brush() -> Visit {
+  var guest = with_blue()
+  stay(edit guest, 1)
+  guest.grant(:toggle(:brush))
+  guest
+}
+
+test "a blue line takes its grains from the pot, however fast it's drawn, and stays" {
+  set_time_limit(300s)
+  var quick = with_blue_brush()
+  var slow = copy quick
+  (before, borrowed) = (quick.world.light.pots[0], quick.summary().borrowed)
+  drag(edit quick, line, steps: 12)
+  drag(edit slow, line, steps: 300)
+
+  (wall, size) = (copy quick.world.light.wall, quick.summary().on_wall)
+  expect 500 <= size <= 560 and (slow.summary().on_wall - size).abs() <= 20
+  for hue in [Hue.cyan, :azure, :blue, :violet] {
+    expect (wall.total[Int(hue)] * 4 - size).abs() <= 5 * 4
+  }
+
+  expect paint.together(quick.world.light.pots[0], wall.total) == before
+  expect quick.summary().borrowed == borrowed and quick.summary().in_pot == borrowed - size
+
+  stay(edit quick, 60)
+  expect quick.world.light.wall == wall
+  expect quick.summary().hour.caption == "Noon, less what's in the pots."
+}
+
+test "a stroke from the sky only starts at the wall" {
+  set_time_limit(300s)
+  var guest = with_blue_brush()
+  drag(edit guest, [vec2(21, 3), vec2(21, 25)], steps: 30)
+  expect 200 <= guest.summary().on_wall <= 260
+  expect guest.world.light.wall.stuck.all((spot, _) => spot.center().y > 15)
+}
+
+test "tapping a pot chooses it, and red, green and blue lines add up to yellow and then white" {
+  set_time_limit(300s)
+  var guest = Visit()
+  carry(edit guest, :first_pot, set.under_blue)
+  carry(edit guest, :second_pot, set.under_green)
+  carry(edit guest, :third_pot, set.under_red)
+  stay(edit guest, 20)
+  guest.grant(:toggle(:brush))
+
+  colors = [set.under_red, set.under_green, set.under_blue].map(at => {
+    drag(edit guest, [at])
+    drag(edit guest, line, steps: 12)
+    tint.vivid(tint.of_paint(guest.world.light.wall.total))
+  })
+
+  expect not guest.world.glassware.any(glass => glass.is_tipped())
+  expect colors[0].r == 1 and colors[0].g < 0.25 and colors[0].b == 0
+  expect colors[1].r == 1 and colors[1].g > 0.7 and colors[1].b < 0.05
+  expect is_white(colors[2])
+}
+
+test "a long scribble runs its pot dry, and leaves the other pots alone" {
+  set_time_limit(300s)
+  var guest = with_blue_brush()
+  held = guest.world.light.pots[0]
+  path = scribble(vec2(0, 18), vec2(25, 30), 300)
+  drag(edit guest, path, steps: 5)
+  expect guest.world.light.wall.total == held and guest.summary().in_pot == 0
+  expect guest.summary().has_run_dry
+
+  // It gave out in the tenth of the twelve legs.
+  lowest = guest.world.light.wall.stuck.map((spot, _) => spot.center().y).max() else 0
+  expect path[9].y < lowest < path[10].y + 0.5
+  stay(edit guest, 20)
+  expect guest.summary().hour.caption == "Noon, less what's on the wall."
+
+  carry(edit guest, :second_pot, set.under_red)
+  stay(edit guest, 2)
+  drag(edit guest, line)
+  expect guest.world.light.wall.total == held and guest.summary().borrowed > paint.size(held)
+}
+
+test "the brush starts on the fullest pot, carries glass, and doesn't stir" {
+  set_time_limit(300s)
+  var guest = Visit()
+  carry(edit guest, :third_pot, set.under_red)
+  stay(edit guest, 1)
+  carry(edit guest, :first_pot, set.under_blue)
+  stay(edit guest, 1)
+  guest.grant(:toggle(:brush))
+  expect guest.tools.pot == 2
+
+  drag(edit guest, [set.under_blue, vec2(31, 66)])
+  expect (guest.world.glassware[Int(Glass.first_pot)].goal - vec2(31, 66)).length() < 0.001
+  expect guest.tools.pot == 2 and guest.summary().on_wall == 0
+
+  drag(edit guest, line)
+  expect guest.world.finger is none and guest.summary().on_wall > 0
+
+  painted = guest.summary().on_wall
+  guest.grant(:toggle(:brush))
+  drag(edit guest, line)
+  expect guest.world.finger is not none and guest.summary().on_wall == painted
+}
+
+test "a tool ends a dance and saves what's left in its pots, and a dance puts the tool down" {
+  set_time_limit(300s)
+  var guest = with_blue_brush()
+  guest.grant(:dance(:pouring_back))
+  expect guest.summary().tool is none
+  stay(edit guest, 5)
+
+  guest.grant(:toggle(:brush))
+  stay(edit guest, 1)
+  saved = guest.summary().in_pot
+  stay(edit guest, 2)
+  expect 1000 < saved < 4500 and guest.summary().in_pot == saved
+
+  guest.grant(:dance(:daydream))
+  expect guest.summary().tool is none and guest.summary().is_daydream
+  guest.grant(:toggle(:brush))
+  expect guest.summary().tool == :brush and not guest.summary().is_daydream
+}
