@@ -57,7 +57,7 @@ task play {
 
     @summary = visit.summary()
     if @picture?.seed != visit.world.garden.seed { @picture = Picture(visit.world.garden) }
-    if @picture is some(ready) { ready.draw(canvas, visit.world, view, visit.chosen()) }
+    if edit @picture is some(ready) { ready.draw(canvas, visit.world, view, visit.chosen()) }
   }
 }
 

@@ -297,3 +297,83 @@ test "the light can be stirred with the keyboard alone" {
   wait(3s)
   expect borrowed(tab) > 0
 }
+
+// The first pot has so many seconds' blue, and is set aside.
+fn collect_blue(tab: BrowserTab, time: Duration) {
+  drag(tab, Glass.first_pot.home, under_blue)
+  wait(time)
+  drag(tab, under_blue, vec2(31, 66))
+  wait(1s)
+}
+
+const line_start: shading.Vec2 = vec2(0, 22)
+const line_end: shading.Vec2 = vec2(25, 22)
+
+// Places along that line, just below its shine.
+fn line(tab: BrowserTab) -> List<TestColor> { colors_along(tab, vec2(1, 22.3), vec2(24, 22.3), 16) }
+
+fn are_alike(some_colors: [TestColor], others: [TestColor], slack: Int) -> Bool {
+  List.filled_by(others.size, k => (some_colors[k], others[k])).all(((one, other)) => {
+    max((one.r - other.r).abs(), max((one.g - other.g).abs(), (one.b - other.b).abs())) <= slack
+  })
+}
+
+test "a blue line is three units wide, glows the same at night, and lights no plant" {
+  set_time_limit(1200s)
+  tab = open_world()
+  collect_blue(tab, 10s)
+  tab.click("Brush")
+  drag(tab, line_start, line_end)
+  drag(tab, vec2(27, 3), vec2(27, 18))
+  draw_after(tab, 6s)
+  at_noon = line(tab)
+  expect at_noon.all(color => is_blue(color) and color.b > 220)
+  across = colors_along(tab, vec2(12, 18), vec2(12, 26), 33)
+  expect 10 <= across.count(color => color.b > 110) <= 14
+
+  // The second stroke starts at the top of the wall.
+  expect color_at(tab, vec2(27, 15.6)).r < 90
+  expect are_alike([color_at(tab, vec2(27, 14.2))], [color_at(tab, vec2(24, 14.2))], 12)
+
+  // A third runs behind a tree and the flowers.
+  drag(tab, vec2(-40, 54), vec2(-62, 54))
+  drag(tab, vec2(-10, 82), vec2(-50, 82))
+  drag(tab, Glass.second_pot.home, vec2(stage.stream_x, 21))
+  draw_after(tab, 17s)
+  expect tab.is_visible("Night. The whole afternoon is somewhere else.")
+  expect are_alike(line(tab), at_noon, 2)
+  expect leaves(tab).count(is_black) >= 9 and grass(tab).count(is_black) >= 10
+}
+
+test "red, green and blue lines add up, and outlast a new seed, a resize and a lost GPU" {
+  set_time_limit(1200s)
+  tab = open_world()
+  for (glass, to) in [
+    (Glass.first_pot, under_blue),
+    (Glass.second_pot, under_green),
+    (Glass.third_pot, under_red),
+  ] {
+    drag(tab, glass.home, to)
+  }
+
+  wait(4s)
+  tab.click("Brush")
+  for (pot, start) in [(under_red, F32(0)), (under_green, F32(8)), (under_blue, F32(16))] {
+    tap(tab, pot)
+    drag(tab, vec2(start, 22), line_end)
+  }
+
+  draw_after(tab, 0s)
+  before = line(tab)
+  expect before[..3].all(color => is_red(color) and not is_gold(color))
+  expect before[6..9].all(color => min(color.r, color.g) > 200 and color.b < 100)
+  expect before[12..].all(is_white)
+
+  tab.click("New seed")
+  tab.resize(400, 400)
+  wait(100ms)
+  tab.resize(624, 416)
+  tab.lose_gpu(missing_for: 0s)
+  draw_after(tab, 2500ms)
+  expect are_alike(line(tab), before, 2)
+}

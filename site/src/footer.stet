@@ -21,6 +21,9 @@ pub view Footer(summary: Summary) {
       </small>
     </div>
     <div class="row">
+      <button class="small" aria-pressed={summary.tool == :brush} on.click={ask(:toggle(:brush))}>
+        <Icon name={icons.brush}/>"Brush"
+      </button>
       <button
         class="small"
         aria-pressed={summary.is_daydream}

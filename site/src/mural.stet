@@ -32,19 +32,37 @@ pub spec fn grains_in(coat: Coat, hue: Hue) -> Int {
   coat.values().sum(held => Int(held[Int(hue)]))
 }
 
-// Paint is `stuck` until it's washed, and then `loose` until it has run off.
+// Changes are noted by strips of the wall, which are this many columns wide.
+pub const strip_columns = 8
+
+// Paint is `stuck` until it's washed, and then `loose` until it has run off. Each grain that comes
+// or goes is an edit, and `last_edits` has the number of each strip's latest.
 pub type Mural {
   pub readonly stuck: Coat = Map(),
   pub readonly loose: Coat = Map(),
   pub readonly total: Paint = paint.empty,
+  pub readonly edits: Size = 0,
+  last_edits: Map<Int, Size> = Map(),
 }
-  claim every hue: Hue { @total[Int(hue)] == grains_in(@stuck, hue) + grains_in(@loose, hue) }
+  claim every hue: Hue {
+    @total[Int(hue)] == grains_in(@stuck, hue) + grains_in(@loose, hue)
+  }
 
 pub fn Mural.new() -> Mural { Mural {} }
 
 // All that shows at a spot.
 pub fn Mural.paint_at(self, spot: Spot) -> Paint {
   paint.together(@stuck.get(spot) else paint.empty, @loose.get(spot) else paint.empty)
+}
+
+// The first column of each strip that has changed since there had been so many edits.
+pub fn Mural.changed_since(self, edits: Size) -> List<Int> {
+  @last_edits.filter((_, last) => last > edits).keys()
+}
+
+fn Mural.note_edit(edit self, spot: Spot) {
+  @edits += 1
+  @last_edits[Int(spot.column).floor_div(strip_columns) * strip_columns] = @edits
 }
 
 pub fn Mural.add(edit self, spot: Spot, hue: Hue) {
@@ -63,11 +81,14 @@ pub fn Mural.add(edit self, spot: Spot, hue: Hue) {
 
   @stuck.get_or_insert(spot, paint.empty)[Int(hue)] += 1
   @total[Int(hue)] += 1
+  @note_edit(spot)
 }
 
 pub fn Mural.loosen(edit self, spot: Spot) {
   claim @total == old @total and not @stuck.has(spot)
-  claim every place: Spot { place == spot or @stuck.get(place) == (old @stuck).get(place) }
+  claim every place: Spot {
+    place == spot or @stuck.get(place) == (old @stuck).get(place)
+  }
 
   washed = @stuck.swap_remove(spot) else return
   @loose[spot] = paint.together(@loose.get(spot) else paint.empty, washed)
@@ -90,5 +111,6 @@ pub fn Mural.shed(edit self) -> (Spot, Hue)? {
   @loose[spot][Int(hue)] -= 1
   @total[Int(hue)] -= 1
   if @loose[spot] == paint.empty { @loose.swap_remove(spot) }
+  @note_edit(spot)
   (spot, hue)
 }

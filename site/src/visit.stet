@@ -74,7 +74,9 @@ pub fn Visit.grant(edit self, request: Request) {
 
 fn Visit.follow(edit self, gesture: Gesture) {
   @selected = none
-  if gesture == :release and @hand.tapping() is some(index) and @tools.dip_in(@world.glassware[index]) {
+  if gesture == :release
+      and @hand.tapping() is some(index)
+      and @tools.dip_in(@world.glassware[index]) {
     @hand.follow(:cancel, edit @world.glassware)
     return
   }
@@ -128,7 +130,9 @@ pub fn Visit.step(edit self, view: Camera2d) {
 
 // Where the light is being stirred. Until a piece is chosen, the keyboard goes around the first.
 fn Visit.finger(self) -> Vec2? {
-  if @stirring_steps_left == 0 { return if @tools.held is none { @hand.stirring_at() } else { none } }
+  if @stirring_steps_left == 0 {
+    return if @tools.held is none { @hand.stirring_at() } else { none }
+  }
 
   angle = F32(@stirring_steps_left) / F32(stirring_steps) * -tau
   @world.glassware[@selected else 0].at + direction(angle) * stirring_radius
@@ -141,7 +145,8 @@ pub fn Visit.chosen(self) -> Size? {
 pub fn Visit.summary(self) -> Summary {
   // The page never says that the garden has every colour while one is in a pot or on the wall.
   claim if result.hour == :noon {
-    every held in @world.light.pots { held == paint.empty } and @world.light.wall.total == paint.empty
+    every held in @world.light.pots { held == paint.empty }
+      and @world.light.wall.total == paint.empty
   }
 
   (in_pots, on_wall) = (@world.light.pots.sum(paint.size), paint.size(@world.light.wall.total))

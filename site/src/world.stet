@@ -57,9 +57,7 @@ pub fn World.replant(edit self, seed: Int) {
 }
 
 // Lets a tool work on the wall.
-pub fn World.apply(edit self, edit tools: Tools, touch: Touch) {
-  tools.apply(touch, edit @light)
-}
+pub fn World.apply(edit self, edit tools: Tools, touch: Touch) { tools.apply(touch, edit @light) }
 
 // The seconds by which things sway and swirl. They start again each hour, before an F32 gets
 // coarse.

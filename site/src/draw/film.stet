@@ -1,6 +1,6 @@
 // Blurring, and the last touches that turn amounts of light into a picture.
 import graphics { Frame, Texture }
-import shading { Camera2d, Rgb, Vec2, black, exp, gray, smoothstep, transparent, vec2 }
+import shading { Camera2d, Rgb, Vec2, black, exp, gray, saturate, smoothstep, transparent, vec2 }
 import ../tint
 
 const taps = 5
@@ -36,11 +36,12 @@ fn smudge(source: Texture, uv: Vec2, stride: Vec2) -> Rgb {
   sum / total
 }
 
-pub fn develop(uv: Vec2, scene: Texture, bloom: Texture) -> Rgb {
+pub fn develop(uv: Vec2, scene: Texture, painting: Texture, bloom: Texture) -> Rgb {
+  in_front = scene.sample(uv)
+  sharp = in_front.rgb() + painting.sample(uv).rgb() * saturate(1 - in_front.a)
   haze = bloom.sample(uv).rgb()
   vignette = 1.1 - (uv - 0.5).length_squared() * 0.6
-  light = (scene.sample(uv).rgb() + haze * (0.04 + smoothstep(0.2, 1.6, tint.peak(haze)) * 0.3))
-    * vignette
+  light = (sharp + haze * (0.04 + smoothstep(0.2, 1.6, tint.peak(haze)) * 0.3)) * vignette
 
   // Bright colours roll off together as well as channel by channel, so gold doesn't bleach to
   // lemon.

@@ -10,6 +10,7 @@ import ../stage
 import ../world { World }
 import ./blaze
 import ./film
+import ./fresco { Fresco }
 import ./glassware
 import ./lighting { Lighting }
 import ./plants
@@ -19,20 +20,34 @@ import ./syrup
 import ./wall
 import ./wings
 
-// The plants stay on the GPU from one frame to the next.
-pub type Picture { pub readonly seed: Int, parts: gpu.Buffer<Part>, knots: gpu.Buffer<Vec2> }
+// The plants and the wall's paint stay on the GPU from one frame to the next.
+pub type Picture {
+  pub readonly seed: Int,
+  parts: gpu.Buffer<Part>,
+  knots: gpu.Buffer<Vec2>,
+  fresco: Fresco,
+}
 
 pub fn Picture.new(garden: Garden) -> Picture {
   Picture {
     seed: garden.seed,
     parts: gpu.Buffer.of(garden.parts),
     knots: gpu.Buffer.of(garden.knots),
+    fresco: Fresco(),
   }
 }
 
 // `chosen` is the piece of glassware to highlight.
-pub fn Picture.draw(self, canvas: HTMLCanvasElement, world: World, view: Camera2d, chosen: Size?) {
+pub fn Picture.draw(
+  edit self,
+  canvas: HTMLCanvasElement,
+  world: World,
+  view: Camera2d,
+  chosen: Size?,
+) {
+  @fresco.catch_up(world.light.wall)
   var frame = Frame.new(canvas)
+  painting = @fresco.render(edit frame, world.light.wall, view)
   grains = gpu.Buffer.of(world.light.falling)
   liquid = syrup.render(edit frame, grains, view)
   lighting = Lighting {
@@ -45,14 +60,17 @@ pub fn Picture.draw(self, canvas: HTMLCanvasElement, world: World, view: Camera2
   }
 
   stain = soil.render_stain(edit frame, world.runoff)
+
+  // The scene's alpha is how much of the wall is hidden. The wall's paint is only added at the end,
+  // so that none of its bloom falls on a plant.
   scene = frame.render_to_texture(frame.width, frame.height, transparent, (edit pass) => {
     pass.camera = view
-    pass.fill(pixel => {
+    pass.fill_with_alpha(:replace, pixel => {
       at = pixel.position_2d()
       if at.y > stage.ground_y {
-        soil.color_at(at, stain, @knots.items(), lighting)
+        soil.color_at(at, stain, @knots.items(), lighting).opaque()
       } else {
-        backdrop(at, lighting)
+        (backdrop(at, lighting) * (1 - painting.sample(pixel.uv).a)).with_alpha(0)
       }
     })
 
@@ -68,7 +86,7 @@ pub fn Picture.draw(self, canvas: HTMLCanvasElement, world: World, view: Camera2
   bloom = film.blur(edit frame, scene, view, 6)
   frame.render_to_screen(
     black,
-    (edit pass) => pass.fill(pixel => film.develop(pixel.uv, scene, bloom)),
+    (edit pass) => pass.fill(pixel => film.develop(pixel.uv, scene, painting, bloom)),
   )
 }
 
