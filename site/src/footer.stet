@@ -24,6 +24,9 @@ pub view Footer(summary: Summary) {
       <button class="small" aria-pressed={summary.tool == :brush} on.click={ask(:toggle(:brush))}>
         <Icon name={icons.brush}/>"Brush"
       </button>
+      <button class="small" aria-pressed={summary.tool == :sponge} on.click={ask(:toggle(:sponge))}>
+        <Icon name={icons.bubbles}/>"Sponge"
+      </button>
       <button
         class="small"
         aria-pressed={summary.is_daydream}

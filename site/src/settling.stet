@@ -37,7 +37,7 @@ pub fn settle(
 
   claim identical(soaked.soaking, old soaked.soaking)
     and identical(soaked.shining, old soaked.shining)
-  claim light.rays == old light.rays
+  claim light.rays == old light.rays and identical(light.wall, old light.wall)
   claim every id in 0..pot_count { paint.has_kept(light.pots[id], (old light).pots[id]) }
 
   // A grain only goes into a pot that it's inside, and that's standing up.

@@ -5,8 +5,9 @@ import ./glass/piece { Piece }
 import ./ledger { Ledger, Paint, PotId, pot_count }
 import ./motion { Motion }
 import ./paint
+import ./sponge
 
-pub type Tool = | brush
+pub type Tool = brush | sponge
 
 // A tool that's lifted finishes its stroke, and one that's canceled leaves it as it is.
 pub type Touch = press(Vec2) | move(Vec2) | lift | cancel
@@ -44,14 +45,20 @@ pub fn Tools.dip_in(edit self, glass: Piece) -> Bool {
 }
 
 pub fn Tools.apply(edit self, touch: Touch, edit light: Ledger<Motion>) {
-  if @held is none { return }
-
+  tool = @held else return
+  from = @tip
   if touch is :press(at) | :move(at) { @tip = at }
-  match touch {
-    :press(_) => @stroke = brush.begin(@pot, @tip, edit light)
-    :move(_) => if @is_down and edit @stroke is some(stroke) { stroke.follow(@tip, edit light) }
-    :lift => if @is_down and edit @stroke is some(stroke) { stroke.finish(@tip, edit light) }
-    :cancel => {}
+  match (tool, touch) {
+    (:brush, :press(_)) => @stroke = brush.begin(@pot, @tip, edit light)
+    (:brush, :move(_)) if @is_down => if edit @stroke is some(stroke) {
+      stroke.follow(@tip, edit light)
+    }
+    (:brush, :lift) if @is_down => if edit @stroke is some(stroke) {
+      stroke.finish(@tip, edit light)
+    }
+    (:sponge, :press(_)) => sponge.rub(@tip, @tip, edit light)
+    (:sponge, :move(_)) if @is_down => sponge.rub(from, @tip, edit light)
+    else => {}
   }
 
   if touch is not :move(_) { @is_down = touch is :press(_) }

@@ -1,7 +1,9 @@
 // Whole visits with a tool in hand.
 import ./glass/set { Glass }
 import ./spectrum { Hue }
-import ./visit { Visit, carry, is_white, stay, with_blue }
+import ./visit {
+  Visit, beds_under, blaze_of, carry, is_blue, is_white, left_tree, right_tree, stay, with_blue,
+}
 import ./stage
 import ./tint
 
@@ -149,4 +151,79 @@ test "a tool ends a dance and saves what's left in its pots, and a dance puts th
   expect guest.summary().tool is none and guest.summary().is_daydream
   guest.grant(:toggle(:brush))
   expect guest.summary().tool == :brush and not guest.summary().is_daydream
+}
+
+test "a pot under a sponged dab gets just its sixty grains, and the line beside it stays" {
+  set_time_limit(300s)
+  var guest = with_blue_brush()
+  drag(edit guest, [vec2(24, 22)])
+  dab = guest.world.light.wall.total
+  drag(edit guest, [vec2(0, 22), vec2(10, 22)])
+  line_spots = guest.world.light.wall.stuck.filter((spot, _) => spot.center().x < 17)
+  carry(edit guest, :second_pot, vec2(24, 33))
+  stay(edit guest, 1)
+
+  guest.grant(:toggle(:sponge))
+  expect guest.summary().tool == :sponge
+  drag(edit guest, [vec2(22, 22), vec2(26, 22), vec2(22, 22)], steps: 10)
+  stay(edit guest, 10)
+  expect paint.size(dab) == 60 and guest.world.light.pots[1] == dab
+  expect guest.world.light.wall.stuck == line_spots and guest.world.light.wall.loose.is_empty()
+}
+
+test "paint behind a tree lights nothing until it's sponged, and then only that tree's side" {
+  set_time_limit(300s)
+  var bare = with_blue_brush()
+  var guest = copy bare
+  behind_tree = scribble(vec2(45, 50), vec2(65, 55), 100)
+  for path in [line, behind_tree] {
+    drag(edit guest, path)
+    for _ in 1..path.size { bare.step(stage.view(1.5)) }
+  }
+
+  carry(edit guest, :second_pot, vec2(-20, 21))
+  carry(edit bare, :second_pot, vec2(-20, 21))
+  stay(edit guest, 20)
+  stay(edit bare, 20)
+  expect guest.summary().hour == :night and blaze_of(guest, right_tree) == shading.black
+  expect guest.world.beds == bare.world.beds and guest.world.runoff == bare.world.runoff
+
+  guest.grant(:toggle(:sponge))
+  drag(edit guest, behind_tree, steps: 20)
+  expect 500 <= guest.summary().on_wall <= 560
+  expect is_blue(blaze_of(guest, right_tree)) and blaze_of(guest, right_tree).b > 1
+  for _ in 0..10 {
+    stay(edit guest, 1)
+
+    // A ray of sunlight gets past the second pot now and then, and that's white.
+    expect beds_under(guest, left_tree).all(light => light.b.is_near(light.r, 0.00001))
+  }
+}
+
+test "a prism combs the paint that runs down onto it" {
+  set_time_limit(300s)
+  var guest = with_blue_brush()
+  drag(edit guest, [vec2(40, 40)])
+  carry(edit guest, :second_prism, vec2(42, 50))
+  stay(edit guest, 1)
+  guest.grant(:toggle(:sponge))
+  drag(edit guest, [vec2(38, 38)])
+  stay(edit guest, 1)
+  freed = guest.world.light.falling.filter(grain => grain.is_paint)
+  expect freed.size == 60 and freed.any(grain => grain.motion.inside_prisms != 0)
+}
+
+test "the sponge takes the brush's place, carries and tips pots, and doesn't stir" {
+  set_time_limit(300s)
+  var guest = Visit()
+  for tool in [Tool.brush, :sponge] { guest.grant(:toggle(tool)) }
+  drag(edit guest, line)
+  expect guest.summary().tool == :sponge and guest.world.finger is none
+
+  drag(edit guest, [Glass.first_pot.home])
+  drag(edit guest, [Glass.second_pot.home, vec2(7.5, 40)])
+  expect guest.world.glassware[Int(Glass.first_pot)].is_tipped()
+  expect guest.world.glassware[Int(Glass.second_pot)].goal == vec2(7.5, 40)
+  guest.grant(:toggle(:sponge))
+  expect guest.summary().tool is none
 }

@@ -17,6 +17,7 @@ import ./motion { Motion }
 import ./paint
 import ./settling
 import ./spectrum { Hue }
+import ./sponge
 import ./stage
 import ./tint
 import ./tools { Tools, Touch }
@@ -85,6 +86,9 @@ pub fn World.step(edit self) {
     if is_upright(@glassware, id) { paint.has_kept(@light.pots[id], (old @light).pots[id]) }
   }
 
+  // Paint only leaves the wall once it has been washed loose.
+  claim identical(@light.wall.stuck, old @light.wall.stuck)
+
   // Nothing goes around the claims of `settle`.
   claim never uses Ledger.collect except [settling.settle]
   claim never uses Ledger.land except [settling.settle]
@@ -105,6 +109,7 @@ pub fn World.step(edit self) {
     if glass.kind is :pot(id) { pot.pour(edit glass, id, edit @light, time) }
   }
 
+  sponge.drain(edit @light)
   @wake.step(@finger)
   @light.move((hue, edit grain) => fall(hue, edit grain, @wake, @glassware, @garden.crowns, time))
 

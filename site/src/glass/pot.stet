@@ -16,7 +16,7 @@ const spilling_angle: F32 = 1.2
 
 // Pouring slows to a drip while this many grains are in the air, which limits the work of a step.
 // It can't just wait, since prisms can keep more than this circling for as long as the sun shines.
-const most_falling = 30_000
+pub const most_falling = 30_000
 
 // A pot that's whisked through the rainbow picks nothing up, so its paint stays pure on the way.
 fn is_collecting(pot: Piece) -> Bool { pot.angle.abs() < 0.6 and (pot.goal - pot.at).length() < 1 }

@@ -1,0 +1,55 @@
+// How paint is washed off the wall, and sets off down it.
+import shading { Vec2, noise, saturate, vec2 }
+import ./brush
+import ./glass/pot { most_falling }
+import ./ledger { Ledger }
+import ./motion { Motion, syrup_speed }
+import ./mural { Spot, spot_at }
+import ./stage
+
+pub const radius: F32 = 4
+
+// A grain shows as far from its spot as a brush is wide, and the sponge only has to touch that.
+const reach: F32 = radius + brush.radius
+
+// Loosens all the paint that the sponge touches on its way from one place to another.
+pub fn rub(from: Vec2, to: Vec2, edit light: Ledger<Motion>) {
+  claim light.pots == old light.pots and light.wall.total == old light.wall.total
+
+  first = spot_at(vec2(min(from.x, to.x) - reach, max(min(from.y, to.y) - reach, stage.crest_y)))
+  last = spot_at(vec2(max(from.x, to.x) + reach, min(max(from.y, to.y) + reach, stage.ground_y)))
+  for column in first.column..=last.column {
+    for row in first.row..=last.row {
+      spot = Spot { column, row }
+      if distance_to_path(spot.center(), from, to) <= reach { light.loosen(spot) }
+    }
+  }
+}
+
+fn distance_to_path(at: Vec2, from: Vec2, to: Vec2) -> F32 {
+  along = saturate((at - from).dot(to - from) / max((to - from).length_squared(), 1e-6))
+  (at - from.mix(to, along)).length()
+}
+
+// Loose paint runs off at once, as far as there's room in the air, and otherwise drips.
+pub fn drain(edit light: Ledger<Motion>) {
+  claim identical(light.wall.stuck, old light.wall.stuck)
+  claim light.rays == old light.rays
+    and light.pots == old light.pots
+    and light.garden == old light.garden
+  claim light.falling.size <= max(old light.falling.size + 1, most_falling)
+
+  for _ in 0..max(most_falling - light.falling.size, 1) {
+    if light.wall.loose.is_empty() { return }
+
+    lane = motion.lane_for(light.wall.edits)
+    light.run_off(spot => running_from(spot, lane))
+  }
+}
+
+// Some places run faster than others, so a line comes down in trickles and not as a bar.
+fn running_from(spot: Spot, lane: F32) -> Motion {
+  at = spot.center() + vec2(lane * brush.radius * 0.7, 0)
+  pace = 0.7 + noise(vec2(at.x * 0.6, 0)) * 0.4 + shading.fract(lane * 13) * 0.2
+  Motion { at, heading: vec2(0, 1), speed: syrup_speed * pace, lane, phase: :poured }
+}
