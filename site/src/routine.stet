@@ -52,6 +52,11 @@ pub fn Routine.step(edit self, edit glassware: [Piece], pots: [Paint]) {
   @steps += 1
 }
 
+// The wall is washed while the pots pour.
+pub fn Routine.is_washing(self) -> Bool {
+  @dance == :pouring_back and @steps > tidying_seconds * steps_per_second
+}
+
 // Light that was thrown high can fall into a pot after it has emptied, so it may have to tip again.
 fn pour_back(step: Int, edit glassware: [Piece], pots: [Paint]) {
   if step == 0 { tidy(edit glassware) }

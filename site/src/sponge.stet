@@ -5,6 +5,7 @@ import ./glass/pot { most_falling }
 import ./ledger { Ledger }
 import ./motion { Motion, syrup_speed }
 import ./mural { Spot, spot_at }
+import ./paint
 import ./stage
 
 pub const radius: F32 = 4
@@ -29,6 +30,21 @@ pub fn rub(from: Vec2, to: Vec2, edit light: Ledger<Motion>) {
 fn distance_to_path(at: Vec2, from: Vec2, to: Vec2) -> F32 {
   along = saturate((at - from).dot(to - from) / max((to - from).length_squared(), 1e-6))
   (at - from.mix(to, along)).length()
+}
+
+// Loosens about as much as a pot would pour in a step, once the last lot has run off. So the wall
+// is washed gradually, and that can be called off.
+pub fn rinse(edit light: Ledger<Motion>) {
+  claim light.rays == old light.rays and light.pots == old light.pots
+
+  if not light.wall.loose.is_empty() { return }
+
+  var wanted = pot.flow_from(paint.size(light.wall.total))
+  while wanted > 0 and not light.wall.stuck.is_empty() {
+    last = light.wall.stuck.size - 1
+    wanted -= paint.size(light.wall.stuck.value_at(last))
+    light.loosen(copy light.wall.stuck.key_at(last))
+  }
 }
 
 // Loose paint runs off at once, as far as there's room in the air, and otherwise drips.

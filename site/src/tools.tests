@@ -227,3 +227,34 @@ test "the sponge takes the brush's place, carries and tips pots, and doesn't sti
   guest.grant(:toggle(:sponge))
   expect guest.summary().tool is none
 }
+
+test "a line outlasts a new seed and a whole daydream, and then it's all poured back" {
+  set_time_limit(900s)
+  var guest = with_blue_brush()
+  drag(edit guest, line)
+  wall = copy guest.world.light.wall
+  for request in [visit.Request.next_seed, :dance(:daydream)] { guest.grant(request) }
+  expect guest.summary().tool is none
+  stay(edit guest, 160)
+  expect guest.world.light.wall == wall
+
+  guest.grant(:dance(:pouring_back))
+  stay(edit guest, 20)
+  expect guest.world.light.wall.total == paint.empty and guest.summary().borrowed == 0
+  expect guest.summary().hour.caption == "Noon. The garden has every colour."
+}
+
+test "the paint that the pouring back hasn't reached stays when a tool calls it off" {
+  set_time_limit(300s)
+  var guest = with_blue_brush()
+  drag(edit guest, scribble(vec2(0, 18), vec2(25, 30), 300))
+  painted = copy guest.world.light.wall.stuck
+  guest.grant(:dance(:pouring_back))
+  stay(edit guest, 4)
+
+  guest.grant(:toggle(:sponge))
+  left = guest.summary().on_wall
+  stay(edit guest, 3)
+  expect 3000 < left < 4200 and guest.summary().on_wall == left
+  expect guest.world.light.wall.stuck.all((spot, held) => painted.get(spot) == held)
+}

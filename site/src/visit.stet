@@ -120,7 +120,13 @@ pub fn Visit.step(edit self, view: Camera2d) {
   // The ledger is never started afresh, as when a daydream comes round again.
   claim @world.light.rays == old @world.light.rays + 1
 
+  // Time and the daydream take nothing off the wall.
+  claim if old @routine.dance != :pouring_back {
+    identical(@world.light.wall.stuck, old @world.light.wall.stuck)
+  }
+
   @routine.step(edit @world.glassware, @world.light.pots)
+  if @routine.is_washing() { @world.rinse() }
   for edit glass in @world.glassware { glass.keep_within(view) }
   @world.finger = @finger()
   @stirring_steps_left = max(@stirring_steps_left - 1, 0)

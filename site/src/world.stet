@@ -60,6 +60,9 @@ pub fn World.replant(edit self, seed: Int) {
 // Lets a tool work on the wall.
 pub fn World.apply(edit self, edit tools: Tools, touch: Touch) { tools.apply(touch, edit @light) }
 
+// Washes a little more of the wall, wherever its paint is.
+pub fn World.rinse(edit self) { sponge.rinse(edit @light) }
+
 // The seconds by which things sway and swirl. They start again each hour, before an F32 gets
 // coarse.
 pub fn World.time(self) -> F32 {

@@ -68,6 +68,9 @@ fn can_touch(pot: Piece, grain: Motion) -> Bool {
   pot.is_within(radius + 1, grain.at) and is_collecting(pot) and grain.phase != :sliding
 }
 
+// How many grains pour in one step from a heap of this size.
+pub fn flow_from(grains: Int) -> Int { min(3 + grains / 200, 16) }
+
 // A tipped pot pours its hues in the proportions in which it holds them, and then stands up.
 pub fn pour(edit pot: Piece, id: PotId, edit light: Ledger<Motion>, time: F32) {
   claim every other in 0..pot_count { other == id or light.pots[other] == (old light).pots[other] }
@@ -87,7 +90,7 @@ pub fn pour(edit pot: Piece, id: PotId, edit light: Ledger<Motion>, time: F32) {
 
   held = paint.size(light.pots[id])
   if held == 0 { pot.goal_angle = 0 }
-  flow = if light.falling.size >= most_falling { 1 } else { min(3 + held / 200, 16) }
+  flow = if light.falling.size >= most_falling { 1 } else { flow_from(held) }
   for poured in 0..min(flow, held) {
     invariant paint.size(light.pots[id]) == held - poured
     invariant light.falling.size == old light.falling.size + poured
