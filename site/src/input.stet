@@ -15,6 +15,9 @@ pub const keys: List<Command<Request>> = [
   Command { id: Request.twist(-0.05), label: "Turn a prism a little left", keys: "shift+left" },
   Command { id: Request.twist(0.05), label: "Turn it a little right", keys: "shift+right" },
   Command { id: Request.stir, label: "Stir the light around the chosen piece", keys: "s" },
+  Command { id: Request.toggle(:brush), label: "Take up the brush, or put it down", keys: "b" },
+  Command { id: Request.toggle(:sponge), label: "Take up the sponge, or put it down", keys: "w" },
+  Command { id: Request.lower_or_lift, label: "Press the tool to the wall, or lift it", keys: "d" },
 ]
 
 var listener = shortcuts.Listener()

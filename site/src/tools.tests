@@ -1,11 +1,13 @@
 // Whole visits with a tool in hand.
 import ./glass/set { Glass }
+import ./input
 import ./spectrum { Hue }
 import ./visit {
   Visit, beds_under, blaze_of, carry, is_blue, is_white, left_tree, right_tree, stay, with_blue,
 }
 import ./stage
 import ./tint
+import ./hand
 
 // Drags from each place to the next, in so many steps of the world.
 fn drag(edit guest: Visit, path: [Vec2], steps: Int = 1) {
@@ -257,4 +259,67 @@ test "the paint that the pouring back hasn't reached stays when a tool calls it 
   stay(edit guest, 3)
   expect 3000 < left < 4200 and guest.summary().on_wall == left
   expect guest.world.light.wall.stuck.all((spot, held) => painted.get(spot) == held)
+}
+
+// Presses each key so many times.
+fn type_keys(edit guest: Visit, presses: [(Str, Int)]) {
+  for (name, times) in presses {
+    command = input.keys.first_where(command => command.keys == name) else panic("no such key")
+    for _ in 0..times {
+      guest.grant(command.id)
+      guest.step(stage.view(1.5))
+    }
+  }
+}
+
+// The first pot has been under the blue for five seconds, and is set aside.
+fn with_blue_by_keys() -> Visit {
+  var guest = Visit()
+  type_keys(edit guest, [("n", Int(Glass.first_pot) + 1), ("left", 2), ("down", 23)])
+  stay(edit guest, 5)
+  type_keys(edit guest, [("right", 7)])
+  stay(edit guest, 1)
+  guest
+}
+
+test "the keyboard alone collects paint, draws a line and sponges it off" {
+  set_time_limit(300s)
+  var guest = with_blue_by_keys()
+  glassware = guest.world.glassware.map(glass => glass.goal)
+  type_keys(edit guest, [("b", 1), ("left", 2)])
+  expect guest.summary().on_wall == 0
+
+  type_keys(edit guest, [("d", 1), ("right", 10), ("d", 1), ("right", 1)])
+  expect guest.summary().on_wall == 20 * 20 + 30
+  type_keys(edit guest, [("down", 4), ("d", 2)])
+  expect guest.summary().on_wall == 430 + 60
+
+  type_keys(edit guest, [("w", 1), ("up", 4), ("d", 1), ("left", 11), ("d", 1)])
+  expect guest.summary().on_wall == 60
+  expect guest.world.glassware.map(glass => glass.goal) == glassware
+}
+
+test "with the brush in hand the keyboard still moves glass, chooses a pot, and comes back" {
+  set_time_limit(300s)
+  var guest = with_blue_by_keys()
+  tip = guest.tools.tip
+  type_keys(edit guest, [("b", 1), ("n", Int(Glass.second_pot) + 1), ("t", 1), ("down", 1)])
+  pot = guest.world.glassware[Int(Glass.second_pot)]
+  expect guest.tools.pot == 1
+    and not pot.is_tipped()
+    and pot.goal == Glass.second_pot.home + vec2(0, 2)
+
+  type_keys(edit guest, [("n", 2), ("down", 1)])
+  expect guest.tools.tip == tip + vec2(0, 2)
+  type_keys(edit guest, [("right", 50), ("down", 50)])
+  expect guest.tools.tip == vec2(76, 82)
+}
+
+test "a passing pointer doesn't drag the keyboard's stroke, or end it" {
+  set_time_limit(300s)
+  var guest = with_blue_by_keys()
+  type_keys(edit guest, [("b", 1), ("d", 1), ("right", 2)])
+  for gesture in [hand.Gesture.move(vec2(-40, 60)), :cancel] { guest.grant(:gesture(gesture)) }
+  type_keys(edit guest, [("right", 3), ("d", 1)])
+  expect guest.summary().on_wall == 10 * 20 + 30
 }

@@ -1,11 +1,12 @@
 // One person's visit: the world, and whoever is moving its glassware.
 import math { tau }
-import shading { Camera2d, Vec2, direction }
+import shading { Camera2d, Vec2, direction, vec2 }
 import ./glass/piece { Piece }
 import ./hand { Gesture, Hand }
 import ./hour { Hour }
 import ./paint
 import ./routine { Dance, Routine }
+import ./stage
 import ./tools { Tool, Tools, Touch }
 import ./world { World }
 
@@ -19,6 +20,7 @@ pub type Request =
   | work
   | twist(F32)
   | stir
+  | lower_or_lift
 
 // What the page says in words. `in_pot` counts the grains in the brush's pot.
 pub data Summary {
@@ -39,7 +41,8 @@ const first_seed = 1
 const stirring_steps = 90
 const stirring_radius: F32 = 11
 
-// `selected` is the piece that the keyboard moves.
+// `selected` is the piece that the keyboard moves. If there's none, it moves the tool that's held.
+// `view` is what the window showed at the last step.
 pub type Visit {
   pub readonly world: World,
   pub readonly tools: Tools = Tools(),
@@ -48,6 +51,7 @@ pub type Visit {
   selected: Size? = none,
   stirring_steps_left: Size = 0,
   hour: Hour = :noon,
+  view: Camera2d = stage.view(stage.width / stage.height),
 }
 
 pub fn Visit.new() -> Visit { Visit { world: World(first_seed) } }
@@ -64,11 +68,19 @@ pub fn Visit.grant(edit self, request: Request) {
     }
     :toggle(tool) => if @tools.held == tool { @tools.put_down() } else { @take_up(tool) }
     :next_seed => @world.replant(@world.garden.seed + 1)
-    :select_next => @selected = (@selected.map(index => index + 1) else 0) % @world.glassware.size
+    :select_next => @select_next()
+    :nudge(offset) if @selected is none => @touch(:move(@within_reach(@tools.tip + offset)))
     :nudge(offset) => @handle_selected((edit glass) => glass.carry_to(glass.goal + offset))
-    :work => @handle_selected((edit glass) => glass.work())
+    :work => {
+      if @selected is some(index) and @tools.dip_in(@world.glassware[index]) { return }
+      @handle_selected((edit glass) => glass.work())
+    }
     :twist(angle) => @handle_selected((edit glass) => glass.twist(angle))
     :stir => if @stirring_steps_left == 0 { @stirring_steps_left = stirring_steps }
+    :lower_or_lift => if @tools.held is not none {
+      @selected = none
+      @touch(if @tools.is_down { :lift } else { :press(@within_reach(@tools.tip)) })
+    }
   }
 }
 
@@ -81,12 +93,15 @@ fn Visit.follow(edit self, gesture: Gesture) {
     return
   }
 
-  before = copy @world.glassware
+  (before, was_dragging) = (copy @world.glassware, @hand.stirring_at() is not none)
   @hand.follow(gesture, edit @world.glassware)
 
   // Handling the glass wakes it from its daydream, but stirring doesn't.
   is_picked_up = gesture is :press(_) and @chosen() is not none
   if is_picked_up or @world.glassware != before { @routine = Routine(:still) }
+
+  // A pointer that's only passing leaves the keyboard's stroke alone.
+  if @tools.is_down and not was_dragging and gesture is not :press(_) { return }
 
   match gesture {
     :press(at) => @touch(if is_picked_up { :cancel } else { :press(at) })
@@ -105,8 +120,21 @@ fn Visit.take_up(edit self, tool: Tool) {
     for edit glass in @world.glassware { glass.stand_up() }
   }
 
-  @routine = Routine(:still)
+  (@routine, @selected) = (Routine(:still), none)
   @tools.take_up(tool, @world.light.pots)
+}
+
+// The tool that's held takes its turn after the last piece.
+fn Visit.select_next(edit self) {
+  @touch(:lift)
+  next = @selected.map(index => index + 1) else 0
+  is_tools_turn = next == @world.glassware.size and @tools.held is not none
+  @selected = if is_tools_turn { none } else { next % @world.glassware.size }
+}
+
+// The keyboard keeps a tool in view, and out of the soil.
+fn Visit.within_reach(self, at: Vec2) -> Vec2 {
+  at.max(@view.top_left + 2).min(vec2(@view.top_left.x + @view.size.x - 2, stage.ground_y - 2))
 }
 
 fn Visit.handle_selected(edit self, change: fn(edit Piece)) {
@@ -125,6 +153,7 @@ pub fn Visit.step(edit self, view: Camera2d) {
     identical(@world.light.wall.stuck, old @world.light.wall.stuck)
   }
 
+  @view = view
   @routine.step(edit @world.glassware, @world.light.pots)
   if @routine.is_washing() { @world.rinse() }
   for edit glass in @world.glassware { glass.keep_within(view) }
