@@ -4,6 +4,7 @@
 :root { --radius: 1rem; }
 html, body { margin: 0; height: 100%; overflow: hidden; background: black; }
 canvas { position: fixed; inset: 0; width: 100%; height: 100%; touch-action: none; }
+canvas.has-tool { cursor: crosshair; }
 canvas.can-grab { cursor: grab; }
 canvas.can-grab:active { cursor: grabbing; }
 main > .alert { position: fixed; margin: 1rem; }
@@ -25,7 +26,8 @@ main > footer {
 
 .words { text-shadow: 0 0 6px black, 0 1px 2px black; }
 .words p { margin: 0; font: italic 1.2rem/1.3 Georgia, serif; }
-.words small { color: #d9d0c2; font-variant-numeric: tabular-nums; }
+.words .dry { color: #ffd27a; font-weight: 600; }
+.words small { display: block; color: #d9d0c2; font-variant-numeric: tabular-nums; }
 
 footer .row { --gap: 0.35rem; }
 footer button { pointer-events: auto; color: inherit; background: #2a2420d9; }

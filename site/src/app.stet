@@ -57,7 +57,9 @@ task play {
 
     @summary = visit.summary()
     if @picture?.seed != visit.world.garden.seed { @picture = Picture(visit.world.garden) }
-    if edit @picture is some(ready) { ready.draw(canvas, visit.world, view, visit.chosen()) }
+    if edit @picture is some(ready) {
+      ready.draw(canvas, visit.world, view, visit.chosen(), visit.tools)
+    }
   }
 }
 
@@ -67,6 +69,7 @@ view Page() {
       role="img"
       aria-label="Sunlight pours over a wall and through a prism, and its rainbow drips into a garden."
       class.can-grab={@summary.can_grab}
+      class.has-tool={@summary.tool is not none}
       on.mount={@screen = element}
       on.pointerdown={input.press(event)}
       on.pointermove={input.move(event)}

@@ -30,10 +30,13 @@ fn across_tree(tab: BrowserTab, side: F32, y: F32) -> List<TestColor> {
   colors_along(tab, vec2(44 * side, y), vec2(66 * side, y), 20)
 }
 
-fn borrowed(tab: BrowserTab) -> Int {
-  tab.texts(css(".borrowed"))[0].cut(' ').0.replace(",", "").to_int()
-    else panic("no count is shown")
+fn count_in(tab: BrowserTab, target: Str) -> Int {
+  tab.texts(target)[0].cut(' ').0.replace(",", "").to_int() else panic("no count is shown")
 }
+
+fn borrowed(tab: BrowserTab) -> Int { count_in(tab, css(".borrowed")) }
+fn in_pot(tab: BrowserTab) -> Int { count_in(tab, css(".in-pot")) }
+fn on_wall(tab: BrowserTab) -> Int { count_in(tab, css(".on-wall")) }
 
 test "taking blue, green and red makes gold, sunset and night, and then one tree gets the blue" {
   set_time_limit(1200s)
@@ -119,12 +122,12 @@ test "a pot fills with blue paint, a tree blazes with it, and a finger stirs the
   set_time_limit(1200s)
   tab = open_world()
   over_tree = vec2(-47, 30)
-  (in_pot, under_lip) = (over_tree + vec2(0, 4), over_tree + vec2(-3.7, 9))
+  (in_belly, under_lip) = (over_tree + vec2(0, 4), over_tree + vec2(-3.7, 9))
   drag(tab, Glass.first_pot.home, under_blue)
   wait(10s)
   drag(tab, under_blue, over_tree)
   draw_after(tab, 1s)
-  expect is_blue(color_at(tab, in_pot)) and not is_blue(color_at(tab, under_lip))
+  expect is_blue(color_at(tab, in_belly)) and not is_blue(color_at(tab, under_lip))
   expect leaves(tab).count(is_green) >= 5 and leaves(tab).count(is_blue) == 0
 
   tap(tab, over_tree)
@@ -376,4 +379,55 @@ test "red, green and blue lines add up, and outlast a new seed, a resize and a l
   tab.lose_gpu(missing_for: 0s)
   draw_after(tab, 2500ms)
   expect are_alike(line(tab), before, 2)
+}
+
+// Whether a dashed ring crosses the wall to the right of a pot.
+fn is_marked(tab: BrowserTab, pot: shading.Vec2) -> Bool {
+  List
+    .filled_by(9, k => pot + shading.direction(F32(k) * 0.08 - 0.9) * 9)
+    .any(at => is_pale(color_at(tab, at)))
+}
+
+test "the page marks the brush's pot, counts its paint, says when it's dry, and sponges by key" {
+  set_time_limit(1200s)
+  tab = open_world()
+  (blue_pot, empty_pot) = (vec2(31, 66), vec2(-32, 40))
+  drag(tab, Glass.second_pot.home, empty_pot)
+  collect_blue(tab, 3s)
+  total = borrowed(tab)
+  expect tab.count(css(".on-wall")) == 0
+  expect tab.is_visible("Carry a pot over a tree and tap it, or take up the brush.")
+
+  tab.click("Brush")
+  drag(tab, line_start, line_end)
+  draw_after(tab, 0s)
+  expect tab.attribute("Brush", "aria-pressed") == "true"
+    and is_marked(tab, blue_pot)
+    and not is_marked(tab, empty_pot)
+  expect on_wall(tab) == 530 and in_pot(tab) == total - 530 and borrowed(tab) == total
+  expect tab.is_visible("Drag on the wall to paint. Tap a pot to choose it.")
+
+  drag(tab, vec2(0, 18), vec2(25, 18))
+  wait(100ms)
+  expect on_wall(tab) == total and in_pot(tab) == 0
+  expect tab.is_visible("The pot is dry. Fill it, or tap another.")
+
+  // The sponge starts where the brush left off, at the end of the lines.
+  tab.press("w")
+  tab.press("d")
+  for _ in 0..5 { tab.press("left") }
+  draw_after(tab, 3s)
+  expect tab.attribute("Brush", "aria-pressed") == "false"
+    and tab.attribute("Sponge", "aria-pressed") == "true"
+  expect line(tab)[..5].all(is_blue)
+    and not line(tab)[8..].any(is_blue)
+    and not is_marked(tab, blue_pot)
+  expect 0 < on_wall(tab) < total and tab.is_visible("Rub the paint to wash it off the wall.")
+
+  tab.click("Pour it all back")
+  wait(5s)
+  expect tab.attribute("Sponge", "aria-pressed") == "false" and tab.is_visible("0 grains borrowed")
+  tab.click("Help")
+  expect tab.is_visible("Take up the sponge, and rub the paint to let it run down again.")
+  expect tab.is_visible("Press the tool to the wall, or lift it")
 }

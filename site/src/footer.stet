@@ -17,8 +17,9 @@ pub view Footer(summary: Summary) {
         " · "
         <span>"Seed {summary.seed}"</span>
         " · "
-        <span>{hint(summary)}</span>
+        <span aria-live="polite" class.dry={is_dry(summary)}>{hint(summary)}</span>
       </small>
+      <Tally summary={summary}/>
     </div>
     <div class="row">
       <button class="small" aria-pressed={summary.tool == :brush} on.click={ask(:toggle(:brush))}>
@@ -45,10 +46,34 @@ pub view Footer(summary: Summary) {
   </footer>
 }
 
+// How the paint is shared between the brush's pot and the wall.
+view Tally(summary: Summary) {
+  if summary.tool is none and summary.on_wall == 0 { return }
+
+  <small>
+    if summary.tool == :brush {
+      <span class="in-pot">"{summary.in_pot.with_noun("grain", "grains")} in the marked pot"</span>
+      " · "
+    }
+    <span class="on-wall">"{summary.on_wall.with_noun("grain", "grains")} on the wall"</span>
+    if summary.tool is not none {
+      <span class="wide-only">" · Keys: D presses or lifts, and the arrows move."</span>
+    }
+  </small>
+}
+
+fn is_dry(summary: Summary) -> Bool {
+  summary.tool == :brush and (summary.in_pot == 0 or summary.has_run_dry)
+}
+
 fn hint(summary: Summary) -> Str {
-  if summary.borrowed == 0 {
-    "Drag a pot under the blue."
-  } else {
-    "Carry a pot over a tree, and tap it."
+  match summary.tool {
+    some(:brush) if summary.in_pot == 0 => "The pot is dry. Fill it, or tap another."
+    some(:brush) if summary.has_run_dry => "The pot ran dry, so the stroke stopped. Start another."
+    some(:brush) => "Drag on the wall to paint. Tap a pot to choose it."
+    some(:sponge) => "Rub the paint to wash it off the wall."
+    none if summary.borrowed == 0 => "Drag a pot under the blue."
+    none if summary.borrowed == summary.on_wall => "The sponge washes the wall."
+    none => "Carry a pot over a tree and tap it, or take up the brush."
   }
 }

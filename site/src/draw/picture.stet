@@ -7,12 +7,14 @@ import ../garden/beds { Beds, bed_count }
 import ../garden/garden { Garden }
 import ../garden/parts { Part }
 import ../stage
+import ../tools { Tools }
 import ../world { World }
 import ./blaze
 import ./film
 import ./fresco { Fresco }
 import ./glassware
 import ./lighting { Lighting }
+import ./marks
 import ./plants
 import ./sky
 import ./soil
@@ -44,6 +46,7 @@ pub fn Picture.draw(
   world: World,
   view: Camera2d,
   chosen: Size?,
+  in_hand: Tools,
 ) {
   @fresco.catch_up(world.light.wall)
   var frame = Frame.new(canvas)
@@ -81,6 +84,7 @@ pub fn Picture.draw(
     for crown in world.garden.crowns { blaze.draw_sparks(edit pass, crown, lighting.time) }
     glassware.draw(edit pass, world, chosen, lighting)
     wings.draw(edit pass, world.swarm, lighting.time)
+    marks.draw(edit pass, in_hand, world.glassware, lighting)
   })
 
   bloom = film.blur(edit frame, scene, view, 6)
