@@ -13,7 +13,6 @@ main > footer {
   position: fixed;
   inset: auto 0 0;
   display: flex;
-  flex-wrap: wrap;
   align-items: end;
   justify-content: space-between;
   gap: 0.5rem 1rem;
@@ -29,19 +28,29 @@ main > footer {
 .words .dry { color: #ffd27a; font-weight: 600; }
 .words small { display: block; color: #d9d0c2; font-variant-numeric: tabular-nums; }
 
-footer .row { --gap: 0.35rem; }
+/* The buttons keep their places however long the words are. */
+footer .row { --gap: 0.35rem; flex: none; justify-content: end; }
 footer button { pointer-events: auto; color: inherit; background: #2a2420d9; }
 footer button:hover { background: #4a4038; }
 footer button[aria-pressed="true"] { color: #1b1408; background: #f1e3c4; }
 
+@media (max-width: 1150px) {
+  footer .row { display: grid; grid-template-columns: repeat(3, auto); }
+}
+
 /* A low window needs its height for the garden. */
 @media (max-height: 480px) {
-  main > footer { flex-wrap: nowrap; padding-block: 0.3rem; }
-  footer .row { flex: none; }
+  main > footer { padding-block: 0.3rem; }
   .words p { font-size: 0.9rem; }
 }
 
-@media (max-width: 480px) {
+@media (max-width: 700px) {
   .words p { font-size: 0.9rem; }
   footer button svg { display: none; }
+}
+
+@media (max-width: 560px) {
+  main > footer { flex-direction: column; align-items: stretch; }
+  footer .row { grid-template-columns: repeat(3, 1fr); }
+  footer .row button { width: auto; min-height: 2.5rem; padding-inline: 0.25rem; aspect-ratio: auto; }
 }

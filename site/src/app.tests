@@ -4,8 +4,8 @@ import shading { vec2 }
 import test_tabs { BrowserTab, TestColor, css, wait }
 import ./glass/set { Glass, under_blue, under_green, under_red }
 import ./viewer {
-  color_at, colors_along, drag, draw_after, is_black, is_blue, is_gold, is_green, is_pale, is_red,
-  is_white, open_world, point_at, tap,
+  color_at, color_on_phone, open_on_phone, swipe, colors_along, drag, draw_after, is_black, is_blue,
+  is_gold, is_green, is_pale, is_red, is_white, open_world, point_at, tap,
 }
 import ./world { World }
 
@@ -430,4 +430,35 @@ test "the page marks the brush's pot, counts its paint, says when it's dry, and 
   tab.click("Help")
   expect tab.is_visible("Take up the sponge, and rub the paint to let it run down again.")
   expect tab.is_visible("Press the tool to the wall, or lift it")
+}
+
+test "on a phone every button is in view, and a finger collects, paints and sponges" {
+  set_time_limit(1200s)
+  tab = open_on_phone()
+  swipe(tab, Glass.first_pot.home, under_blue)
+  wait(3s)
+  swipe(tab, under_blue, vec2(31, 66))
+  tab.tap("Brush")
+  swipe(tab, line_start, line_end)
+  draw_after(tab, 200ms)
+  expect 500 <= on_wall(tab) <= 560 and is_blue(color_on_phone(tab, vec2(12, 22.3)))
+
+  // The sun's whole disc shows, with sky to its left, and its stream doesn't poke out behind it.
+  expect is_white(color_on_phone(tab, vec2(-49, 5))) and is_white(color_on_phone(tab, vec2(-53, 9)))
+  expect color_on_phone(tab, vec2(-56, 9)).r < 240
+
+  buttons = tab.bounding_boxes(css("footer button"))
+  expect buttons.size == 6
+  for k, box in buttons {
+    expect 0 <= box.x
+      and box.x + box.width <= 390
+      and box.y + box.height <= 844
+      and box.height >= 40
+    expect not buttons[..k].any(other => other.overlaps(box))
+  }
+
+  tab.tap("Sponge")
+  swipe(tab, line_end, line_start)
+  wait(200ms)
+  expect on_wall(tab) == 0 and tab.bounding_boxes(css("footer button")) == buttons
 }

@@ -1,12 +1,12 @@
 // Dances that the glassware can do by itself. They only move and tip it, as a person could.
-import shading { Vec2, vec2 }
+import shading { Camera2d, Vec2, vec2 }
 import ./glass/piece { Piece }
 import ./glass/set { Glass, under_blue, under_green, under_red }
 import ./ledger { Paint }
 import ./paint
 import ./stage { steps_per_second }
 
-type Move = send(Glass, Vec2) | turn(Glass, F32) | tip(Glass) | tidy | tip_all
+type Move = send(Glass, Vec2) | turn(Glass, F32) | tip(Glass) | set_funnel_aside | tidy | tip_all
 
 const daydream_seconds = 160
 
@@ -26,7 +26,7 @@ const daydream_cues: List<(Int, Move)> = [
   (102, :tidy),
   (105, :tip_all),
   // The rainbow rains on the flowers, and is then bent a second time, and split in two.
-  (124, :send(:funnel, vec2(52, 12))),
+  (124, :set_funnel_aside),
   (134, :send(:second_prism, vec2(16, 45))),
   (146, :send(:first_prism, vec2(-20, 33))),
   (146, :turn(:first_prism, 0)),
@@ -41,12 +41,12 @@ pub type Routine { pub readonly dance: Dance, steps: Int = 0 }
 
 pub fn Routine.new(dance: Dance) -> Routine { Routine { dance } }
 
-pub fn Routine.step(edit self, edit glassware: [Piece], pots: [Paint]) {
+pub fn Routine.step(edit self, edit glassware: [Piece], pots: [Paint], view: Camera2d) {
   match @dance {
     :still => {}
     :daydream =>
-      perform(daydream_cues, @steps % (daydream_seconds * steps_per_second), edit glassware)
-    :pouring_back => pour_back(@steps, edit glassware, pots)
+      perform(daydream_cues, @steps % (daydream_seconds * steps_per_second), edit glassware, view)
+    :pouring_back => pour_back(@steps, edit glassware, pots, view)
   }
 
   @steps += 1
@@ -58,8 +58,8 @@ pub fn Routine.is_washing(self) -> Bool {
 }
 
 // Light that was thrown high can fall into a pot after it has emptied, so it may have to tip again.
-fn pour_back(step: Int, edit glassware: [Piece], pots: [Paint]) {
-  if step == 0 { tidy(edit glassware) }
+fn pour_back(step: Int, edit glassware: [Piece], pots: [Paint], view: Camera2d) {
+  if step == 0 { tidy(edit glassware, view) }
   if step < tidying_seconds * steps_per_second { return }
 
   for edit glass in glassware {
@@ -68,22 +68,23 @@ fn pour_back(step: Int, edit glassware: [Piece], pots: [Paint]) {
 }
 
 // A cue is a move, and the second at which it's made.
-fn perform(cues: [(Int, Move)], step: Int, edit glassware: [Piece]) {
+fn perform(cues: [(Int, Move)], step: Int, edit glassware: [Piece], view: Camera2d) {
   for (second, move) in cues {
     if second * steps_per_second != step { continue }
     match move {
       :send(glass, to) => glassware[Int(glass)].drift_to(to)
       :turn(glass, angle) => glassware[Int(glass)].goal_angle = angle
       :tip(glass) => glassware[Int(glass)].tip()
-      :tidy => tidy(edit glassware)
+      :set_funnel_aside => glassware[Int(Glass.funnel)].drift_to(set.aside_in(view))
+      :tidy => tidy(edit glassware, view)
       :tip_all => for edit glass in glassware { glass.tip() }
     }
   }
 }
 
-fn tidy(edit glassware: [Piece]) {
+fn tidy(edit glassware: [Piece], view: Camera2d) {
   for glass in Glass.all {
-    glassware[Int(glass)].drift_to(glass.home)
+    glassware[Int(glass)].drift_to(glass.home_in(view))
     glassware[Int(glass)].goal_angle = glass.angle
   }
 }

@@ -7,8 +7,19 @@ const pixels_per_unit = 4
 
 pub fn open_world() -> BrowserTab {
   tab = open_blank_tab()
-  tab.add_gpu()
   tab.resize(156 * pixels_per_unit, 104 * pixels_per_unit)
+  start(tab)
+}
+
+pub fn open_on_phone() -> BrowserTab {
+  tab = open_blank_tab()
+  tab.add_touch_screen()
+  tab.resize(390, 844)
+  start(tab)
+}
+
+fn start(tab: BrowserTab) -> BrowserTab {
+  tab.add_gpu()
   tab.set_frame_rate(20)
   tab.set_gpu_drawing(false)
   tab.visit("/")
@@ -46,6 +57,23 @@ pub fn drag(tab: BrowserTab, from: Vec2, to: Vec2) {
 }
 
 pub fn tap(tab: BrowserTab, at: Vec2) { drag(tab, at, at) }
+
+pub fn on_phone(at: Vec2) -> (F64, F64) {
+  view = stage.view(390.0 / 844.0)
+  place = (at - view.top_left) * (390 / view.size.x)
+  (F64(place.x), F64(place.y))
+}
+
+pub fn color_on_phone(tab: BrowserTab, at: Vec2) -> TestColor {
+  (x, y) = on_phone(at)
+  tab.color_at(css("canvas"), x, y)
+}
+
+pub fn swipe(tab: BrowserTab, from: Vec2, to: Vec2) {
+  tab.finger_down(css("canvas"), on_phone(from).0, on_phone(from).1)
+  tab.finger_move(css("canvas"), on_phone(to).0, on_phone(to).1)
+  tab.finger_up()
+}
 
 pub fn is_white(color: TestColor) -> Bool { min(color.r, min(color.g, color.b)) > 205 }
 

@@ -2,6 +2,7 @@
 import math { tau }
 import shading { Camera2d, Vec2, direction, vec2 }
 import ./glass/piece { Piece }
+import ./glass/set
 import ./hand { Gesture, Hand }
 import ./hour { Hour }
 import ./paint
@@ -153,8 +154,8 @@ pub fn Visit.step(edit self, view: Camera2d) {
     identical(@world.light.wall.stuck, old @world.light.wall.stuck)
   }
 
-  @view = view
-  @routine.step(edit @world.glassware, @world.light.pots)
+  set.rehome(edit @world.glassware, replace(edit @view, view), view)
+  @routine.step(edit @world.glassware, @world.light.pots, view)
   if @routine.is_washing() { @world.rinse() }
   for edit glass in @world.glassware { glass.keep_within(view) }
   @world.finger = @finger()

@@ -79,8 +79,8 @@ pub fn Picture.draw(
 
     plants.draw(edit pass, @parts, world.garden, lighting)
     pass.fill_with_alpha(:premultiplied, pixel => liquid.sample(pixel.uv))
-    syrup.draw_glitter(edit pass, grains)
-    sky.draw_sun(edit pass)
+    syrup.draw_glitter(edit pass, grains, view)
+    sky.draw_sun(edit pass, lighting)
     for crown in world.garden.crowns { blaze.draw_sparks(edit pass, crown, lighting.time) }
     glassware.draw(edit pass, world, chosen, lighting)
     wings.draw(edit pass, world.swarm, lighting.time)

@@ -82,9 +82,9 @@ fn with_clouds(sky: Rgb, at: Vec2, palette: Palette, time: F32) -> Rgb {
 }
 
 // The sun is drawn over the stream, which then seems to well out of it.
-pub fn draw_sun(edit pass: RenderPass) {
+pub fn draw_sun(edit pass: RenderPass, lighting: Lighting) {
   pass.draw_quads(
-    gpu.Buffer.of([stage.sun]),
+    gpu.Buffer.of([stage.sun_in(lighting.view)]),
     :alpha,
     at => Quad.square(at, 6.5),
     (pixel, _) => gray(5).with_alpha(smoothstep(0.5, 0.3, (pixel.uv - 0.5).length())),
@@ -92,7 +92,7 @@ pub fn draw_sun(edit pass: RenderPass) {
 }
 
 fn halo(at: Vec2, lighting: Lighting) -> Rgb {
-  offset = at - stage.sun
+  offset = at - stage.sun_in(lighting.view)
   distance = offset.length()
   beams = noise(offset.normalize_or_zero() * 5 + lighting.time * 0.15)
   glare = exp((5 - distance) * 0.55) * 0.8 + exp(distance * -0.11) * (0.25 + beams * 0.5)

@@ -9,13 +9,14 @@ import shading {
 }
 import ../ledger { Grain }
 import ../motion { Motion }
+import ../stage
 import ../tint
 
 // A premultiplied picture of the liquid.
 pub fn render(edit frame: Frame, grains: gpu.Buffer<Grain<Motion>>, view: Camera2d) -> Texture {
   sum = frame.render_to_texture(frame.width, frame.height, transparent, (edit pass) => {
     pass.camera = view
-    add_up(edit pass, grains)
+    add_up(edit pass, grains, stage.sun_in(view))
   })
 
   frame.render_to_texture(frame.width, frame.height, transparent, (edit pass) => {
@@ -24,17 +25,24 @@ pub fn render(edit frame: Frame, grains: gpu.Buffer<Grain<Motion>>, view: Camera
 }
 
 // The texture's alpha is how many grains deep the light lies.
-fn add_up(edit pass: RenderPass, grains: gpu.Buffer<Grain<Motion>>) {
+fn add_up(edit pass: RenderPass, grains: gpu.Buffer<Grain<Motion>>, sun: Vec2) {
   pass.draw_quads(
     grains,
     :sum,
     grain => smear(grain.motion),
     (pixel, grain) => {
+      if is_behind(sun, grain.motion) { return none }
+
       weight = saturate(1 - (pixel.uv * 2 - 1).length_squared()).powi(2)
       size = smear_size(grain.motion)
       tint.of_hue(grain.hue).opaque() * (weight / max(size.x * size.y, 1))
     },
   )
+}
+
+// Where the sun is drawn further along its stream, a grain only shows once it has got that far.
+fn is_behind(sun: Vec2, motion: Motion) -> Bool {
+  motion.airtime < 1 and motion.phase == :sunlit and motion.at.x < sun.x
 }
 
 fn smear(motion: Motion) -> Quad {
@@ -80,12 +88,15 @@ fn color_at(uv: Vec2, sum: Texture, view: Camera2d) -> Rgba {
 }
 
 // Each grain glints in its own colour now and then, which shows what the white is made of.
-pub fn draw_glitter(edit pass: RenderPass, grains: gpu.Buffer<Grain<Motion>>) {
+pub fn draw_glitter(edit pass: RenderPass, grains: gpu.Buffer<Grain<Motion>>, view: Camera2d) {
+  sun = stage.sun_in(view)
   pass.draw_quads(
     grains,
     :alpha,
     grain => glint(grain),
     (pixel, grain) => {
+      if is_behind(sun, grain.motion) { return none }
+
       cover = smoothstep(0.5, 0.2, (pixel.uv - 0.5).length())
       (tint.vivid(tint.of_hue(grain.hue)) * 3).with_alpha(cover * 0.85)
     },

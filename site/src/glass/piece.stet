@@ -33,7 +33,8 @@ pub fn Piece.glide(edit self) {
 
 pub fn Piece.keep_within(edit self, view: Camera2d) {
   corner = view.top_left + 4
-  @goal = @goal.max(corner).min(vec2(-corner.x, stage.ground_y - pot.radius))
+  @goal =
+    @goal.max(corner).min(vec2(view.top_left.x + view.size.x - 4, stage.ground_y - pot.radius))
 }
 
 // A prism turns by a notch. A pot tips, or stands up again.

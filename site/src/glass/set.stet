@@ -1,6 +1,6 @@
 // The seven pieces of glassware, and where each belongs. One prism and the funnel start at work.
 // The spares stand on the wall, where they don't shelter the trees.
-import shading { Vec2, vec2 }
+import shading { Camera2d, Vec2, vec2 }
 import ../stage { crest_y, ledge_y }
 import ./piece { Kind, Piece }
 import ./pot
@@ -14,6 +14,29 @@ pub table Glass | kind: Kind | home: Vec2                          | angle: F32 
   first_pot     | :pot(0)    | vec2(21, crest_y - pot.radius)      | 0
   second_pot    | :pot(1)    | vec2(7.5, crest_y - pot.radius)     | 0
   third_pot     | :pot(2)    | vec2(-6, crest_y - pot.radius)      | 0
+}
+
+// The spare prisms' ledges are outside a narrow window, which has sky to spare instead.
+pub fn Glass.home_in(self, view: Camera2d) -> Vec2 {
+  match self {
+    :second_prism if stage.is_narrow(view) => vec2(50, -8)
+    :third_prism if stage.is_narrow(view) => vec2(33, -8)
+    else => @home
+  }
+}
+
+// Where the funnel is out of the light's way.
+pub fn aside_in(view: Camera2d) -> Vec2 {
+  if stage.is_narrow(view) { vec2(-4, -8) } else { vec2(52, 12) }
+}
+
+// Glass that was at home, or on its way there, is at home in the window's new shape.
+pub fn rehome(edit glassware: [Piece], before: Camera2d, now: Camera2d) {
+  for glass in Glass.all {
+    edit piece = glassware[Int(glass)]
+    (old_home, home) = (glass.home_in(before), glass.home_in(now))
+    if piece.goal == old_home and home != old_home { (piece.at, piece.goal) = (home, home) }
+  }
 }
 
 // Where a pot takes one third of the first prism's rainbow.
