@@ -291,7 +291,7 @@ test "the light can be stirred with the keyboard alone" {
 
   // The last pot goes beside the stream, where it catches nothing until the light is stirred.
   for _ in Glass.all { tab.press("n") }
-  for _ in 0..2 { tab.press("left") }
+  for _ in 0..3 { tab.press("left") }
   for _ in 0..4 { tab.press("down") }
   wait(1s)
   expect borrowed(tab) == 0

@@ -34,15 +34,18 @@ pub fn Wake.step(edit self, finger: Vec2?) {
 
 // An eddy carries light forward through its middle and curls it back around both sides.
 pub fn Wake.act_on(self, edit grain: Motion) {
+  if @eddies.is_empty() { return }
+
+  var at = grain.spine()
   for eddy in @eddies {
-    (x, y) = ((grain.at.x - eddy.at.x) / radius, (grain.at.y - eddy.at.y) / radius)
+    (x, y) = ((at.x - eddy.at.x) / radius, (at.y - eddy.at.y) / radius)
     nearness = 1 - x * x - y * y
     if nearness <= 0 { continue }
 
     curl = vec2(-y, x) * (eddy.velocity.cross(vec2(x, y)) * 6)
     strength = nearness * nearness * (1 - eddy.age / lifetime)
     push = (eddy.velocity * nearness + curl) * (strength * step_seconds)
-    grain.at += push
-    grain.heading = (grain.heading + push * 0.15).normalize_or_zero()
+    grain.stir(push)
+    at += push
   }
 }

@@ -9,7 +9,7 @@ pub type Phase = sunlit | combed | sliding | poured | potted | trickling
 
 // `lane` is the grain's place across its stream, from -1 to 1, and `age` is the seconds that it has
 // spent in this phase, out of `airtime` in all. `inside_prisms` has a bit for each prism that it's
-// passing through.
+// passing through. `stirred` grows from 0 to 1 as it's stirred in this phase.
 pub data Motion {
   at: Vec2,
   heading: Vec2,
@@ -20,6 +20,7 @@ pub data Motion {
   airtime: F32 = 0,
   inside_prisms: u8 = 0,
   has_met_leaves: Bool = false,
+  stirred: F32 = 0,
 }
 
 pub const syrup_speed: F32 = 10
@@ -34,7 +35,7 @@ pub fn from_sun(ray: Int) -> Motion {
   Motion { at, heading: vec2(1, 0), speed: syrup_speed, lane, phase: :sunlit }
 }
 
-pub fn Motion.enter(edit self, phase: Phase) { (@phase, @age) = (phase, 0) }
+pub fn Motion.enter(edit self, phase: Phase) { (@phase, @age, @stirred) = (phase, 0, 0) }
 
 // Nothing here knows a grain's hue, so the grains of a ray stay together and look white.
 pub fn Motion.flow(edit self, time: F32) {
@@ -51,9 +52,34 @@ pub fn Motion.flow(edit self, time: F32) {
 fn Motion.slide_over_wall(edit self) {
   t = @age / slide_seconds
   (early, middle, late) = ((1 - t) * (1 - t), 2 * t * (1 - t), t * t)
-  x = early * (18 + @lane * 3.5) + middle * (18 - @lane * 1.3)
-  y = early * (6 - @lane * 1.5) + middle * (-10 + @lane * 0.5) + late * (19 + @lane * 2)
+  lane = @lane * (1 - @stirred)
+  x = early * (18 + lane * 3.5) + middle * (18 - lane * 1.3)
+  y = early * (6 - lane * 1.5) + middle * (-10 + lane * 0.5) + late * (19 + lane * 2)
   @speed = @turn_to(x, y) * 3 / slide_seconds
+}
+
+// How far those curves would have taken a grain from the middle of the sun's stream.
+fn Motion.lane_offset(self) -> Vec2 {
+  if @phase != :sunlit { return Vec2.zero() }
+
+  t = min(@age / slide_seconds, 1)
+  (early, middle, late) = (1 - (1 - t).powi(3), t * t * (3 - 2 * t), t.powi(3))
+  vec2(early * 3.5 - middle * 1.3, -2.5 - early * 1.5 + middle * 0.5 + late * 2) * @lane
+}
+
+// The place on the stream's middle line that a grain clings to.
+pub fn Motion.spine(self) -> Vec2 { @at - @lane_offset() * (1 - @stirred) }
+
+// Syrup holds together. Its lanes are drawn into one thread as it's stirred, so that it folds and
+// curls, where they would otherwise be torn apart.
+pub fn Motion.stir(edit self, push: Vec2) {
+  gathering = min(push.length() * 0.8, 1 - @stirred)
+  @at += push - @lane_offset() * gathering
+  @stirred += gathering
+
+  // The lanes also left the wall at different speeds.
+  if @phase == :sunlit { @speed -= @lane * 2 * 3 / slide_seconds * gathering }
+  @heading = (@heading + push * 0.15).normalize_or_zero()
 }
 
 // Light that leaves a prism flies straight at first, and then remembers that it's heavy.

@@ -54,8 +54,14 @@ fn smear(motion: Motion) -> Quad {
   }
 }
 
-// Long smears melt together into a smooth rope, and short ones break up into drops.
+// A long smear can't follow a curl, and would stick out of it as a spike. So stirring rounds it.
 fn smear_size(motion: Motion) -> Vec2 {
+  calm = calm_size(motion)
+  calm.mix(vec2(1.15, 1.15) * (calm.x * calm.y).sqrt(), motion.stirred)
+}
+
+// Long smears melt together into a smooth rope, and short ones break up into drops.
+fn calm_size(motion: Motion) -> Vec2 {
   match motion.phase {
     :sunlit => vec2(4.2, 1.15)
     :combed => vec2(2.6, 0.7).mix(vec2(1.25, 1.15), saturate(motion.age / 2.5))
