@@ -462,3 +462,20 @@ test "on a phone every button is in view, and a finger collects, paints and spon
   wait(200ms)
   expect on_wall(tab) == 0 and tab.bounding_boxes(css("footer button")) == buttons
 }
+
+test "the daisies blush when the red lands on them, while the sky stays at noon" {
+  set_time_limit(1200s)
+  tab = open_world()
+  draw_after(tab, 0s)
+
+  // There's a daisy here, between the red strand and the scarlet one.
+  petals = (vec2(-11.9, 78.4), vec2(-11.6, 80))
+  expect colors_along(tab, petals.0, petals.1, 8).count(is_pale) >= 2
+
+  drag(tab, Glass.funnel.home, vec2(52, 12))
+  draw_after(tab, 5s)
+  blushing = colors_along(tab, petals.0, petals.1, 8)
+  expect blushing.count(is_pale) == 0
+    and blushing.count(color => is_red(color) and not is_gold(color)) >= 2
+  expect tab.is_visible("Noon. The garden has every colour.") and is_blue(sky(tab))
+}

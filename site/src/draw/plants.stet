@@ -1,7 +1,7 @@
 // How plants sway, and how they shine.
 import gpu
 import graphics { Fragment, RenderPass }
-import shading { Quad, Rgb, Rgba, Vec2, direction, sin, smoothstep, vec2 }
+import shading { Quad, Rgb, Rgba, Vec2, direction, mix, sin, smoothstep, vec2, white }
 import ../garden/crown { Crown }
 import ../garden/garden { Garden }
 import ../garden/parts { Part }
@@ -67,8 +67,17 @@ fn color_at(pixel: Fragment, part: Part, crowns: [Crown], lighting: Lighting) ->
   cover = lighting.cover(surface.outline)
   if cover == 0 { return none }
 
-  light = lighting.beds_at(at.x) + lighting.glow_at(at) * 1.2
+  light = light_from(lighting.beds_at(at.x), lighting.glow_at(at), part.pigment)
   lit_color(part, surface, at, light, crowns, lighting.time).with_alpha(cover)
+}
+
+// The beds alone are bright enough to hide any tint. So where coloured light is falling on a plant,
+// the plant takes less of the other colours from its bed. A pale one blushes most, since a strong
+// pigment would only go black.
+fn light_from(bed: Rgb, glow: Rgb, pigment: Rgb) -> Rgb {
+  paleness = smoothstep(0, 0.6, min(pigment.r, min(pigment.g, pigment.b)))
+  blush = smoothstep(0.04, 0.15, tint.peak(glow)) * mix(0.45, 0.92, paleness)
+  bed * white.mix(tint.wet(glow), blush) + glow * 1.2
 }
 
 // All that a plant shows: its pigment and its wax in the light that reaches it, and its tree's

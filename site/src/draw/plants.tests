@@ -74,3 +74,24 @@ test "a plant is dark once its light and its blaze have all but faded" (spot: Sp
   faint = white * 0.0001
   expect tint.peak(spot.color(faint, tree, [faint; tree_count])) < 0.01
 }
+
+test "falling light tints a plant with no more of any colour than its bed and the glow have" (
+  bed: [u8; 3],
+  glow: [u8; 3],
+  pigment: [u8; 3],
+) {
+  channel = each(Channel.all)
+  most = amount(color_of(bed) + color_of(glow) * 1.2, channel)
+  expect 0
+    <= amount(light_from(color_of(bed), color_of(glow), color_of(pigment)), channel)
+    <= most * 1.0001
+  expect light_from(color_of(bed), black, color_of(pigment)) == color_of(bed)
+}
+
+test "at noon a daisy blushes under the red, and stays white beside white light" {
+  (daisy, cornflower, red) = (Species.daisy.pigment, Species.cornflower.pigment, rgb(0.15, 0.02, 0))
+  expect shine(cornflower, light_from(white, red, cornflower)).b > 0.25
+  blush = shine(daisy, light_from(white, red, daisy))
+  expect blush.r > 0.4 and blush.r > max(blush.g, blush.b) * 4
+  expect light_from(white, white * 0.5, daisy) == white * 1.6
+}
