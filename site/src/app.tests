@@ -72,6 +72,13 @@ test "taking blue, green and red makes gold, sunset and night, and then one tree
   draw_after(tab, 10s)
   expect tab.is_visible("A golden afternoon. The cornflowers are going black.")
   expect is_gold(sky(tab)) and rope(tab).any(is_gold)
+
+  // An empty prism and an empty pot each have a dark edge and a bright one against the gold.
+  for edge in [vec2(-73.8, 33.4), vec2(13.4, 9)] {
+    levels = colors_along(tab, edge - 1, edge + 1, 13).map(color => color.r + color.g + color.b)
+    expect levels.any(level => level < 270) and levels.any(level => level > 450)
+  }
+
   after = border(tab)
   expect after.count(is_blue) == 0 and after.count(is_red) >= 2
   expect after.count(is_black) >= before.count(is_black) + 6

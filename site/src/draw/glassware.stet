@@ -56,9 +56,10 @@ fn Model.quad(self) -> Quad {
 }
 
 fn Model.color_at(self, at: Vec2, lighting: Lighting) -> Rgba {
-  // Glass always catches a little of the sun, so that it can be found in the dark.
+  // Glass always catches a little of the sun, so that it can be found in the dark. It only takes a
+  // little of the daylight's colour, or it would match the sky.
   sheen = gray(if @is_chosen { 1.1 } else { 0.25 })
-    + lighting.daylight * 0.45
+    + lighting.daylight.mix(gray(tint.peak(lighting.daylight)), 0.7) * 0.45
     + lighting.glow_at(at) * 0.5
   local = @glass.to_local(at)
   match @glass.kind {
@@ -74,13 +75,14 @@ fn Model.color_at(self, at: Vec2, lighting: Lighting) -> Rgba {
   }
 }
 
-// Clear glass shows as a bright edge, a dark line on each side of that, and a faint haze.
+// Clear glass shows as a bright edge, a dark line on each side of that, and a faint haze. The dark
+// lines and the smoke in the glass are what show against a bright sky.
 fn clear_glass(outline: F32, sheen: Rgb, lighting: Lighting) -> Rgba {
   edge = smoothstep(-0.32, -0.08, outline)
   shade = smoothstep(0.5, 0, (outline + 0.5).abs())
   haze = 0.015 + exp(min(outline, 0) * 1.1) * 0.13
-  glass = (sheen * (edge * 0.9 + haze)).with_alpha(0.2 + edge * 0.4 + shade * 0.45)
-  black.with_alpha(smoothstep(0.6, 0, outline) * 0.45).mix(glass, lighting.cover(outline))
+  glass = (sheen * (edge * 0.9 + haze)).with_alpha(0.4 + max(edge * 0.5, shade * 0.55))
+  black.with_alpha(smoothstep(0.75, 0.3, outline) * 0.85).mix(glass, lighting.cover(outline))
 }
 
 // Each face is a bevel, which is brighter the more it turns toward the sun.
@@ -105,7 +107,7 @@ fn funnel_color(local: Vec2, sheen: Rgb, lighting: Lighting) -> Rgba {
   spout = max(x - funnel.throat + local.y * 0.08, (local.y - 0.2).abs() - 3)
   outline = min(dish, spout)
   near_rim = smoothstep(0.2, 0.04, (rim_y + arc * 1.1 - local.y).abs()) * lighting.cover(outline)
-  (clear_glass(outline, sheen, lighting) + sheen.opaque() * (near_rim * 0.5)) * 0.75
+  (clear_glass(outline, sheen, lighting) + sheen.opaque() * (near_rim * 0.5)) * 0.85
 }
 
 fn pot_outline(local: Vec2) -> F32 {
@@ -126,7 +128,10 @@ fn pot_color(local: Vec2, offset: Vec2, sheen: Rgb, lighting: Lighting) -> Rgba 
 
   from_rim = vec2(max(local.x.abs() - pot.lip.x + 0.3, 0), local.y - pot.lip.y)
   brass = rgb(1, 0.62, 0.2) * sheen * (0.7 - from_rim.y * 1.2 + sin(local.x * 0.7 + 4) * 0.25)
-  body.mix(brass.max(gray(0)).opaque(), lighting.cover(from_rim.length() - 0.42))
+  shadow = smoothstep(1, 0.6, from_rim.length()) * 0.85
+  body
+    .mix(black.opaque(), shadow)
+    .mix(brass.max(gray(0)).opaque(), lighting.cover(from_rim.length() - 0.42))
 }
 
 // The paint stays level when its pot is tipped.
