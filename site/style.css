@@ -23,24 +23,28 @@ main > footer {
   user-select: none;
 }
 
-.words { text-shadow: 0 0 6px black, 0 1px 2px black; }
+/* A blazing tree's roots run right behind the words. */
+.words { padding: 0.3rem 0.7rem; border-radius: 0.7rem; background: #120e0cd9; }
 .words p { margin: 0; font: italic 1.2rem/1.3 Georgia, serif; }
 .words .dry { color: #ffd27a; font-weight: 600; }
 .words small { display: block; color: #d9d0c2; font-variant-numeric: tabular-nums; }
 
 /* The buttons keep their places however long the words are. */
 footer .row { --gap: 0.35rem; flex: none; justify-content: end; }
-footer button { pointer-events: auto; color: inherit; background: #2a2420d9; }
+footer button { pointer-events: auto; color: inherit; background: #2a2420f0; }
 footer button:hover { background: #4a4038; }
 footer button[aria-pressed="true"] { color: #1b1408; background: #f1e3c4; }
 
 @media (max-width: 1150px) {
   footer .row { display: grid; grid-template-columns: repeat(3, auto); }
+  footer .row .icon { width: auto; aspect-ratio: auto; }
 }
 
 /* A low window needs its height for the garden. */
 @media (max-height: 480px) {
   main > footer { padding-block: 0.3rem; }
+  footer .wide-only, footer button svg { display: none; }
+  .words small { font-size: 0.72rem; line-height: 1.25; }
   .words p { font-size: 0.9rem; }
 }
 
@@ -52,5 +56,5 @@ footer button[aria-pressed="true"] { color: #1b1408; background: #f1e3c4; }
 @media (max-width: 560px) {
   main > footer { flex-direction: column; align-items: stretch; }
   footer .row { grid-template-columns: repeat(3, 1fr); }
-  footer .row button { width: auto; min-height: 2.5rem; padding-inline: 0.25rem; aspect-ratio: auto; }
+  footer .row button { min-height: 2.5rem; padding-inline: 0.25rem; }
 }
