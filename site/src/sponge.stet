@@ -1,5 +1,5 @@
 // How paint is washed off the wall, and sets off down it.
-import shading { Vec2, noise, saturate, vec2 }
+import shading { Vec2, fract, noise, round, saturate, vec2 }
 import ./brush
 import ./glass/pot { most_falling }
 import ./ledger { Ledger }
@@ -63,9 +63,12 @@ pub fn drain(edit light: Ledger<Motion>) {
   }
 }
 
-// Some places run faster than others, so a line comes down in trickles and not as a bar.
+const trickle_gap: F32 = 2.5
+
+// Paint gathers into trickles, which each have their own pace, so a line doesn't fall as a bar.
 fn running_from(spot: Spot, lane: F32) -> Motion {
-  at = spot.center() + vec2(lane * brush.radius * 0.7, 0)
-  pace = 0.7 + noise(vec2(at.x * 0.6, 0)) * 0.4 + shading.fract(lane * 13) * 0.2
+  trickle = round(spot.center().x / trickle_gap)
+  at = vec2(trickle * trickle_gap + lane * 0.3, spot.center().y)
+  pace = 0.55 + noise(vec2(trickle, 0)) * 0.3 + fract(lane * 13) * 0.4
   Motion { at, heading: vec2(0, 1), speed: syrup_speed * pace, lane, phase: :poured }
 }
