@@ -57,7 +57,7 @@ view Tally(summary: Summary) {
     }
     <span class="on-wall">"{summary.on_wall.with_noun("grain", "grains")} on the wall"</span>
     if summary.tool is not none {
-      <span class="wide-only">" · Keys: D presses or lifts, and the arrows move."</span>
+      <span class="wide-only">" · Keys: D and the arrows"</span>
     }
   </small>
 }
