@@ -2,7 +2,7 @@
 // are drawn as wide as it is.
 import shading { Vec2, fract, vec2 }
 import ./hand { tap_slack }
-import ./ledger { Ledger, PotId }
+import ./ledger { Ledger, PotId, has_only_painted }
 import ./motion { Motion }
 import ./mural { Spot, spot_at, spot_size }
 import ./paint
@@ -20,7 +20,7 @@ const shortest_stride: F32 = 1
 
 // A stroke has been painted as far as `last_at`, apart from `owed`, which is less than a grain.
 pub type Stroke {
-  pot: PotId,
+  pub readonly pot: PotId,
   last_at: Vec2,
   is_drag: Bool = false,
   owed: F32 = 0,
@@ -53,8 +53,12 @@ fn Stroke.reach(edit self, to: Vec2, edit light: Ledger<Motion>) {
 
 // Spaces so many grains evenly from the end of the stroke to a new one.
 fn Stroke.lay(edit self, to: Vec2, count: Int, edit light: Ledger<Motion>) {
+  claim @pot == old @pot and has_only_painted(light, old light, @pot)
+
   from = replace(edit @last_at, to)
   for k in 0..count {
+    invariant has_only_painted(light, old light, @pot)
+
     at = from.mix(to, (F32(k) + 0.5) / F32(count))
     if not spot_at(at).is_on_wall() { continue }
 

@@ -36,6 +36,39 @@ spec fn in_air<Motion>(grains: [Grain<Motion>], hue: Hue) -> Int {
   grains.count(grain => grain.hue == hue)
 }
 
+// All that painting does: grains go from this pot to the wall, and none that was there is moved.
+pub spec fn has_only_painted<Motion>(
+  now: Ledger<Motion>,
+  before: Ledger<Motion>,
+  pot: PotId,
+) -> Bool {
+  keeps_the_wall = every spot: Spot {
+    every hue: Hue {
+      grains_at(now.wall.stuck, spot, hue) >= grains_at(before.wall.stuck, spot, hue)
+    }
+  }
+
+  keeps_other_pots = every other in 0..pot_count {
+    other == pot or now.pots[other] == before.pots[other]
+  }
+
+  keeps_the_wall
+    and keeps_other_pots
+    and identical(now.wall.loose, before.wall.loose)
+    and has_same_air_and_garden(now, before)
+}
+
+// All that washing does at once: paint may come loose, but it's still on the wall.
+pub spec fn has_only_loosened<Motion>(now: Ledger<Motion>, before: Ledger<Motion>) -> Bool {
+  now.pots == before.pots
+    and now.wall.total == before.wall.total
+    and has_same_air_and_garden(now, before)
+}
+
+spec fn has_same_air_and_garden<Motion>(now: Ledger<Motion>, before: Ledger<Motion>) -> Bool {
+  now.rays == before.rays and now.garden == before.garden and identical(now.falling, before.falling)
+}
+
 pub fn Ledger.new<Motion>() -> Ledger<Motion> {
   Ledger { rays: 0, falling: [], pots: [[0; hue_count]; pot_count], garden: [0; hue_count] }
 }
@@ -157,7 +190,7 @@ pub fn Ledger.daub<Motion>(edit self, pot: PotId, spot: Spot) {
 
 // The paint at a spot stays on the wall until `run_off` takes it.
 pub fn Ledger.loosen<Motion>(edit self, spot: Spot) {
-  claim identical(self, Ledger { ..old self, wall: @wall })
+  claim has_only_loosened(self, old self)
 
   @wall.loosen(spot)
 }

@@ -2,7 +2,7 @@
 import shading { Vec2, fract, noise, round, saturate, vec2 }
 import ./brush
 import ./glass/pot { most_falling }
-import ./ledger { Ledger }
+import ./ledger { Ledger, has_only_loosened }
 import ./motion { Motion, syrup_speed }
 import ./mural { Spot, spot_at }
 import ./paint
@@ -15,7 +15,7 @@ const reach: F32 = radius + brush.radius
 
 // Loosens all the paint that the sponge touches on its way from one place to another.
 pub fn rub(from: Vec2, to: Vec2, edit light: Ledger<Motion>) {
-  claim light.pots == old light.pots and light.wall.total == old light.wall.total
+  claim has_only_loosened(light, old light)
 
   first = spot_at(vec2(min(from.x, to.x) - reach, max(min(from.y, to.y) - reach, stage.crest_y)))
   last = spot_at(vec2(max(from.x, to.x) + reach, min(max(from.y, to.y) + reach, stage.ground_y)))
@@ -35,7 +35,7 @@ fn distance_to_path(at: Vec2, from: Vec2, to: Vec2) -> F32 {
 // Loosens about as much as a pot would pour in a step, once the last lot has run off. So the wall
 // is washed gradually, and that can be called off.
 pub fn rinse(edit light: Ledger<Motion>) {
-  claim light.rays == old light.rays and light.pots == old light.pots
+  claim has_only_loosened(light, old light)
 
   if not light.wall.loose.is_empty() { return }
 

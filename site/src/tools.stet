@@ -2,7 +2,7 @@
 import shading { Vec2, vec2 }
 import ./brush { Stroke }
 import ./glass/piece { Piece }
-import ./ledger { Ledger, Paint, PotId, pot_count }
+import ./ledger { Ledger, Paint, PotId, has_only_loosened, has_only_painted, pot_count }
 import ./motion { Motion }
 import ./paint
 import ./sponge
@@ -20,6 +20,7 @@ pub type Tools {
   pub readonly is_down: Bool = false,
   stroke: Stroke? = none,
 }
+  claim if @stroke is some(stroke) { stroke.pot == @pot }
 
 pub fn Tools.new() -> Tools { Tools {} }
 
@@ -45,6 +46,13 @@ pub fn Tools.dip_in(edit self, glass: Piece) -> Bool {
 }
 
 pub fn Tools.apply(edit self, touch: Touch, edit light: Ledger<Motion>) {
+  claim @held == old @held and @pot == old @pot
+  claim match @held {
+    none => identical(light, old light)
+    some(:brush) => has_only_painted(light, old light, @pot)
+    some(:sponge) => has_only_loosened(light, old light)
+  }
+
   tool = @held else return
   from = @tip
   if touch is :press(at) | :move(at) { @tip = at }

@@ -5,6 +5,7 @@ import ./glass/piece { Piece }
 import ./glass/set
 import ./hand { Gesture, Hand }
 import ./hour { Hour }
+import ./ledger { has_only_loosened, has_only_painted }
 import ./paint
 import ./routine { Dance, Routine }
 import ./stage
@@ -60,6 +61,22 @@ pub fn Visit.new() -> Visit { Visit { world: World(first_seed) } }
 pub fn Visit.grant(edit self, request: Request) {
   // With no tool in hand, no button, key or gesture makes, moves or spills a grain.
   claim if old @tools.held is none { identical(@world.light, old @world.light) }
+
+  // The brush only takes from the pot that's marked, and the sponge takes from none.
+  claim if old @tools.held == :brush {
+    has_only_painted(@world.light, old @world.light, old @tools.pot)
+  }
+
+  claim if old @tools.held == :sponge { has_only_loosened(@world.light, old @world.light) }
+
+  // Nothing but a pointer or a key on the wall changes it, whatever is held.
+  claim if request is :next_seed | :dance(_) | :toggle(_) {
+    identical(@world.light, old @world.light)
+  }
+
+  // No tool lights a plant.
+  claim identical(@world.beds, old @world.beds)
+  claim request == :next_seed or identical(@world.garden, old @world.garden)
 
   match request {
     :gesture(gesture) => @follow(gesture)
@@ -148,6 +165,9 @@ fn Visit.handle_selected(edit self, change: fn(edit Piece)) {
 pub fn Visit.step(edit self, view: Camera2d) {
   // The ledger is never started afresh, as when a daydream comes round again.
   claim @world.light.rays == old @world.light.rays + 1
+
+  // The brush never changes pots by itself.
+  claim identical(@tools, old @tools)
 
   // Time and the daydream take nothing off the wall.
   claim if old @routine.dance != :pouring_back {
