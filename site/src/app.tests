@@ -486,3 +486,19 @@ test "the daisies blush when the red lands on them, while the sky stays at noon"
     and blushing.count(color => is_red(color) and not is_gold(color)) >= 2
   expect tab.is_visible("Noon. The garden has every colour.") and is_blue(sky(tab))
 }
+
+test "holding a tool's key down only works it once" {
+  set_time_limit(1200s)
+  tab = open_world()
+  collect_blue(tab, 1s)
+  for name in ["b", "d"] {
+    tab.key_down(name)
+    for _ in 0..3 { tab.key_repeat(name) }
+    tab.key_up(name)
+  }
+
+  for _ in 0..2 { tab.press("right") }
+  tab.press("d")
+  wait(100ms)
+  expect on_wall(tab) == 4 * 20 + 30
+}

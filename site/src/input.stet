@@ -30,7 +30,11 @@ pub fn ask(request: Request) { @requests.push(request) }
 pub fn take_requests() -> List<Request> { replace(edit @requests, []) }
 
 pub fn press_key(event: KeyEvent) {
-  if @listener.press(event, keys) is some(request) { ask(request) }
+  request = @listener.press(event, keys) else return
+
+  // A key that's held down would otherwise dab the pot dry.
+  if event.repeat and request is :toggle(_) | :lower_or_lift { return }
+  ask(request)
 }
 
 pub fn press(event: PointerEvent) {
