@@ -5,7 +5,8 @@ Sunlight pours like syrup over a garden wall. A prism combs it into a dripping r
 - **Drag** the three pots, the three prisms and the funnel anywhere.
 - **Tap a pot** to tip it over a tree, through a prism or into another pot. **Tap a prism**, or scroll over it, to turn it.
 - **Drag through the light** to stir it.
-- With a keyboard, N chooses a piece, the arrows move it, and T tips or turns it. Shift with left or right turns a prism finely, and S stirs the light around the piece.
+- **Take up the brush**, and drag on the wall to paint with a pot's light. **The sponge** lets it run down again.
+- With a keyboard, N chooses a piece, the arrows move it, and T tips or turns it. Shift with left or right turns a prism finely, and S stirs the light around the piece. B takes up the brush and W the sponge. The arrows then move the tool, and D presses it to the wall or lifts it. N goes through the glass and back to the tool, and T chooses a pot for the brush.
 - Or just watch. Until you pick something up, the glassware daydreams through a day of its own. The butterflies follow their colours wherever you take them.
 
 It needs a browser with WebGPU.
@@ -19,7 +20,7 @@ It needs a browser with WebGPU.
 A ray of sunlight is one grain of each of twelve hues. The grains that are drawn are the ones that the proofs count. A grain is sunlight until a pot collects it, and from then on it's paint.
 
 **Each grain keeps its colour for life.**
-- Proved: moving a grain can't change its hue, and no grain is lost, or made by anything but the sun. A grain that's caught, lands or is poured is counted under its own hue.
+- Proved: moving a grain can't change its hue, and no grain is lost, or made by anything but the sun. A grain that's caught, lands, is poured, painted or washed off is counted under its own hue.
 - Only tested: that grains are drawn in their colours.
 
 **Violet always bends more than red,** at each meeting with a prism. A later meeting, with that prism or another, may bend a grain back.
@@ -27,24 +28,29 @@ A ray of sunlight is one grain of each of twelve hues. The grains that are drawn
 - The proof stops at the angle that's picked.
 - Only tested: where a prism's faces are, that each step offers every grain that's outside the pots to every prism, that a ray's grains stay together until they meet one, and that their paths then fan out in order, under gravity and while the prism is carried and turned.
 
-**What's in the pots is what the garden went without.**
-- Proved: for each hue, the garden lacks exactly what's in the pots and what's still falling. A grain only goes into an upright pot that it's inside. An upright pot loses nothing, pouring a pot that's on its side always lets some of its paint go, and pouring one pot leaves the others as they were. Granting a button, key or gesture, "New seed" included, changes no grain by itself. The caption that the garden has every colour is only picked while the pots are empty.
-- Only tested: that a pot keeps the light that falls into it whatever overlaps it, that each step pours a tipped pot, that "Pour it all back" leaves the pots empty, that falling grains come down in the end, and that the page keeps its paint through a new seed or a lost GPU, even in a hidden tab.
+**What's in the pots and on the wall is what the garden went without.**
+- Proved: for each hue, the garden lacks exactly what's in the pots, on the wall and still falling. A grain only goes into an upright pot that it's inside. An upright pot loses nothing as time passes, pouring a pot that's on its side always lets some of its paint go, and pouring one pot leaves the others as they were. With no tool in hand, granting a button, key or gesture changes no grain by itself, and no button does with one. The caption that the garden has every colour is only picked while the pots are empty and the wall is bare.
+- Only tested: that a pot keeps the light that falls into it whatever overlaps it, that each step pours a tipped pot, that "Pour it all back" leaves the pots empty and the wall bare, that falling grains come down in the end, and that the page keeps its paint through a new seed or a lost GPU, even in a hidden tab.
+
+**Paint stays on the wall, grain for grain, until it's washed off.**
+- Proved: each grain that the brush lays leaves the chosen pot and is added to one spot, under its own hue. The brush touches no other pot, and moves no paint that's already on the wall. The sponge takes nothing from a pot. Paint that hasn't been washed loose is left just as it is by every button, and by every step outside "Pour it all back", whatever the window's shape. No step changes the brush's pot. Loose paint leaves the wall as paint, and only a grain a step while the sky is crowded.
+- Only tested: where the wall's edges are, which spots a stroke reaches and how many grains it takes, their proportions, which paint the sponge touches, and that loose paint all runs off, from where it was. That the page draws the wall's paint in its place and its colour, and again after a new seed, a resize or a lost GPU.
 
 **Only the pots take light from the garden.** Sunlight that drips from a tree lights the border, the other trees and the sky as it would from that spot in the open. Paint that drips from a tree stays under it, and paint that lands in the open spreads. A tree blazes with either.
 - Proved: the sun gives only sunlight, a pot pours only paint, and nothing that a grain meets changes which it is. A bed is given every grain that lands on it to spread along the border, except for just the paint that drips from a tree.
 - Only tested: that a grain is dripping when it has come through a tree, and what the beds then do with the light. So it's only tested that the garden stays at noon while sunlight runs through a tree, and that paint poured over one tree lights the ground beneath it and not the far side, even with sunlight falling beside it.
 
 **All of it together makes white.**
-- Proved: the pots, the air and the garden add up to equal red, green and blue, and to as much as the sun gave.
+- Proved: the pots, the wall, the air and the garden add up to equal red, green and blue, and to as much as the sun gave.
 - Only tested: that blue poured into a pot of the leftover gold comes out within 5% of white, and that a pot of up to 7,200 grains pours each hue within five grains of its share. Ten minutes' white paint keeps within a thousandth.
 
-**Plants shine only with light that reaches them.** It reaches a plant by spreading along the border, or by glowing near it as it falls. That glow has a trace of white, from the stream's wet shine.
+**Plants shine only with light that reaches them.** It reaches a plant by spreading along the border, or by glowing near it as it falls. That glow has a trace of white, from the stream's wet shine. Where it's coloured, a plant also takes less of the other colours from its bed, so a daisy blushes under the red.
 - Proved of the beds: each bed, and the soil under it, is handed exactly the grains that land on it, and those are the ones that the ledger counts. None is kept to give its light again in the next step. In any step in which no red lands in the garden, the red that's soaking into each bed fades by at least a hundredth, and the bed's shine follows it down. A dark bed stays dark. The same goes for green and blue.
 - Proved of the trees: a tree's blaze fades in the same way in any colour that no falling grain among its leaves has.
+- Paint on the wall has neither landed nor is falling, so both fade whatever is painted behind them.
 - The proofs stop at those amounts of light, before anything is drawn, and take it that each starts the step between 0 and 1e30. They don't say how bright a bed or a tree gets while a colour is arriving, or how far along the border that spreads.
 - So they don't cover the cornflowers going black when a pot takes the blues, since emerald still brings a trace of blue.
-- Only tested: which bed or crown a place is in, that daylight and a tree's blaze are in proportion to the light that arrives, and the stain in the soil. That a plant's pigment, wax and flame show no colour that's missing from its light and from its own tree's blaze. On the screen, that the cornflowers go black without blue, that the grass and leaves do without any light, and that a pour over one tree leaves the other side dark.
+- Only tested: which bed or crown a place is in, that daylight and a tree's blaze are in proportion to the light that arrives, and the stain in the soil. That a plant's pigment, wax and flame show no colour that's missing from its light and from its own tree's blaze. On the screen, that the cornflowers go black without blue, that the grass and leaves do without any light, even in front of paint, and that a pour over one tree leaves the other side dark.
 
 Nothing is proved about the grains' paths or the shaders, and none of these rules rests on a check at run time. The proofs are about steps that finish: some indexes and sums are still guarded as the page runs. The page's tests look in the picture for each kind of thing, on a software GPU, so its speed on a real one hasn't been measured.
 
@@ -52,11 +58,11 @@ Nothing is proved about the grains' paths or the shaders, and none of these rule
 
 - While you hold the brush or the sponge, a drag that misses the glass paints or washes, and doesn't stir. You hold one tool at most. Taking one up ends the daydream or the pouring back, and stands up the pots that it had tipped. Starting either puts the tool down.
 - The brush starts on the fullest pot each time it's taken up, and a tap on a pot then chooses it. With the sponge, a tap still tips a pot.
-- A stroke takes 20 grains for each unit of its length, and 15 for each of its round ends, in the proportions in which the pot holds them. A tap leaves a dab of 60. Sky and soil take none.
+- A stroke takes 20 grains for each unit of its length, and 15 for each of its round ends, in the proportions in which the pot holds them. A tap leaves a dab of 60. Sky and soil take none. Grains are kept in spots half a unit wide, along the middle of the stroke, so more layers look a little wider.
 - A stroke stops when its pot runs dry, and doesn't start again if the pot refills. The brush never changes pots by itself.
 - Paint stays on the wall, grain for grain, until it's sponged off or poured back. It's still borrowed, and lights no plant. Noon's caption names the wall while only the wall has any, and otherwise the pots.
 - The sponge frees all the paint that it touches, which runs down as poured paint does. While 30,000 grains are in the air it comes away a drip at a time, and goes on dripping after the sponge has left.
-- "Pour it all back" washes the wall about as fast as a pot pours. If it's called off, the paint that it hasn't reached stays.
+- "Pour it all back" washes the wall at least as fast as a pot pours: a line in a few seconds, and an hour of the whole stream in about 15 minutes. If it's called off, the paint that it hasn't reached stays.
 
 ## Where the brief was silent
 
@@ -71,10 +77,12 @@ Nothing is proved about the grains' paths or the shaders, and none of these rule
 - A prism that's pulled ahead of a grain bends it again if the grain catches up.
 - Leaves turn a grain aside only once in its fall, so a prism or the funnel still works inside a tree.
 - The wall, the soil, the sky and the glass keep a faint light of their own, so that you can find your way at night.
+- Stirring draws the sun's stream into one thread, which folds as a whole.
+- A window that's less than 0.7 times as wide as it's high shows only as far as the inner trees' trunks. The sun is drawn a little way along its stream there, and the spare prisms wait in the sky.
 - Nothing is saved over a reload.
 
 ## The code
 
-It's all in site/src. spectrum.stet and ledger.stet count the light in whole numbers and tell paint from sunlight, and settling.stet hands it to the pots and the garden. world.stet moves everything, with glass/ and garden/, and needs no GPU. The claims about a whole step are on `World.step`, and channels.stet says what they mean by fading. draw/ has the shaders, starting at picture.stet. visit.stet joins the world to a person's hand or to a routine, and app.stet is the page.
+It's all in site/src. spectrum.stet and ledger.stet count the light in whole numbers and tell paint from sunlight, mural.stet keeps what's on the wall, and settling.stet hands the rest to the pots and the garden. tools.stet works brush.stet and sponge.stet. world.stet moves everything, with glass/ and garden/, and needs no GPU. The claims about a whole step are on `World.step`, and channels.stet says what they mean by fading. draw/ has the shaders, starting at picture.stet. Its fresco.stet draws the wall's paint, at a cost that doesn't grow with the number of grains. visit.stet joins the world to a person's hand or to a routine, and app.stet is the page.
 
 The page uses Stet's look, icons, dialog and shortcuts. It leaves out extra/gestures, which pans and zooms a whole picture while this one carries single pieces, and tooltips, since the buttons say what they do.
