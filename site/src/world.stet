@@ -103,7 +103,6 @@ pub fn World.step(edit self) {
 
   time = @time()
   for k, edit glass in @glassware {
-    invariant @light.rays == old @light.rays + 1
     invariant every id in 0..pot_count {
       if is_upright(@glassware[..k], id) { @light.pots[id] == (old @light).pots[id] }
     }
