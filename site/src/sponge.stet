@@ -68,7 +68,7 @@ const trickle_gap: F32 = 2.5
 // Paint gathers into trickles, which each have their own pace, so a line doesn't fall as a bar.
 fn running_from(spot: Spot, lane: F32) -> Motion {
   trickle = round(spot.center().x / trickle_gap)
-  at = vec2(trickle * trickle_gap + lane * 0.3, spot.center().y)
+  at = vec2(trickle * trickle_gap + lane * 0.2, spot.center().y)
   pace = 0.55 + noise(vec2(trickle, 0)) * 0.3 + fract(lane * 13) * 0.4
   Motion { at, heading: vec2(0, 1), speed: syrup_speed * pace, lane, phase: :poured }
 }
