@@ -351,7 +351,10 @@ test "a blue line is three units wide, glows the same at night, and lights no pl
   drag(tab, Glass.second_pot.home, vec2(stage.stream_x, 21))
   draw_after(tab, 17s)
   expect tab.is_visible("Night. The whole afternoon is somewhere else.")
-  expect are_alike(line(tab), at_noon, 2)
+
+  // The line has no red of its own. At noon, a trace comes from the haze of the sky beside it.
+  expect at_noon.all(color => color.r <= 4)
+  expect are_alike(line(tab), at_noon.map(color => TestColor { ..color, r: 0 }), 2)
   expect leaves(tab).count(is_black) >= 9 and grass(tab).count(is_black) >= 10
 }
 

@@ -38,6 +38,11 @@ test "however fast it goes, a sponge frees the paint that it touches, from where
   }
 }
 
+test "washed paint starts within the width of its stroke" {
+  (spot, lane) = (Spot { column: each(-6, -3, 0, 2, 7, 12), row: 100 }, F32(each(-1, 1)))
+  expect (running_from(spot, lane).at - spot.center()).length() < 1.5
+}
+
 test "in a crowded sky washed paint drips, and fresh paint over it stays" {
   var light = light_with([20; hue_count])
   draw(edit light, [vec2(0, 50)])
