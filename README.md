@@ -6,6 +6,7 @@ Sunlight pours like syrup over a garden wall. A prism combs it into a dripping r
 - **Tap a pot** to tip it over a tree, through a prism or into another pot. **Tap a prism**, or scroll over it, to turn it.
 - **Drag through the light** to stir it.
 - **Take up the brush**, and drag on the wall to paint with a pot's light. **The sponge** lets it run down again.
+- **Undo**, or Ctrl+Z (Cmd+Z on a Mac), puts your last stroke back in its pot.
 - With a keyboard, N chooses a piece, the arrows move it, and T tips or turns it. Shift with left or right turns a prism finely, and S stirs the light around the piece. B takes up the brush and W the sponge. The arrows then move the tool, and D presses it to the wall or lifts it. N goes through the glass and back to the tool, and T chooses a pot for the brush.
 - Or just watch. Until you pick something up, the glassware daydreams through a day of its own. The butterflies follow their colours wherever you take them.
 
@@ -60,9 +61,22 @@ Nothing is proved about the grains' paths or the shaders, and none of these rule
 - The brush starts on the fullest pot each time it's taken up, and a tap on a pot then chooses it. With the sponge, a tap still tips a pot.
 - A stroke takes 20 grains for each unit of its length, and 15 for each of its round ends, in the proportions in which the pot holds them. A tap leaves a dab of 60. Sky and soil take none. Grains are kept in spots half a unit wide, along the middle of the stroke, so more layers look a little wider.
 - A stroke stops when its pot runs dry, and doesn't start again if the pot refills. The brush never changes pots by itself.
-- Paint stays on the wall, grain for grain, until it's sponged off or poured back. It's still borrowed, and lights no plant. Noon's caption names the wall while only the wall has any, and otherwise the pots.
+- Paint stays on the wall, grain for grain, until it's sponged off, poured back or undone. It's still borrowed, and lights no plant. Noon's caption names the wall while only the wall has any, and otherwise the pots.
 - The sponge frees all the paint that it touches, which runs down as poured paint does. While 30,000 grains are in the air it comes away a drip at a time, and goes on dripping after the sponge has left.
 - "Pour it all back" washes the wall at least as fast as a pot pours: a line in a few seconds, and an hour of the whole stream in about 15 minutes. If it's called off, the paint that it hasn't reached stays.
+
+## Undoing a stroke
+
+- Undo takes the last stroke or dab off the wall at once, and puts its paint in the pot that it came from. What other strokes laid stays, and no other pot changes. It goes back through the last 20 strokes, and there's no redo. A drag or tap that laid no paint isn't a stroke.
+- It works with any tool or none, and leaves the glass, the tool, the marked pot, the seed and the daydream as they are. With nothing to undo, it's dimmed and does nothing.
+- In the middle of a stroke, it ends that stroke and takes it back. The brush stays down and lays nothing, so D lifts it as usual. The page stops saying that an undone stroke ran dry.
+
+Where the ticket was silent:
+- Washing can't be undone. Undo only takes what's left of a stroke, and paint that the sponge or "Pour it all back" has freed goes on running off, even if it's still waiting to drip.
+- A stroke that's been washed off altogether is passed over, so a press always takes some paint off the wall. It still counts as one of the last 20.
+- In a drag that hasn't laid any paint yet, Undo takes back the stroke before, and the drag lays none. A sponge that's rubbing goes on.
+- Paint that goes back to a tipped pot pours out with the rest, and "Pour it all back" carries on.
+- Holding Ctrl+Z down takes back one stroke, since there's no redo.
 
 ## Where the brief was silent
 
