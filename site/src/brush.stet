@@ -24,6 +24,7 @@ pub type Stroke {
   last_at: Vec2,
   is_drag: Bool = false,
   owed: F32 = 0,
+  has_laid_any: Bool = false,
   pub readonly has_run_dry: Bool = false,
 }
 
@@ -65,7 +66,8 @@ fn Stroke.lay(edit self, to: Vec2, count: Int, edit light: Ledger<Motion>) {
     left = paint.size(light.pots[@pot])
     if left == 0 { @has_run_dry = true }
     if @has_run_dry { return }
-    light.daub(@pot, spot_near(at, left))
+    light.daub(@pot, spot_near(at, left), starts_stroke: not @has_laid_any)
+    @has_laid_any = true
   }
 }
 

@@ -72,3 +72,16 @@ test "a stroke that has run dry doesn't start again when its pot refills" {
   stroke.finish(vec2(20, 50), edit light)
   expect light.wall.total == [5; hue_count] and paint.size(light.pots[0]) == 1
 }
+
+test "each stroke is taken back by itself, though it starts in the sky or crosses another" {
+  var light = light_with([200; hue_count])
+  draw(edit light, [vec2(-10, 30), vec2(10, 30)])
+  before = copy light
+  draw(edit light, [vec2(0, 3), vec2(0, 40), vec2(5, 3), vec2(5, 40)])
+  draw(edit light, [vec2(0, 3), vec2(10, 3)])
+
+  light.take_back()
+  expect light.wall.stuck == before.wall.stuck and light.pots == before.pots
+  light.take_back()
+  expect light.wall.stuck.is_empty() and light.pots[0] == [200; hue_count]
+}

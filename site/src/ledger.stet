@@ -163,7 +163,7 @@ pub fn Ledger.pour<Motion: Plain>(edit self, pot: PotId, hue: Hue, motion: Motio
 }
 
 // Moves the pot's next grain to a spot, unless the pot is dry or the spot is off the wall.
-pub fn Ledger.daub<Motion>(edit self, pot: PotId, spot: Spot) {
+pub fn Ledger.daub<Motion>(edit self, pot: PotId, spot: Spot, starts_stroke: Bool = false) {
   spec taken = if spot.is_on_wall() { paint.next_hue(old @pots[pot]) } else { none }
   claim every other in 0..pot_count {
     every hue: Hue {
@@ -185,7 +185,13 @@ pub fn Ledger.daub<Motion>(edit self, pot: PotId, spot: Spot) {
   if not spot.is_on_wall() { return }
   hue = paint.next_hue(@pots[pot]) else return
   @pots[pot][Int(hue)] -= 1
-  @wall.add(spot, hue)
+  @wall.add(spot, hue, pot, starts_stroke: starts_stroke)
+}
+
+// Puts what's left of the last stroke back in the pot that it came from.
+pub fn Ledger.take_back<Motion>(edit self) {
+  (pot, peeled) = @wall.peel() else return
+  @pots[pot] = paint.together(@pots[pot], peeled)
 }
 
 // The paint at a spot stays on the wall until `run_off` takes it.

@@ -85,3 +85,82 @@ test "the wall matches a plain list of its grains" (chores: List<Chore>) {
     }
   }
 }
+
+// A stroke has a grain at each of its spots.
+type Deed = stroke(PotId, List<u8>) | dabs(PotId, u8) | wash(u8) | drip | undo
+
+data Laid { stroke: Int, pot: PotId, spot: Spot, hue: Hue }
+
+// Each stuck grain knows its stroke, and `recent` has the strokes that can be undone.
+type Diary {
+  stuck: List<Laid> = [],
+  loose: List<(Spot, Hue)> = [],
+  recent: List<Int> = [],
+  pots: [Paint; pot_count],
+  strokes: Int = 0,
+}
+
+fn Diary.stroke(edit self, pot: PotId, numbers: [u8], edit ledger: Ledger<Spot>) {
+  @strokes += 1
+  for k, number in numbers {
+    hue = paint.next_hue(@pots[pot]) else return
+    ledger.daub(pot, spot_for(number), starts_stroke: k == 0)
+    @pots[pot][Int(hue)] -= 1
+    @stuck.push(Laid { stroke: @strokes, pot, spot: spot_for(number), hue })
+    if k == 0 { @recent.push(@strokes) }
+    if @recent.size > 20 { _ = @recent.remove(0) }
+  }
+}
+
+fn Diary.last_stroke(self) -> Int? {
+  @stuck.map(grain => grain.stroke).filter(stroke => @recent.has(stroke)).max()
+}
+
+fn Diary.undo(edit self) {
+  last = @last_stroke() else return
+  for grain in @stuck {
+    if grain.stroke == last { @pots[grain.pot][Int(grain.hue)] += 1 }
+  }
+
+  @stuck.retain(grain => grain.stroke != last)
+  @recent.retain(stroke => stroke < last)
+}
+
+test "undoing matches a plain list of grains that each know their stroke and their pot" (
+  deeds: List<Deed>,
+) {
+  set_time_limit(120s)
+  var ledger = with_white_paint(4)
+  var diary = Diary { pots: ledger.pots }
+  for deed in deeds + List.filled(21, Deed.undo) {
+    match deed {
+      :stroke(pot, numbers) => diary.stroke(pot, numbers, edit ledger)
+      :dabs(pot, count) => for k in 0..count % 25 { diary.stroke(pot, [k], edit ledger) }
+      :wash(number) => {
+        ledger.loosen(spot_for(number))
+        washed = diary.stuck.filter(grain => grain.spot == spot_for(number))
+        diary.loose += washed.map(grain => (grain.spot, grain.hue))
+        diary.stuck.retain(grain => grain.spot != spot_for(number))
+      }
+      :drip => {
+        ledger.run_off(spot => spot)
+        grain = ledger.falling.first() else continue
+        _ = diary.loose.remove(diary.loose.find((grain.motion, grain.hue)) else panic("not loose"))
+        ledger.land(0)
+      }
+      :undo => {
+        ledger.take_back()
+        diary.undo()
+      }
+    }
+
+    var shown = Map<Spot, Paint>()
+    for grain in diary.stuck {
+      shown.get_or_insert(grain.spot, paint.empty)[Int(grain.hue)] += 1
+    }
+
+    expect ledger.wall.stuck == shown and ledger.pots == diary.pots and ledger.falling.is_empty()
+    expect paint.size(ledger.wall.total) == diary.stuck.size + diary.loose.size
+    expect (ledger.wall.top_layer() is none) == (diary.last_stroke() is none)
+  }
+}

@@ -1,6 +1,6 @@
 // The paint on the wall, counted grain by grain in small square spots.
 import shading { Vec2, floor, vec2 }
-import ./ledger { Paint }
+import ./ledger { Paint, PotId }
 import ./paint
 import ./spectrum { Hue, hue_count }
 import ./stage
@@ -32,14 +32,21 @@ pub spec fn grains_in(coat: Coat, hue: Hue) -> Int {
   coat.values().sum(held => Int(held[Int(hue)]))
 }
 
+// The paint of one stroke that's still stuck to the wall, and the pot that it came from.
+pub data Layer { pot: PotId, coat: Coat = Map() }
+
+pub const most_layers = 20
+
 // Changes are noted by strips of the wall, which are this many columns wide.
 pub const strip_columns = 8
 
-// Paint is `stuck` until it's washed, and then `loose` until it has run off. Each grain that comes
-// or goes is an edit, and `last_edits` has the number of each strip's latest.
+// Paint is `stuck` until it's washed, and then `loose` until it has run off. `layers` says which of
+// the stuck paint the last strokes laid, oldest first. Each time that a spot gains or loses paint
+// is an edit, and `last_edits` has the number of each strip's latest.
 pub type Mural {
   pub readonly stuck: Coat = Map(),
   pub readonly loose: Coat = Map(),
+  pub readonly layers: List<Layer> = [],
   pub readonly total: Paint = paint.empty,
   pub readonly edits: Size = 0,
   last_edits: Map<Int, Size> = Map(),
@@ -65,7 +72,8 @@ fn Mural.note_edit(edit self, spot: Spot) {
   @last_edits[Int(spot.column).floor_div(strip_columns) * strip_columns] = @edits
 }
 
-pub fn Mural.add(edit self, spot: Spot, hue: Hue) {
+// A grain joins the last layer, unless it starts a stroke or is from another pot.
+pub fn Mural.add(edit self, spot: Spot, hue: Hue, pot: PotId, starts_stroke: Bool = false) {
   claim every other: Hue {
     @total[Int(other)] == (old @total)[Int(other)] + (if other == hue { 1 } else { 0 })
   }
@@ -79,6 +87,12 @@ pub fn Mural.add(edit self, spot: Spot, hue: Hue) {
 
   claim identical(@loose, old @loose)
 
+  if starts_stroke or @layers.last()?.pot != pot {
+    if @layers.size == most_layers { _ = @layers.remove(0) }
+    @layers.push(Layer { pot })
+  }
+
+  @layers[@layers.size - 1].coat.get_or_insert(spot, paint.empty)[Int(hue)] += 1
   @stuck.get_or_insert(spot, paint.empty)[Int(hue)] += 1
   @total[Int(hue)] += 1
   @note_edit(spot)
@@ -92,6 +106,30 @@ pub fn Mural.loosen(edit self, spot: Spot) {
 
   washed = @stuck.swap_remove(spot) else return
   @loose[spot] = paint.together(@loose.get(spot) else paint.empty, washed)
+  for edit layer in @layers { layer.coat.swap_remove(spot) }
+}
+
+// The index of the last layer that hasn't been washed off altogether.
+pub fn Mural.top_layer(self) -> Size? {
+  @layers.find_last_where(layer => not layer.coat.is_empty())
+}
+
+// Takes the top layer off the wall, and gives its pot and its paint.
+pub fn Mural.peel(edit self) -> (PotId, Paint)? {
+  top = try @top_layer()
+  layer = @layers.remove(top)
+  @layers.truncate(top)
+
+  var peeled = paint.empty
+  for spot, laid in layer.coat {
+    @stuck[spot] = paint.without(@stuck[spot], laid)
+    if @stuck[spot] == paint.empty { @stuck.swap_remove(spot) }
+    peeled = paint.together(peeled, laid)
+    @note_edit(spot)
+  }
+
+  @total = paint.without(@total, peeled)
+  (layer.pot, peeled)
 }
 
 // Takes one loose grain off the wall, and says where it was.

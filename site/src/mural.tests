@@ -1,4 +1,4 @@
-type Change = add(i8, Hue) | loosen(i8) | shed | look
+type Change = add(i8, Hue, PotId) | loosen(i8) | shed | peel | look
 
 const reach = 20
 
@@ -10,9 +10,10 @@ test "a copy that only takes the strips that have changed keeps up with the wall
   var wall = Mural(), seen = Map<Int, Paint>(), edits = 0
   for change in changes + [:look] {
     match change {
-      :add(column, hue) => wall.add(spot_in(column % reach), hue)
+      :add(column, hue, pot) => wall.add(spot_in(column % reach), hue, pot)
       :loosen(column) => wall.loosen(spot_in(column % reach))
       :shed => _ = wall.shed()
+      :peel => _ = wall.peel()
       :look => {
         for first in wall.changed_since(replace(edit edits, wall.edits)) {
           for column in first..first + strip_columns {

@@ -15,6 +15,14 @@ pub fn together(one: Paint, other: Paint) -> Paint {
   sum
 }
 
+pub fn without(whole: Paint, part: Paint) -> Paint {
+  claim every k in 0..hue_count { result[k] == whole[k] - part[k] }
+
+  var rest = whole
+  for k in 0..hue_count { rest[k] -= part[k] }
+  rest
+}
+
 // No hue has fewer grains than it had.
 pub spec fn has_kept(now: Paint, before: Paint) -> Bool {
   every k in 0..hue_count { now[k] >= before[k] }
