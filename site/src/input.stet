@@ -18,6 +18,7 @@ pub const keys: List<Command<Request>> = [
   Command { id: Request.toggle(:brush), label: "Take up the brush, or put it down", keys: "b" },
   Command { id: Request.toggle(:sponge), label: "Take up the sponge, or put it down", keys: "w" },
   Command { id: Request.lower_or_lift, label: "Press the tool to the wall, or lift it", keys: "d" },
+  Command { id: Request.undo, label: "Undo the last stroke", keys: "mod+z" },
 ]
 
 var listener = shortcuts.Listener()
@@ -32,8 +33,8 @@ pub fn take_requests() -> List<Request> { replace(edit @requests, []) }
 pub fn press_key(event: KeyEvent) {
   request = @listener.press(event, keys) else return
 
-  // A key that's held down would otherwise dab the pot dry.
-  if event.repeat and request is :toggle(_) | :lower_or_lift { return }
+  // A key that's held down would otherwise dab the pot dry, or undo a whole picture.
+  if event.repeat and request is :toggle(_) | :lower_or_lift | :undo { return }
   ask(request)
 }
 

@@ -12,7 +12,8 @@ pub type Tool = brush | sponge
 // A tool that's lifted finishes its stroke, and one that's canceled leaves it as it is.
 pub type Touch = press(Vec2) | move(Vec2) | lift | cancel
 
-// `pot` is the brush's pot. `tip` is where the tool is, and `stroke` is the last that was begun.
+// `pot` is the brush's pot. `tip` is where the tool is, and `stroke` is the last that was begun,
+// until an undo.
 pub type Tools {
   pub readonly held: Tool? = none,
   pub readonly pot: PotId = 0,
@@ -70,6 +71,14 @@ pub fn Tools.apply(edit self, touch: Touch, edit light: Ledger<Motion>) {
   }
 
   if touch is not :move(_) { @is_down = touch is :press(_) }
+}
+
+// A stroke that's under way ends. The brush stays down, so that the key that lifts it lays nothing.
+pub fn Tools.undo(edit self, edit light: Ledger<Motion>) {
+  if light.wall.top_layer() is none { return }
+
+  @stroke = none
+  light.take_back()
 }
 
 pub fn Tools.has_run_dry(self) -> Bool { @stroke?.has_run_dry == true }

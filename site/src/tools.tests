@@ -323,3 +323,186 @@ test "a passing pointer doesn't drag the keyboard's stroke, or end it" {
   type_keys(edit guest, [("right", 3), ("d", 1)])
   expect guest.summary().on_wall == 10 * 20 + 30
 }
+
+test "undo puts a line back in its pot at once, and does nothing when there's no stroke" {
+  set_time_limit(300s)
+  var guest = with_blue_brush()
+  before = copy guest
+  guest.grant(:undo)
+  expect guest == before and not guest.summary().can_undo and guest.summary().in_pot == 4869
+
+  drag(edit guest, line)
+  expect guest.summary().can_undo and guest.summary().borrowed == 4869
+  guest.grant(:undo)
+  expect guest.world.light.pots == before.world.light.pots
+  expect guest.world.light.wall.stuck.is_empty()
+
+  // The page is as it was, except that the pointer has left the pot.
+  expect guest.summary() == visit.Summary { ..before.summary(), can_grab: false }
+  stay(edit guest, 1)
+  expect guest.summary().borrowed == 4869
+  expect not guest.world.light.falling.any(grain => grain.is_paint)
+}
+
+test "a dab is a stroke, and a drag through the sky isn't" {
+  set_time_limit(300s)
+  var guest = with_blue_brush()
+  drag(edit guest, line)
+  line_spots = copy guest.world.light.wall.stuck
+  drag(edit guest, [vec2(24, 32)])
+  drag(edit guest, [vec2(40, 3), vec2(50, 3)])
+  expect guest.summary().on_wall == 590
+
+  guest.grant(:undo)
+  expect guest.summary().on_wall == 530 and guest.world.light.wall.stuck == line_spots
+  guest.grant(:undo)
+  expect guest.summary().on_wall == 0
+}
+
+test "green that's undone leaves the red under it, and goes to its own pot and not the marked one" {
+  set_time_limit(300s)
+  var guest = Visit()
+  (blue, green, red) = (Glass.first_pot, Glass.second_pot, Glass.third_pot)
+  for (glass, to) in [(blue, set.under_blue), (green, set.under_green), (red, set.under_red)] {
+    carry(edit guest, glass, to)
+  }
+
+  stay(edit guest, 20)
+  for glass in [blue, green, red] { carry(edit guest, glass, glass.home) }
+  stay(edit guest, 1)
+  guest.grant(:toggle(:brush))
+  for path in [[red.home][..], line] { drag(edit guest, path) }
+  in_red = copy guest.world.light
+  for path in [[green.home][..], line, [blue.home]] { drag(edit guest, path) }
+  expect guest.summary().on_wall == 1060
+
+  guest.grant(:undo)
+  expect guest.summary().on_wall == 530 and guest.world.light.wall.stuck == in_red.wall.stuck
+  expect guest.world.light.pots == in_red.pots and guest.tools.pot == 0
+}
+
+test "only the last twenty of twenty-two dabs can be undone" {
+  set_time_limit(300s)
+  var guest = with_blue_brush()
+  dabs = List.filled_by(22, k => vec2(F32(k % 11 * 3), F32(20 + k / 11 * 6)))
+  for at in dabs[..2] { drag(edit guest, [at]) }
+  first_two = copy guest.world.light.wall.stuck
+  for at in dabs[2..] { drag(edit guest, [at]) }
+  expect guest.summary().on_wall == 22 * 60
+
+  for _ in 0..25 { guest.grant(:undo) }
+  expect guest.world.light.wall.stuck == first_two and not guest.summary().can_undo
+  expect guest.summary().on_wall == 120 and guest.summary().in_pot == 4749
+}
+
+test "a scribble that ran dry is undone, even after another try with the dry pot" {
+  set_time_limit(300s)
+  var guest = with_blue_brush()
+  drag(edit guest, scribble(vec2(0, 18), vec2(25, 30), 300))
+  if each(false, true) { drag(edit guest, line) }
+  expect guest.summary().has_run_dry and guest.summary().in_pot == 0
+
+  guest.grant(:undo)
+  expect guest.summary().in_pot == 4869 and not guest.summary().has_run_dry
+  drag(edit guest, line)
+  expect guest.summary().on_wall == 530
+}
+
+test "with no tool, and after a new seed, a line goes back to its pot where that now stands" {
+  set_time_limit(300s)
+  var guest = with_blue_brush()
+  drag(edit guest, line)
+  guest.grant(:toggle(:brush))
+  carry(edit guest, :first_pot, vec2(40, 10))
+  guest.grant(:next_seed)
+  stay(edit guest, 30)
+
+  guest.grant(:undo)
+  stay(edit guest, 1)
+  expect guest.summary().on_wall == 0 and paint.size(guest.world.light.pots[0]) == 4869
+  expect (guest.world.glassware[Int(Glass.first_pot)].at - vec2(40, 10)).length() < 0.001
+  expect guest.summary().seed == 2 and guest.summary().tool is none
+}
+
+test "undo in the middle of a drag takes it back, and the rest of the drag lays nothing" {
+  set_time_limit(300s)
+  var guest = with_blue_brush()
+  drag(edit guest, line)
+  before = copy guest.world.light
+  for gesture in [hand.Gesture.press(vec2(0, 32)), :move(vec2(10, 32))] {
+    guest.grant(:gesture(gesture))
+  }
+
+  expect guest.summary().on_wall == 530 + 215
+  for request in [visit.Request.undo, :gesture(:move(vec2(20, 32))), :gesture(:release)] {
+    guest.grant(request)
+  }
+
+  expect guest.world.light.wall.stuck == before.wall.stuck and guest.summary().in_pot == 4339
+  drag(edit guest, [vec2(20, 32)])
+  expect guest.summary().on_wall == 590
+}
+
+test "undo in the middle of the keyboard's stroke takes it back, and D then only lifts the brush" {
+  set_time_limit(300s)
+  var guest = with_blue_brush()
+  drag(edit guest, line)
+  before = copy guest.world.light
+  type_keys(edit guest, [("down", 5), ("d", 1), ("left", 5)])
+  expect guest.summary().on_wall == 530 + 215
+
+  type_keys(edit guest, [("mod+z", 1), ("left", 5), ("d", 1)])
+  expect guest.world.light.wall.stuck == before.wall.stuck and guest.summary().in_pot == 4339
+  type_keys(edit guest, [("d", 2)])
+  expect guest.summary().on_wall == 590
+}
+
+test "a drag that's still in the sky is ended by undoing the stroke before, if there is one" {
+  set_time_limit(300s)
+  var guest = with_blue_brush()
+  (has_line, left) = each((true, 0), (false, 215))
+  if has_line { drag(edit guest, line) }
+  guest.grant(:gesture(:press(vec2(-30, 5))))
+  for request in [visit.Request.undo, :gesture(:move(vec2(-30, 25))), :gesture(:release)] {
+    guest.grant(request)
+  }
+
+  expect guest.summary().on_wall == left
+}
+
+test "undo takes what the sponge has left of a stroke, and passes over one that's all gone" {
+  set_time_limit(300s)
+  var guest = with_blue_brush()
+  drag(edit guest, [vec2(0, 22)])
+  first_dab = copy guest.world.light.wall.stuck
+  for path in [line, [vec2(28, 34)]] { drag(edit guest, path) }
+  guest.grant(:toggle(:sponge))
+  drag(edit guest, [vec2(28, 34), vec2(25, 22)])
+  left = guest.summary().on_wall - 60
+  expect 350 < left < 450
+
+  // Fresh paint where the line was washed away isn't the line's.
+  guest.grant(:toggle(:brush))
+  drag(edit guest, [vec2(24, 22)])
+  guest.grant(:toggle(:sponge))
+  guest.grant(:undo)
+  expect guest.summary().on_wall == left + 60
+  guest.grant(:undo)
+  expect guest.world.light.wall.stuck == first_dab and guest.summary().tool == :sponge
+  expect paint.size(guest.world.light.pots[0]) == 4869 - 650 + left
+}
+
+test "undo leaves a dance going, and has nothing to take once the wall has been poured back" {
+  set_time_limit(300s)
+  var guest = with_blue_brush()
+  for path in [line, [vec2(24, 32)], [vec2(24, 36)]] { drag(edit guest, path) }
+  for request in [visit.Request.dance(:daydream), :undo] { guest.grant(request) }
+  expect guest.summary().is_daydream and guest.summary().on_wall == 590
+
+  guest.grant(:dance(:pouring_back))
+  stay(edit guest, 2)
+  guest.grant(:undo)
+  expect guest.summary().on_wall == 530
+  stay(edit guest, 20)
+  expect guest.summary().borrowed == 0 and not guest.summary().can_undo
+}

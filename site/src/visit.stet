@@ -23,6 +23,7 @@ pub type Request =
   | twist(F32)
   | stir
   | lower_or_lift
+  | undo
 
 // What the page says in words. `in_pot` counts the grains in the brush's pot.
 pub data Summary {
@@ -35,6 +36,7 @@ pub data Summary {
   in_pot: Int = 0,
   on_wall: Int = 0,
   has_run_dry: Bool = false,
+  can_undo: Bool = false,
 }
 
 const first_seed = 1
@@ -59,17 +61,17 @@ pub type Visit {
 pub fn Visit.new() -> Visit { Visit { world: World(first_seed) } }
 
 pub fn Visit.grant(edit self, request: Request) {
-  // With no tool in hand, no button, key or gesture makes, moves or spills a grain.
-  claim if old @tools.held is none { identical(@world.light, old @world.light) }
+  // With no tool in hand, no button, key or gesture but Undo makes, moves or spills a grain.
+  claim if request != :undo and old @tools.held is none { identical(@world.light, old @world.light) }
 
   // The brush only takes from the pot that's marked, and the sponge takes from none.
-  claim if old @tools.held == :brush {
+  claim if request != :undo and old @tools.held == :brush {
     has_only_painted(@world.light, old @world.light, old @tools.pot)
   }
 
-  claim if old @tools.held == :sponge { has_only_loosened(@world.light, old @world.light) }
+  claim if request != :undo and old @tools.held == :sponge { has_only_loosened(@world.light, old @world.light) }
 
-  // Nothing but a pointer or a key on the wall changes it, whatever is held.
+  // The other buttons leave the light alone, whatever is held.
   claim if request is :next_seed | :dance(_) | :toggle(_) {
     identical(@world.light, old @world.light)
   }
@@ -99,6 +101,7 @@ pub fn Visit.grant(edit self, request: Request) {
       @selected = none
       @touch(if @tools.is_down { :lift } else { :press(@within_reach(@tools.tip)) })
     }
+    :undo => @world.undo(edit @tools)
   }
 }
 
@@ -217,5 +220,6 @@ pub fn Visit.summary(self) -> Summary {
     in_pot: paint.size(@world.light.pots[@tools.pot]),
     on_wall,
     has_run_dry: @tools.has_run_dry(),
+    can_undo: @world.light.wall.top_layer() is not none,
   }
 }

@@ -60,6 +60,8 @@ pub fn World.replant(edit self, seed: Int) {
 // Lets a tool work on the wall.
 pub fn World.apply(edit self, edit tools: Tools, touch: Touch) { tools.apply(touch, edit @light) }
 
+pub fn World.undo(edit self, edit tools: Tools) { tools.undo(edit @light) }
+
 // Washes a little more of the wall, wherever its paint is.
 pub fn World.rinse(edit self) { sponge.rinse(edit @light) }
 
