@@ -32,11 +32,12 @@ main > footer {
 /* The buttons keep their places however long the words are. */
 footer .row { --gap: 0.35rem; flex: none; justify-content: end; }
 footer button { pointer-events: auto; color: inherit; background: #2a2420f0; }
-footer button:hover { background: #4a4038; }
+footer button:where(:enabled):hover { background: #4a4038; }
 footer button[aria-pressed="true"] { color: #1b1408; background: #f1e3c4; }
 
-@media (max-width: 1150px) {
-  footer .row { display: grid; grid-template-columns: repeat(3, auto); }
+@media (max-width: 1235px) {
+  footer .row { display: grid; grid-template-columns: repeat(4, auto); }
+  footer .row .long { grid-column: span 2; }
   footer .row .icon { width: auto; aspect-ratio: auto; }
 }
 
@@ -55,6 +56,6 @@ footer button[aria-pressed="true"] { color: #1b1408; background: #f1e3c4; }
 
 @media (max-width: 560px) {
   main > footer { flex-direction: column; align-items: stretch; }
-  footer .row { grid-template-columns: repeat(3, 1fr); }
+  footer .row { grid-template-columns: repeat(4, 1fr); }
   footer .row button { min-height: 2.5rem; padding-inline: 0.25rem; }
 }

@@ -458,7 +458,7 @@ test "on a phone every button is in view, and a finger collects, paints and spon
   expect color_on_phone(tab, vec2(-56, 9)).r < 240
 
   buttons = tab.bounding_boxes(css("footer button"))
-  expect buttons.size == 6
+  expect buttons.size == 7
   for k, box in buttons {
     expect 0 <= box.x
       and box.x + box.width <= 390
@@ -504,4 +504,96 @@ test "holding a tool's key down only works it once" {
   tab.press("d")
   wait(100ms)
   expect on_wall(tab) == 4 * 20 + 30
+}
+
+test "Undo clears a line from the picture, even after a new seed, a resize and a lost GPU" {
+  set_time_limit(1200s)
+  tab = open_world()
+  tab.press("ctrl+z")
+  wait(100ms)
+  expect tab.is_disabled("Undo") and tab.attribute("Daydream", "aria-pressed") == "true"
+
+  collect_blue(tab, 3s)
+  total = borrowed(tab)
+  tab.click("Brush")
+  drag(tab, line_start, line_end)
+  drag(tab, vec2(24, 32), vec2(24, 50))
+  draw_after(tab, 0s)
+  expect line(tab).all(is_blue) and is_blue(color_at(tab, vec2(24.3, 34)))
+  expect tab.is_visible("The pot is dry. Fill it, or tap another.") and not tab.is_disabled("Undo")
+
+  tab.click("Undo")
+  draw_after(tab, 0s)
+  expect line(tab).all(is_blue) and not is_blue(color_at(tab, vec2(24.3, 34)))
+  expect on_wall(tab) == 530 and borrowed(tab) == total
+  expect tab.is_visible("Drag on the wall to paint. Tap a pot to choose it.")
+
+  tab.click("New seed")
+  tab.resize(400, 400)
+  wait(100ms)
+  tab.resize(624, 416)
+  tab.lose_gpu(missing_for: 0s)
+  draw_after(tab, 2500ms)
+  expect line(tab).all(is_blue)
+  tab.click("Undo")
+  draw_after(tab, 0s)
+  expect not line(tab).any(is_blue) and tab.is_disabled("Undo")
+  expect on_wall(tab) == 0 and in_pot(tab) == total and borrowed(tab) == total
+
+  // The button had the focus when it was dimmed, and the keys still work.
+  tab.press("w")
+  wait(100ms)
+  expect tab.attribute("Sponge", "aria-pressed") == "true"
+  tab.click("Help")
+  expect tab.is_visible(
+    "Undo puts your last stroke's paint back in its pot. It can go back 20 strokes."
+  )
+  expect tab.is_visible("Undo the last stroke")
+}
+
+test "Ctrl+Z or Cmd+Z takes back one stroke, even if it's held down or the pointer is" {
+  set_time_limit(1200s)
+  tab = open_world()
+  collect_blue(tab, 3s)
+  tab.click("Brush")
+  for x in [F32(0), 5, 10] { tap(tab, vec2(x, 22)) }
+  point_at(tab, vec2(0, 32))
+  tab.pointer_down()
+  point_at(tab, vec2(10, 32))
+  wait(100ms)
+  expect on_wall(tab) == 180 + 215
+
+  tab.press("ctrl+z")
+  point_at(tab, vec2(20, 32))
+  tab.pointer_up()
+  for name in ["z", "ctrl+shift+z"] { tab.press(name) }
+  wait(100ms)
+  expect on_wall(tab) == 180
+
+  for name in ["ctrl", "z"] { tab.key_down(name) }
+  for _ in 0..3 { tab.key_repeat("z") }
+  for name in ["z", "ctrl"] { tab.key_up(name) }
+  wait(100ms)
+  expect on_wall(tab) == 120
+  tab.press("meta+z")
+  wait(100ms)
+  expect on_wall(tab) == 60
+}
+
+test "on a phone a tap on Undo clears a line, and every button is below the wall" {
+  set_time_limit(1200s)
+  tab = open_on_phone()
+  swipe(tab, Glass.first_pot.home, under_blue)
+  wait(3s)
+  swipe(tab, under_blue, vec2(31, 66))
+  tab.tap("Brush")
+  swipe(tab, line_start, line_end)
+  wait(200ms)
+  expect on_wall(tab) > 500
+
+  tab.tap("Undo")
+  draw_after(tab, 100ms)
+  expect on_wall(tab) == 0 and not is_blue(color_on_phone(tab, vec2(12, 22.3)))
+  ground = viewer.on_phone(vec2(0, stage.ground_y)).1
+  expect tab.bounding_boxes(css("footer button")).all(box => box.y > ground)
 }

@@ -28,6 +28,9 @@ pub view Footer(summary: Summary) {
       <button class="small" aria-pressed={summary.tool == :sponge} on.click={ask(:toggle(:sponge))}>
         <Icon name={icons.bubbles}/>"Sponge"
       </button>
+      <button class="small" disabled={not summary.can_undo} on.click={ask(:undo)}>
+        <Icon name={icons.undo_2}/>"Undo"
+      </button>
       <button
         class="small"
         aria-pressed={summary.is_daydream}
@@ -35,7 +38,7 @@ pub view Footer(summary: Summary) {
       >
         <Icon name={icons.cloud_sun}/>"Daydream"
       </button>
-      <button class="small" on.click={ask(:dance(:pouring_back))}>
+      <button class="small long" on.click={ask(:dance(:pouring_back))}>
         <Icon name={icons.paint_bucket}/>"Pour it all back"
       </button>
       <button class="small" on.click={ask(:next_seed)}>

@@ -16,6 +16,7 @@ pub view Help(on.close) {
         "Take up the brush, and drag or tap on the wall to paint. Tap a pot to use its paint."
       </li>
       <li>"Take up the sponge, and rub the paint to let it run down again."</li>
+      <li>"Undo puts your last stroke's paint back in its pot. It can go back 20 strokes."</li>
       <li>
         "With a tool in hand, the arrows move it and D presses it to the wall. N goes through the "
         "glass and back to the tool, and T chooses a pot for the brush."
