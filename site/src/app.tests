@@ -597,3 +597,38 @@ test "on a phone a tap on Undo clears a line, and every button is below the wall
   ground = viewer.on_phone(vec2(0, stage.ground_y)).1
   expect tab.bounding_boxes(css("footer button")).all(box => box.y > ground)
 }
+
+test "a second finger or a mouse on Undo takes back just the stroke that a finger is drawing" {
+  set_time_limit(1200s)
+  tab = open_on_phone()
+  swipe(tab, Glass.first_pot.home, under_blue)
+  wait(3s)
+  swipe(tab, under_blue, vec2(31, 66))
+  tab.tap("Brush")
+  for x in [F32(0), 5, 10] { swipe(tab, vec2(x, 22), vec2(x, 22)) }
+  for by_mouse in [true, false] {
+    tab.finger_down(css("canvas"), 200.0, 410.0)
+    tab.finger_move(css("canvas"), 230.0, 410.0)
+    wait(100ms)
+    expect on_wall(tab) > 300
+
+    if by_mouse {
+      tab.click("Undo")
+    } else {
+      tab.finger_down("Undo", 20.0, 20.0, finger: 2)
+      tab.finger_up(finger: 2)
+    }
+
+    tab.finger_move(css("canvas"), 260.0, 410.0)
+    tab.finger_up()
+    wait(100ms)
+    expect on_wall(tab) == 180
+  }
+
+  tab.press_in("Undo", "enter")
+  wait(100ms)
+  expect on_wall(tab) == 120
+  tab.tap("Undo")
+  wait(100ms)
+  expect on_wall(tab) == 60
+}

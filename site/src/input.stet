@@ -27,6 +27,9 @@ var requests: List<Request> = []
 // The pointer that's down. Any other finger is ignored until it lifts.
 var pressed_id: Int? = none
 
+// Whether the last pointer to lift from the Undo button did so while another was down.
+var was_second_finger = false
+
 pub fn ask(request: Request) { @requests.push(request) }
 pub fn take_requests() -> List<Request> { replace(edit @requests, []) }
 
@@ -53,6 +56,17 @@ pub fn lift(event: PointerEvent, ending: Gesture) {
   if is_stray(event) { return }
   @pressed_id = none
   ask(:gesture(ending))
+}
+
+// A tap in the middle of a stroke is a second finger's, and a browser may make no click of that.
+pub fn lift_from_undo(event: PointerEvent) {
+  @was_second_finger = event.button == 0 and is_stray(event)
+  if @was_second_finger { ask(:undo) }
+}
+
+// If it does make one, that mustn't undo another stroke. A key's click has no count.
+pub fn click_undo(event: PointerEvent) {
+  if event.click_count == 0 or not @was_second_finger { ask(:undo) }
 }
 
 pub fn turn_wheel(event: PointerEvent) { ask(:gesture(:twist(F32(event.dy) * 0.002))) }
