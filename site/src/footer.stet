@@ -28,7 +28,12 @@ pub view Footer(summary: Summary) {
       <button class="small" aria-pressed={summary.tool == :sponge} on.click={ask(:toggle(:sponge))}>
         <Icon name={icons.bubbles}/>"Sponge"
       </button>
-      <button class="small" disabled={not summary.can_undo} on.pointerup={input.lift_from_undo(event)} on.click={input.click_undo(event)}>
+      <button
+        class="small"
+        disabled={not summary.can_undo}
+        on.pointerup={input.lift_from_undo(event)}
+        on.click={input.click_undo(event)}
+      >
         <Icon name={icons.undo_2}/>"Undo"
       </button>
       <button

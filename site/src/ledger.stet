@@ -1,7 +1,7 @@
 // Where every grain of sunlight is: falling, in a pot, on the wall, or soaked into the garden.
 // Other modules decide how grains move, but can only make, catch, pour or paint them through these
 // methods. So the rules here hold whatever the glassware and the tools do.
-import ./mural { Mural, Spot, grains_at, grains_in }
+import ./mural { Mural, Spot, grains_at, grains_in, grains_of_layers }
 import ./paint
 import ./spectrum { Hue, hue_count, ray_light }
 
@@ -62,6 +62,23 @@ pub spec fn has_only_painted<Motion>(
 pub spec fn has_only_loosened<Motion>(now: Ledger<Motion>, before: Ledger<Motion>) -> Bool {
   now.pots == before.pots
     and now.wall.total == before.wall.total
+    and has_same_air_and_garden(now, before)
+}
+
+// All that undoing does: the last stroke that has any paint left, if there is one, goes from the
+// wall to its own pot.
+pub spec fn has_only_taken_back<Motion>(now: Ledger<Motion>, before: Ledger<Motion>) -> Bool {
+  top = before.wall.top_layer() else return identical(now, before)
+  layer = before.wall.layers[top]
+  fills_its_pot = every pot in 0..pot_count {
+    every hue: Hue {
+      returned = if pot == layer.pot { grains_in(layer.coat, hue) } else { 0 }
+      now.pots[pot][Int(hue)] == before.pots[pot][Int(hue)] + returned
+    }
+  }
+
+  fills_its_pot
+    and mural.has_lost_layer(now.wall, before.wall, top)
     and has_same_air_and_garden(now, before)
 }
 
@@ -179,6 +196,11 @@ pub fn Ledger.daub<Motion>(edit self, pot: PotId, spot: Spot, starts_stroke: Boo
     }
   }
 
+  claim match taken {
+    some(hue) => mural.has_recorded(@wall.layers, old @wall.layers, spot, hue, pot, starts_stroke)
+    none => identical(@wall, old @wall)
+  }
+
   claim identical(@wall.loose, old @wall.loose) and identical(@falling, old @falling)
   claim @rays == old @rays and @garden == old @garden
 
@@ -190,8 +212,21 @@ pub fn Ledger.daub<Motion>(edit self, pot: PotId, spot: Spot, starts_stroke: Boo
 
 // Puts what's left of the last stroke back in the pot that it came from.
 pub fn Ledger.take_back<Motion>(edit self) {
+  claim has_only_taken_back(self, old self)
+
+  // It never eats into paint that's too old to undo.
+  claim every spot: Spot {
+    every hue: Hue {
+      old_paint(@wall, spot, hue) == old_paint(old @wall, spot, hue)
+    }
+  }
+
   (pot, peeled) = @wall.peel() else return
   @pots[pot] = paint.together(@pots[pot], peeled)
+}
+
+spec fn old_paint(wall: Mural, spot: Spot, hue: Hue) -> Int {
+  grains_at(wall.stuck, spot, hue) - grains_of_layers(wall.layers, spot, hue)
 }
 
 // The paint at a spot stays on the wall until `run_off` takes it.
@@ -206,7 +241,7 @@ pub fn Ledger.run_off<Motion>(edit self, start: fn(Spot) -> Motion) {
   claim old @falling.size <= @falling.size <= old @falling.size + 1
   claim every k, grain in old @falling { identical(@falling[k], grain) }
   claim every k in old @falling.size..@falling.size { @falling[k].is_paint }
-  claim identical(@wall.stuck, old @wall.stuck)
+  claim identical(@wall.stuck, old @wall.stuck) and identical(@wall.layers, old @wall.layers)
   claim @rays == old @rays and @pots == old @pots and @garden == old @garden
 
   (spot, hue) = @wall.shed() else return

@@ -37,6 +37,34 @@ pub data Layer { pot: PotId, coat: Coat = Map() }
 
 pub const most_layers = 20
 
+pub spec fn grains_of_layers(layers: [Layer], spot: Spot, hue: Hue) -> Int {
+  layers.sum(layer => grains_at(layer.coat, spot, hue))
+}
+
+// The last layer has this grain under its pot. If that layer is new, only the oldest of twenty has
+// made way for it.
+pub spec fn has_recorded(
+  now: [Layer],
+  before: [Layer],
+  spot: Spot,
+  hue: Hue,
+  pot: PotId,
+  starts_stroke: Bool,
+) -> Bool {
+  last = now.last() else return false
+  is_new = starts_stroke or before.is_empty() or before[before.size - 1].pot != pot
+  others = if is_new { before[max(before.size - 19, 0)..] } else { before[..before.size - 1] }
+  has_gained = every place: Spot {
+    every other: Hue {
+      had = if is_new { 0 } else { grains_at(before[before.size - 1].coat, place, other) }
+      grains_at(last.coat, place, other)
+        == had + (if place == spot and other == hue { 1 } else { 0 })
+    }
+  }
+
+  last.pot == pot and has_gained and identical(now[..now.size - 1], others)
+}
+
 // Changes are noted by strips of the wall, which are this many columns wide.
 pub const strip_columns = 8
 
@@ -54,6 +82,13 @@ pub type Mural {
   claim every hue: Hue {
     @total[Int(hue)] == grains_in(@stuck, hue) + grains_in(@loose, hue)
   }
+  // No grain is in two layers, and none that has been washed is in any.
+  claim every spot: Spot {
+    every hue: Hue {
+      grains_of_layers(@layers, spot, hue) <= grains_at(@stuck, spot, hue)
+    }
+  }
+  claim @layers.size <= most_layers
 
 pub fn Mural.new() -> Mural { Mural {} }
 
@@ -86,6 +121,7 @@ pub fn Mural.add(edit self, spot: Spot, hue: Hue, pot: PotId, starts_stroke: Boo
   }
 
   claim identical(@loose, old @loose)
+  claim has_recorded(@layers, old @layers, spot, hue, pot, starts_stroke)
 
   if starts_stroke or @layers.last()?.pot != pot {
     if @layers.size == most_layers { _ = @layers.remove(0) }
@@ -104,6 +140,14 @@ pub fn Mural.loosen(edit self, spot: Spot) {
     place == spot or @stuck.get(place) == (old @stuck).get(place)
   }
 
+  // A stroke forgets the paint that's washed, and no other.
+  claim @layers.size == old @layers.size
+  claim every k, layer in old @layers {
+    @layers[k].pot == layer.pot and every place: Spot {
+      place == spot or @layers[k].coat.get(place) == layer.coat.get(place)
+    }
+  }
+
   washed = @stuck.swap_remove(spot) else return
   @loose[spot] = paint.together(@loose.get(spot) else paint.empty, washed)
   for edit layer in @layers { layer.coat.swap_remove(spot) }
@@ -111,30 +155,70 @@ pub fn Mural.loosen(edit self, spot: Spot) {
 
 // The index of the last layer that hasn't been washed off altogether.
 pub fn Mural.top_layer(self) -> Size? {
+  claim if result is some(top) { top < @layers.size and not @layers[top].coat.is_empty() }
+  claim every k, layer in @layers { layer.coat.is_empty() or (result is some(top) and k <= top) }
+
   @layers.find_last_where(layer => not layer.coat.is_empty())
+}
+
+// Each spot has lost just what this layer had there, and the layers before it are as they were.
+pub spec fn has_lost_layer(now: Mural, before: Mural, top: Size) -> Bool {
+  has_lost_its_paint = every spot: Spot {
+    every hue: Hue {
+      grains_at(now.stuck, spot, hue)
+        == grains_at(before.stuck, spot, hue) - grains_at(before.layers[top].coat, spot, hue)
+    }
+  }
+
+  has_lost_its_paint
+    and identical(now.layers, before.layers[..top])
+    and identical(now.loose, before.loose)
 }
 
 // Takes the top layer off the wall, and gives its pot and its paint.
 pub fn Mural.peel(edit self) -> (PotId, Paint)? {
+  claim (result is none) == (old @top_layer() is none)
+  claim if result is none { identical(self, old self) }
+  claim if result is some((pot, peeled)) and old @top_layer() is some(top) {
+    layer = (old @layers)[top]
+    pot == layer.pot and has_lost_layer(self, old self, top) and every hue: Hue {
+      peeled[Int(hue)] == grains_in(layer.coat, hue)
+        and @total[Int(hue)] == (old @total)[Int(hue)] - peeled[Int(hue)]
+    }
+  }
+
   top = try @top_layer()
   layer = @layers.remove(top)
   @layers.truncate(top)
 
   var peeled = paint.empty
   for spot, laid in layer.coat {
+    invariant every place: Spot {
+      every hue: Hue {
+        taken = if _rest.has(place) { 0 } else { grains_at(layer.coat, place, hue) }
+        grains_at(@stuck, place, hue) == grains_at(old @stuck, place, hue) - taken
+      }
+    }
+
+    invariant every hue: Hue {
+      peeled[Int(hue)] + _rest.entry_list().sum(entry => Int(entry.value[Int(hue)]))
+          == grains_in(layer.coat, hue)
+        and @total[Int(hue)] == (old @total)[Int(hue)] - peeled[Int(hue)]
+    }
+
     @stuck[spot] = paint.without(@stuck[spot], laid)
     if @stuck[spot] == paint.empty { @stuck.swap_remove(spot) }
+    @total = paint.without(@total, laid)
     peeled = paint.together(peeled, laid)
     @note_edit(spot)
   }
 
-  @total = paint.without(@total, peeled)
   (layer.pot, peeled)
 }
 
 // Takes one loose grain off the wall, and says where it was.
 pub fn Mural.shed(edit self) -> (Spot, Hue)? {
-  claim identical(@stuck, old @stuck)
+  claim identical(@stuck, old @stuck) and identical(@layers, old @layers)
   claim every hue: Hue {
     is_shed = result is some((_, shed)) and shed == hue
     @total[Int(hue)] == (old @total)[Int(hue)] - (if is_shed { 1 } else { 0 })

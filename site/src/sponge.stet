@@ -50,6 +50,7 @@ pub fn rinse(edit light: Ledger<Motion>) {
 // Loose paint runs off at once, as far as there's room in the air, and otherwise drips.
 pub fn drain(edit light: Ledger<Motion>) {
   claim identical(light.wall.stuck, old light.wall.stuck)
+  claim identical(light.wall.layers, old light.wall.layers)
   claim light.rays == old light.rays
     and light.pots == old light.pots
     and light.garden == old light.garden

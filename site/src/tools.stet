@@ -2,7 +2,9 @@
 import shading { Vec2, vec2 }
 import ./brush { Stroke }
 import ./glass/piece { Piece }
-import ./ledger { Ledger, Paint, PotId, has_only_loosened, has_only_painted, pot_count }
+import ./ledger {
+  Ledger, Paint, PotId, has_only_loosened, has_only_painted, has_only_taken_back, pot_count,
+}
 import ./motion { Motion }
 import ./paint
 import ./sponge
@@ -75,6 +77,13 @@ pub fn Tools.apply(edit self, touch: Touch, edit light: Ledger<Motion>) {
 
 // A stroke that's under way ends. The brush stays down, so that the key that lifts it lays nothing.
 pub fn Tools.undo(edit self, edit light: Ledger<Motion>) {
+  claim has_only_taken_back(light, old light)
+  claim if old light.wall.top_layer() is none {
+    identical(self, old self)
+  } else {
+    identical(self, Tools { ..old self, stroke: none })
+  }
+
   if light.wall.top_layer() is none { return }
 
   @stroke = none

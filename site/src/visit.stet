@@ -5,7 +5,7 @@ import ./glass/piece { Piece }
 import ./glass/set
 import ./hand { Gesture, Hand }
 import ./hour { Hour }
-import ./ledger { has_only_loosened, has_only_painted }
+import ./ledger { has_only_loosened, has_only_painted, has_only_taken_back }
 import ./paint
 import ./routine { Dance, Routine }
 import ./stage
@@ -62,14 +62,31 @@ pub fn Visit.new() -> Visit { Visit { world: World(first_seed) } }
 
 pub fn Visit.grant(edit self, request: Request) {
   // With no tool in hand, no button, key or gesture but Undo makes, moves or spills a grain.
-  claim if request != :undo and old @tools.held is none { identical(@world.light, old @world.light) }
+  claim if request != :undo and old @tools.held is none {
+    identical(@world.light, old @world.light)
+  }
 
   // The brush only takes from the pot that's marked, and the sponge takes from none.
   claim if request != :undo and old @tools.held == :brush {
     has_only_painted(@world.light, old @world.light, old @tools.pot)
   }
 
-  claim if request != :undo and old @tools.held == :sponge { has_only_loosened(@world.light, old @world.light) }
+  claim if request != :undo and old @tools.held == :sponge {
+    has_only_loosened(@world.light, old @world.light)
+  }
+
+  // Undo takes back one stroke whatever is held, and does nothing if there's none.
+  claim if request == :undo {
+    has_only_taken_back(@world.light, old @world.light)
+      and identical(@world.glassware, old @world.glassware)
+      and identical(@routine, old @routine)
+      and @tools.held == old @tools.held
+      and @tools.pot == old @tools.pot
+  }
+
+  claim if request == :undo and old @world.light.wall.top_layer() is none {
+    identical(self, old self)
+  }
 
   // The other buttons leave the light alone, whatever is held.
   claim if request is :next_seed | :dance(_) | :toggle(_) {
@@ -172,9 +189,10 @@ pub fn Visit.step(edit self, view: Camera2d) {
   // The brush never changes pots by itself.
   claim identical(@tools, old @tools)
 
-  // Time and the daydream take nothing off the wall.
+  // Time and the daydream take nothing off the wall, and don't make Undo forget.
   claim if old @routine.dance != :pouring_back {
     identical(@world.light.wall.stuck, old @world.light.wall.stuck)
+      and identical(@world.light.wall.layers, old @world.light.wall.layers)
   }
 
   set.rehome(edit @world.glassware, replace(edit @view, view), view)

@@ -93,6 +93,7 @@ pub fn World.step(edit self) {
 
   // Paint only leaves the wall once it has been washed loose.
   claim identical(@light.wall.stuck, old @light.wall.stuck)
+  claim identical(@light.wall.layers, old @light.wall.layers)
 
   // Nothing goes around the claims of `settle`.
   claim never uses Ledger.collect except [settling.settle]
