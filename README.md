@@ -21,7 +21,7 @@ It needs a browser with WebGPU.
 A ray of sunlight is one grain of each of twelve hues. The grains that are drawn are the ones that the proofs count. A grain is sunlight until a pot collects it, and from then on it's paint.
 
 **Each grain keeps its colour for life.**
-- Proved: moving a grain can't change its hue, and no grain is lost, or made by anything but the sun. A grain that's caught, lands, is poured, painted or washed off is counted under its own hue.
+- Proved: moving a grain can't change its hue, and no grain is lost, or made by anything but the sun. A grain that's caught, lands, is poured, painted, washed off or taken back is counted under its own hue.
 - Only tested: that grains are drawn in their colours.
 
 **Violet always bends more than red,** at each meeting with a prism. A later meeting, with that prism or another, may bend a grain back.
@@ -30,12 +30,17 @@ A ray of sunlight is one grain of each of twelve hues. The grains that are drawn
 - Only tested: where a prism's faces are, that each step offers every grain that's outside the pots to every prism, that a ray's grains stay together until they meet one, and that their paths then fan out in order, under gravity and while the prism is carried and turned.
 
 **What's in the pots and on the wall is what the garden went without.**
-- Proved: for each hue, the garden lacks exactly what's in the pots, on the wall and still falling. A grain only goes into an upright pot that it's inside. An upright pot loses nothing as time passes, pouring a pot that's on its side always lets some of its paint go, and pouring one pot leaves the others as they were. With no tool in hand, granting a button, key or gesture changes no grain by itself, and no button does with one. The caption that the garden has every colour is only picked while the pots are empty and the wall is bare.
+- Proved: for each hue, the garden lacks exactly what's in the pots, on the wall and still falling. A grain only goes into an upright pot that it's inside. An upright pot loses nothing as time passes, pouring a pot that's on its side always lets some of its paint go, and pouring one pot leaves the others as they were. Apart from Undo, granting a button, key or gesture changes no grain by itself with no tool in hand, and no button does with one. The caption that the garden has every colour is only picked while the pots are empty and the wall is bare.
 - Only tested: that a pot keeps the light that falls into it whatever overlaps it, that each step pours a tipped pot, that "Pour it all back" leaves the pots empty and the wall bare, that falling grains come down in the end, and that the page keeps its paint through a new seed or a lost GPU, even in a hidden tab.
 
-**Paint stays on the wall, grain for grain, until it's washed off.**
-- Proved: each grain that the brush lays leaves the chosen pot and is added to one spot, under its own hue. The brush touches no other pot, and moves no paint that's already on the wall. The sponge takes nothing from a pot. Paint that hasn't been washed loose is left just as it is by every button, and by every step outside "Pour it all back", whatever the window's shape. No step changes the brush's pot. Loose paint leaves the wall as paint, and only a grain a step while the sky is crowded.
+**Paint stays on the wall, grain for grain, until it's washed off or undone.**
+- Proved: each grain that the brush lays leaves the chosen pot and is added to one spot, under its own hue. The brush touches no other pot, and moves no paint that's already on the wall. The sponge takes nothing from a pot. Paint that hasn't been washed loose is left just as it is by every button but Undo, and by every step outside "Pour it all back", whatever the window's shape. No step changes the brush's pot. Loose paint leaves the wall as paint, and only a grain a step while the sky is crowded.
 - Only tested: where the wall's edges are, which spots a stroke reaches and how many grains it takes, their proportions, which paint the sponge touches, and that loose paint all runs off, from where it was. That the page draws the wall's paint in its place and its colour, and again after a new seed, a resize or a lost GPU.
+
+**Undo takes off only its stroke's paint, and that goes to the pot that it came from.**
+- Proved: each grain that's laid is recorded in the newest stroke, with its spot, its hue and its pot. A new stroke only pushes out the oldest of 20. Undo takes from each spot exactly what's recorded for the last stroke that has any paint left, and adds just that to the stroke's pot. The rest of the wall, the earlier strokes' records, the other pots, the air and the garden are left as they were. So are the glass, the seed, the daydream, and which tool and pot are chosen. With nothing to undo, nothing changes.
+- Proved: a stroke forgets paint that's washed loose, so Undo can't take another stroke's in its place. It forgets nothing through a new seed, or any step outside "Pour it all back".
+- Only tested: where one stroke ends and the next begins, and so that a drag which lays no paint doesn't count. That a stroke lays no more once it's been undone, and that the page stops calling its pot dry. The button and its dimming, the keys, that the paint leaves the picture, and that Undo outlasts a lost GPU.
 
 **Only the pots take light from the garden.** Sunlight that drips from a tree lights the border, the other trees and the sky as it would from that spot in the open. Paint that drips from a tree stays under it, and paint that lands in the open spreads. A tree blazes with either.
 - Proved: the sun gives only sunlight, a pot pours only paint, and nothing that a grain meets changes which it is. A bed is given every grain that lands on it to spread along the border, except for just the paint that drips from a tree.
@@ -97,6 +102,6 @@ Where the ticket was silent:
 
 ## The code
 
-It's all in site/src. spectrum.stet and ledger.stet count the light in whole numbers and tell paint from sunlight, mural.stet keeps what's on the wall, and settling.stet hands the rest to the pots and the garden. tools.stet works brush.stet and sponge.stet. world.stet moves everything, with glass/ and garden/, and needs no GPU. The claims about a whole step are on `World.step`, and channels.stet says what they mean by fading. draw/ has the shaders, starting at picture.stet. Its fresco.stet draws the wall's paint, at a cost that doesn't grow with the number of grains. visit.stet joins the world to a person's hand or to a routine, and app.stet is the page.
+It's all in site/src. spectrum.stet and ledger.stet count the light in whole numbers and tell paint from sunlight, mural.stet keeps what's on the wall and which strokes laid it, and settling.stet hands the rest to the pots and the garden. tools.stet works brush.stet and sponge.stet. world.stet moves everything, with glass/ and garden/, and needs no GPU. The claims about a whole step are on `World.step`, and channels.stet says what they mean by fading. draw/ has the shaders, starting at picture.stet. Its fresco.stet draws the wall's paint, at a cost that doesn't grow with the number of grains. visit.stet joins the world to a person's hand or to a routine, and app.stet is the page.
 
 The page uses Stet's look, icons, dialog and shortcuts. It leaves out extra/gestures, which pans and zooms a whole picture while this one carries single pieces, and tooltips, since the buttons say what they do.
