@@ -18,7 +18,9 @@ It needs a browser with WebGPU.
 
 ## Its rules
 
-A ray of sunlight is one grain of each of twelve hues. The grains that are drawn are the ones that the proofs count. A grain is sunlight until a pot collects it, and from then on it's paint.
+A ray of sunlight is one grain of each of twelve hues. The grains that are drawn are the ones that the proofs count. A grain is sunlight until a pot collects it, and from then on it's paint. The world moves in steps, 60 to the second. The wall keeps its paint in small spots, and the flower border keeps its light in a row of beds.
+
+The proofs count grains and amounts of light. Under every rule, three things are only tested: how the page reads the pointer, the keys and the buttons, the paths that grains take, and the picture. REVIEWS.md has the faults that are known.
 
 **Each grain keeps its colour for life.**
 - Proved: moving a grain can't change its hue, and no grain is lost, or made by anything but the sun. A grain that's caught, lands, is poured, painted, washed off or taken back is counted under its own hue.
@@ -27,23 +29,26 @@ A ray of sunlight is one grain of each of twelve hues. The grains that are drawn
 **Violet always bends more than red,** at each meeting with a prism. A later meeting, with that prism or another, may bend a grain back.
 - Proved: a prism picks a larger turn for any violet grain than for any red one, wherever and however each meets the glass. For grains that arrive together, the turns are all to one side, grow from each hue to the next, and are less than a right angle. A prism turns a grain as it enters, and not again until the grain has got clear and come back.
 - The proof stops at the angle that's picked.
-- Only tested: where a prism's faces are, that each step offers every grain that's outside the pots to every prism, that a ray's grains stay together until they meet one, and that their paths then fan out in order, under gravity and while the prism is carried and turned.
+- Only tested: where a prism's faces are, and that it acts on every grain that reaches it, unless that's in a pot or has been in the air for 40 seconds. That a ray's grains stay together until they meet one, and that their paths then fan out in order, under gravity and while the prism is carried and turned.
 
 **What's in the pots and on the wall is what the garden went without.**
-- Proved: for each hue, the garden lacks exactly what's in the pots, on the wall and still falling. A grain only goes into an upright pot that it's inside. An upright pot loses nothing as time passes, pouring a pot that's on its side always lets some of its paint go, and pouring one pot leaves the others as they were. Apart from Undo, granting a button, key or gesture changes no grain by itself with no tool in hand, and no button does with one. The caption that the garden has every colour is only picked while the pots are empty and the wall is bare.
-- Only tested: that a pot keeps the light that falls into it whatever overlaps it, that each step pours a tipped pot, that "Pour it all back" leaves the pots empty and the wall bare, that falling grains come down in the end, and that the page keeps its paint through a new seed or a lost GPU, even in a hidden tab.
+- Proved: for each hue, the garden lacks exactly what's in the pots, on the wall and still falling. The caption that the garden has every colour is only picked while the pots are empty and the wall is bare.
+- Proved: a falling grain only goes into an upright pot that it's inside. An upright pot loses nothing as time passes. Pouring a pot that's on its side always lets some of its paint go, and takes none from the others. With no tool in hand, nothing that you do but Undo moves a grain by itself.
+- Only tested: when a pot tips, and that it then goes on pouring. That a pot keeps the light that falls into it, whatever overlaps it, and that falling grains come down in the end. That "Pour it all back" leaves the pots empty and the wall bare, and that the page keeps its paint through a new seed or a lost GPU, even in a hidden tab.
 
 **Paint stays on the wall, grain for grain, until it's washed off or undone.**
-- Proved: each grain that the brush lays leaves the chosen pot and is added to one spot, under its own hue. The brush touches no other pot, and moves no paint that's already on the wall. The sponge takes nothing from a pot. Paint that hasn't been washed loose is left just as it is by every button but Undo, and by every step outside "Pour it all back", whatever the window's shape. No step changes the brush's pot. Loose paint leaves the wall as paint, and only a grain a step while the sky is crowded.
-- Only tested: where the wall's edges are, which spots a stroke reaches and how many grains it takes, their proportions, which paint the sponge touches, and that loose paint all runs off, from where it was. That the page draws the wall's paint in its place and its colour, and again after a new seed, a resize or a lost GPU.
+- Proved: each grain that the brush lays leaves the chosen pot and is added to one spot, under its own hue. The brush touches no other pot, and moves no paint that's already on the wall. The sponge takes nothing from a pot. The brush never changes pots as time passes.
+- Proved: as time passes, unwashed paint stays just as it is, whatever the window's shape, unless the world is pouring it all back. No button but Undo moves any by itself. Washed paint leaves the wall as paint, and only a grain a step while the sky is crowded.
+- Only tested: that the pouring back starts with its button, and stops when it's called off. Which pot is chosen, where the wall's edges are, which spots a stroke reaches, and how many grains of each hue it takes. Which paint the sponge touches, and that all of that runs off, from where it was. That the page draws the wall's paint in its place and its colour, and again after a new seed, a resize or a lost GPU.
 
 **Undo takes off only its stroke's paint, and that goes to the pot that it came from.**
 - Proved: each grain that's laid is recorded in the newest stroke, with its spot, its hue and its pot. A new stroke only pushes out the oldest of 20. Undo takes from each spot exactly what's recorded for the last stroke that has any paint left, and adds just that to the stroke's pot. The rest of the wall, the earlier strokes' records, the other pots, the air and the garden are left as they were. So are the glass, the seed, the daydream, and which tool and pot are chosen. With nothing to undo, nothing changes.
-- Proved: a stroke forgets paint that's washed loose, so Undo can't take another stroke's in its place. It forgets nothing through a new seed, or any step outside "Pour it all back".
+- Proved: paint that's washed is dropped from its stroke's record, so Undo can't take another stroke's in its place. A new seed drops nothing from the records, and nor does time, unless the world is pouring it all back.
 - Only tested: where one stroke ends and the next begins, and so that a drag which lays no paint doesn't count. That a stroke lays no more once it's been undone, and that the page stops calling its pot dry. The button and its dimming, the keys, that the paint leaves the picture, and that Undo outlasts a lost GPU.
 
 **Only the pots take light from the garden.** Sunlight that drips from a tree lights the border, the other trees and the sky as it would from that spot in the open. Paint that drips from a tree stays under it, and paint that lands in the open spreads. A tree blazes with either.
-- Proved: the sun gives only sunlight, a pot pours only paint, and nothing that a grain meets changes which it is. A bed is given every grain that lands on it to spread along the border, except for just the paint that drips from a tree.
+- Proved: the sun gives only sunlight, a pot pours only paint, and nothing that a falling grain meets changes which it is. Every grain that lands is counted among the light that spreads along the border, except for paint that drips from a tree.
+- That's about light that has landed. Prisms and the funnel can keep the stream circling for 40 seconds, and the garden goes dark while it waits.
 - Only tested: that a grain is dripping when it has come through a tree, and what the beds then do with the light. So it's only tested that the garden stays at noon while sunlight runs through a tree, and that paint poured over one tree lights the ground beneath it and not the far side, even with sunlight falling beside it.
 
 **All of it together makes white.**
@@ -51,14 +56,14 @@ A ray of sunlight is one grain of each of twelve hues. The grains that are drawn
 - Only tested: that blue poured into a pot of the leftover gold comes out within 5% of white, and that a pot of up to 7,200 grains pours each hue within five grains of its share. Ten minutes' white paint keeps within a thousandth.
 
 **Plants shine only with light that reaches them.** It reaches a plant by spreading along the border, or by glowing near it as it falls. That glow has a trace of white, from the stream's wet shine. Where it's coloured, a plant also takes less of the other colours from its bed, so a daisy blushes under the red.
-- Proved of the beds: each bed, and the soil under it, is handed exactly the grains that land on it, and those are the ones that the ledger counts. None is kept to give its light again in the next step. In any step in which no red lands in the garden, the red that's soaking into each bed fades by at least a hundredth, and the bed's shine follows it down. A dark bed stays dark. The same goes for green and blue.
+- Proved of the beds: each bed, and the soil under it, is handed exactly the grains that land on it, and none is kept to give its light again in the next step. In any step in which no grain with red in it lands anywhere, the red that's soaking into each bed fades by at least a hundredth, and the bed's shine follows it down. A dark bed stays dark. The same goes for green and blue.
 - Proved of the trees: a tree's blaze fades in the same way in any colour that no falling grain among its leaves has.
-- Paint on the wall has neither landed nor is falling, so both fade whatever is painted behind them.
+- Paint on the wall has neither landed nor is falling, so it keeps no bed or tree from fading.
 - The proofs stop at those amounts of light, before anything is drawn, and take it that each starts the step between 0 and 1e30. They don't say how bright a bed or a tree gets while a colour is arriving, or how far along the border that spreads.
 - So they don't cover the cornflowers going black when a pot takes the blues, since emerald still brings a trace of blue.
 - Only tested: which bed or crown a place is in, that daylight and a tree's blaze are in proportion to the light that arrives, and the stain in the soil. That a plant's pigment, wax and flame show no colour that's missing from its light and from its own tree's blaze. On the screen, that the cornflowers go black without blue, that the grass and leaves do without any light, even in front of paint, and that a pour over one tree leaves the other side dark.
 
-Nothing is proved about the grains' paths or the shaders, and none of these rules rests on a check at run time. The proofs are about steps that finish: some indexes and sums are still guarded as the page runs. The page's tests look in the picture for each kind of thing, on a software GPU, so its speed on a real one hasn't been measured.
+None of these rules rests on a check at run time. It isn't proved that the page never stops with an error, since some indexes and sums are still checked as it runs. The page's tests look in the picture for each kind of thing, on a software GPU, so its speed on a real one hasn't been measured.
 
 ## Painting the wall
 
