@@ -5,8 +5,10 @@ import ./spectrum { Hue }
 import ./stage
 import ./tint
 
-pub fn stay(edit visit: Visit, seconds: Int) {
-  for _ in 0..seconds * stage.steps_per_second { visit.step(stage.view(1.5)) }
+const whole_stage = stage.view(1.5)
+
+pub fn stay(edit visit: Visit, seconds: Int, view: Camera2d = whole_stage) {
+  for _ in 0..seconds * stage.steps_per_second { visit.step(view) }
 }
 
 pub fn carry(edit visit: Visit, glass: Glass, to: shading.Vec2) {
