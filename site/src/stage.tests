@@ -15,7 +15,7 @@ fn shows(shown: Camera2d, at: Vec2, half_width: F32) -> Bool {
   half_width <= place.x <= shown.size.x - half_width and 9 <= place.y <= shown.size.y
 }
 
-fn is_in_view(glass: Piece, shown: Camera2d) -> Bool {
+pub fn is_in_view(glass: Piece, shown: Camera2d) -> Bool {
   shows(shown, glass.at, match glass.kind {
     :prism => prism.inradius * 1.74
     :pot(_) => pot.lip.x

@@ -1,0 +1,80 @@
+import random
+import ../hand { Gesture }
+import ../visit { Visit }
+import ../world { World }
+
+// Places that real sunlight passes, with and without the working prism and the funnel.
+fn stream() -> List<Vec2> {
+  opening = World(1)
+  var places = List<Vec2>()
+  for set_aside in [List<Glass>(), [:first_prism], [:funnel], [:first_prism, :funnel]] {
+    var scene = copy opening
+    for glass in set_aside {
+      scene.glassware[Int(glass)] = Piece(glass.kind, vec2(0, -90))
+    }
+
+    for _ in 0..8 * stage.steps_per_second { scene.step() }
+    for k in 0..scene.light.falling.size by 7 { places.push(scene.light.falling[k].motion.at) }
+  }
+
+  places
+}
+
+fn is_clear_of(light: [Vec2], glass: Piece) -> Bool { light.all(at => glass.distance_to(at) > 1) }
+
+// How far a place is from the nearest of a window's top and sides.
+fn depth_in(shown: Camera2d, at: Vec2) -> F32 {
+  inside = at - shown.top_left
+  min(inside.y, min(inside.x, shown.size.x - inside.x))
+}
+
+const aspects: List<F32> = [0.1, 0.46, 0.69, 0.7, 1, 1.5, 1.6, 2.16, 6]
+
+test "whatever shapes the window takes, glass is where it was left, or in view and out of the sun" {
+  set_time_limit(600s)
+  light = stream()
+  var rng = random.new(each(1, 2, 3)), guest = Visit(), shown = stage.view(1.5)
+  var left = Map<Int, Vec2>(), times_hidden = 0
+  guest.grant(:dance(:still))
+  for _ in 0..300 {
+    from = guest.world.glassware[rng.below(Glass.all.size)].at
+    match rng.below(20) {
+      0 => {
+        guest.grant(:dance(if rng.below(2) == 0 { :daydream } else { :pouring_back }))
+        guest.step(shown)
+        guest.grant(:dance(:still))
+        left.clear()
+      }
+      // A tap turns or tips a piece, and doesn't move it.
+      1..=2 => for gesture in [Gesture.press(from), :release] { guest.grant(:gesture(gesture)) }
+      3..=10 => {
+        // The drag may end beyond the window's edge.
+        to = shown.top_left + shown.size * (vec2(F32(rng.float()), F32(rng.float())) * 1.2 - 0.1)
+        for gesture in [Gesture.press(from), :move(from + 9), :move(to)] {
+          guest.grant(:gesture(gesture))
+        }
+
+        index = guest.chosen() else panic("the press was on a piece")
+        guest.grant(:gesture(:release))
+        for _ in 0..45 { guest.step(shown) }
+        left[index] = guest.world.glassware[index].goal
+      }
+      else => shown = stage.view(aspects[rng.below(aspects.size)])
+    }
+
+    // It has to be there at once, since glass that glided there might cross the stream.
+    guest.step(shown)
+    for index, place in left {
+      glass = guest.world.glassware[index]
+      if depth_in(shown, place) > 3.999 {
+        expect (glass.at - place).length() < 0.1
+      } else {
+        expect is_clear_of(light, glass) and stage.is_in_view(glass, shown)
+        expect (glass.at - glass.goal).length() < 0.1
+        times_hidden += 1
+      }
+    }
+  }
+
+  expect times_hidden > 100
+}
