@@ -88,6 +88,14 @@ Where the ticket was silent:
 - Paint that goes back to a tipped pot pours out with the rest, and "Pour it all back" carries on.
 - Holding Ctrl+Z down takes back one stroke, since there's no redo.
 
+## Turning the phone, or resizing the window
+
+- Glass that the window's new shape would hide jumps to the nearest place that's wholly in view and clear of the sun's stream, and of the other glass if there's room. A piece counts as hidden if its centre is less than 4 units inside the window's top or sides, which is as near as a drag can leave it.
+- It jumps back once the place where it was left is in view again, unless you, the daydream or "Pour it all back" have moved it since. Tipping or turning a piece doesn't move it.
+- So glass that's left outside the sun's stream stays out of it. The stream is the light's usual way down, with or without the working prism and the funnel. Light that's been stirred or sent elsewhere may still reach the glass.
+- Other glass stays where it is, except that the spare prisms have another home in a narrow window.
+- All of this is only tested.
+
 ## Where the brief was silent
 
 - Pots never overflow, and one that's being carried quickly or is tipped collects nothing. Pouring slows to a drip while 30,000 grains are in the air.

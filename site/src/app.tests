@@ -473,6 +473,28 @@ test "on a phone every button is in view, and a finger collects, paints and spon
   expect on_wall(tab) == 0 and tab.bounding_boxes(css("footer button")) == buttons
 }
 
+test "a pot that's parked in the sky keeps its blue while the phone is turned, and comes back" {
+  set_time_limit(1200s)
+  tab = open_on_phone()
+  parked = vec2(-50, -30)
+  swipe(tab, Glass.first_pot.home, under_blue)
+  wait(3s)
+  swipe(tab, under_blue, parked)
+  wait(1s)
+  before = borrowed(tab)
+
+  tab.resize(844, 390)
+  draw_after(tab, 3s)
+  (x, y) = viewer.in_window(844, 390, vec2(-74, 13))
+  in_belly = tab.color_at(css("canvas"), x, y)
+  expect borrowed(tab) == before > 500 and is_blue(in_belly) and in_belly.r < 60
+
+  tab.resize(390, 844)
+  draw_after(tab, 100ms)
+  in_place = color_on_phone(tab, parked + vec2(0, 4))
+  expect borrowed(tab) == before and is_blue(in_place) and in_place.r < 60
+}
+
 test "the daisies blush when the red lands on them, while the sky stays at noon" {
   set_time_limit(1200s)
   tab = open_world()

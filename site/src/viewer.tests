@@ -58,11 +58,13 @@ pub fn drag(tab: BrowserTab, from: Vec2, to: Vec2) {
 
 pub fn tap(tab: BrowserTab, at: Vec2) { drag(tab, at, at) }
 
-pub fn on_phone(at: Vec2) -> (F64, F64) {
-  view = stage.view(390.0 / 844.0)
-  place = (at - view.top_left) * (390 / view.size.x)
+pub fn in_window(width: F32, height: F32, at: Vec2) -> (F64, F64) {
+  view = stage.view(width / height)
+  place = (at - view.top_left) * (width / view.size.x)
   (F64(place.x), F64(place.y))
 }
+
+pub fn on_phone(at: Vec2) -> (F64, F64) { in_window(390, 844, at) }
 
 pub fn color_on_phone(tab: BrowserTab, at: Vec2) -> TestColor {
   (x, y) = on_phone(at)

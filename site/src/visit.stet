@@ -195,7 +195,7 @@ pub fn Visit.step(edit self, view: Camera2d) {
       and identical(@world.light.wall.layers, old @world.light.wall.layers)
   }
 
-  set.rehome(edit @world.glassware, replace(edit @view, view), view)
+  set.refit(edit @world.glassware, replace(edit @view, view), view)
   @routine.step(edit @world.glassware, @world.light.pots, view)
   if @routine.is_washing() { @world.rinse() }
   for edit glass in @world.glassware { glass.keep_within(view) }

@@ -10,6 +10,7 @@ import ./prism
 pub type Kind = prism | funnel | pot(PotId)
 
 // A piece glides toward `goal` and turns toward `goal_angle`. Angles run clockwise from upright.
+// `left_at` is where it was left, for as long as the window hides that place.
 pub data Piece {
   kind: Kind,
   at: Vec2,
@@ -17,24 +18,35 @@ pub data Piece {
   angle: F32 = 0,
   goal_angle: F32 = 0,
   haste: F32 = 14,
+  left_at: Vec2? = none,
 }
+
+// How near a piece's centre can be left to the window's edge.
+const margin: Vec2 = vec2(4, 4)
 
 pub fn Piece.new(kind: Kind, at: Vec2, angle: F32 = 0) -> Piece {
   Piece { kind, at, goal: at, angle, goal_angle: angle }
 }
 
-pub fn Piece.carry_to(edit self, goal: Vec2) { (@goal, @haste) = (goal, 14) }
-pub fn Piece.drift_to(edit self, goal: Vec2) { (@goal, @haste) = (goal, 1.8) }
+pub fn Piece.carry_to(edit self, goal: Vec2) { (@goal, @haste, @left_at) = (goal, 14, none) }
+pub fn Piece.drift_to(edit self, goal: Vec2) { (@goal, @haste, @left_at) = (goal, 1.8, none) }
+
+// Unlike a glide, this crosses no light on the way.
+pub fn Piece.jump_to(edit self, place: Vec2) { (@at, @goal, @left_at) = (place, place, none) }
 
 pub fn Piece.glide(edit self) {
   @at = @at.mix(@goal, @haste * step_seconds)
   @angle = mix(@angle, @goal_angle, 4 * step_seconds)
 }
 
-pub fn Piece.keep_within(edit self, view: Camera2d) {
-  corner = view.top_left + 4
-  @goal =
-    @goal.max(corner).min(vec2(view.top_left.x + view.size.x - 4, stage.ground_y - pot.radius))
+pub fn Piece.keep_within(edit self, view: Camera2d) { @goal = brought_in(@goal, view, margin) }
+
+pub fn Piece.is_hidden_in(self, view: Camera2d) -> Bool { brought_in(@goal, view, margin) != @goal }
+
+// The nearest place that's so far inside a window's top and sides, and above the ground.
+pub fn brought_in(at: Vec2, view: Camera2d, inset: Vec2) -> Vec2 {
+  right = view.top_left.x + view.size.x
+  at.max(view.top_left + inset).min(vec2(right - inset.x, stage.ground_y - pot.radius))
 }
 
 // A prism turns by a notch. A pot tips, or stands up again.

@@ -10,7 +10,7 @@ import ./piece { Piece }
 pub const inradius: F32 = 4.4
 
 // A little beyond its corners.
-const reach: F32 = 2 * inradius + 1
+pub const reach: F32 = 2 * inradius + 1
 
 // The outward normal of the face that's nearest to a place in the prism's own frame.
 pub fn nearest_face(local: Vec2) -> Vec2 {

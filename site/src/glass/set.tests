@@ -78,3 +78,20 @@ test "whatever shapes the window takes, glass is where it was left, or in view a
 
   expect times_hidden > 100
 }
+
+test "pieces that were hidden together come into view side by side" {
+  (before, now, place) = each(
+    (stage.view(3), stage.view(0.46), vec2(-90, 12)),
+    (stage.view(0.46), stage.view(1.5), vec2(-30, -40)),
+  )
+
+  var glassware = Glass.all.map(glass => Piece(glass.kind, place))
+  refit(edit glassware, before, now)
+  for k, glass in glassware {
+    for other in glassware[..k] {
+      // Two prisms' corners would touch at four inradii, and the funnel is wider still.
+      expect (other.at - glass.at).length() > prism.inradius * 4
+      if other.kind == :funnel { expect other.distance_to(glass.at) > pot.radius }
+    }
+  }
+}
