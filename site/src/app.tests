@@ -495,6 +495,20 @@ test "a pot that's parked in the sky keeps its blue while the phone is turned, a
   expect borrowed(tab) == before and is_blue(in_place) and in_place.r < 60
 }
 
+test "at 700 by 1000 on a sharp screen, the first pot is picked up where it's drawn" {
+  set_time_limit(1200s)
+  tab = open_world()
+  tab.resize(700, 1000, pixel_ratio: 2.0)
+  tab.click("Daydream")
+  wait(100ms)
+  tab.point_at(css("canvas"), 464.0, 279.0)
+  tab.pointer_down()
+  tab.point_at(css("canvas"), 437.0, 556.0)
+  tab.pointer_up()
+  wait(4s)
+  expect borrowed(tab) > 800
+}
+
 test "the daisies blush when the red lands on them, while the sky stays at noon" {
   set_time_limit(1200s)
   tab = open_world()
