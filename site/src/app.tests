@@ -507,6 +507,79 @@ test "at 700 by 1000 on a sharp screen, the first pot is picked up where it's dr
   tab.pointer_up()
   wait(4s)
   expect borrowed(tab) > 800
+
+  tab.click("Brush")
+  expect_dab_under_pointer(tab)
+}
+
+fn canvas_pixels(tab: BrowserTab, side: Str) -> F32 {
+  F32(tab.attribute(css("canvas"), side)?.to_float() else panic("the canvas has no {side}"))
+}
+
+// The canvas has a whole number of pixels, so its shape can differ a little from the window's.
+fn point_at_drawn(tab: BrowserTab, at: shading.Vec2) {
+  view = stage.view(canvas_pixels(tab, "width") / canvas_pixels(tab, "height"))
+  box = tab.bounding_box(css("canvas"))
+  share = (at - view.top_left) / view.size
+  tab.point_at(css("canvas"), F64(share.x) * box.width, F64(share.y) * box.height)
+}
+
+fn drag_drawn(tab: BrowserTab, from: shading.Vec2, to: shading.Vec2) {
+  point_at_drawn(tab, from)
+  tab.pointer_down()
+  point_at_drawn(tab, to)
+  tab.pointer_up()
+}
+
+test "a pot is carried to the blue in large windows that are just about narrow" {
+  set_time_limit(1200s)
+  tab = open_world()
+  tab.click("Daydream")
+  for (width, height, pixel_ratio) in [
+    (699, 1000, 2.0),
+    (701, 1000, 2.0),
+    (840, 1200, 2.0),
+    (665, 950, 1.5),
+    (630, 900, 1.25),
+    (1400, 2000, 1.0),
+  ] {
+    tab.resize(width, height, pixel_ratio: pixel_ratio)
+    wait(500ms)
+    before = borrowed(tab)
+    drag_drawn(tab, Glass.first_pot.home, under_blue)
+    wait(4s)
+    expect borrowed(tab) > before + 800
+    drag_drawn(tab, under_blue, Glass.first_pot.home)
+  }
+}
+
+// Dabs the wall above the rainbow, and looks for the dab there in the picture. This knows nothing
+// of how the page fits the world to a window.
+fn expect_dab_under_pointer(tab: BrowserTab) {
+  box = tab.bounding_box(css("canvas"))
+  (x, y) = (box.width * 0.63, box.height * 0.41)
+  tab.point_at(css("canvas"), x, y)
+  tab.pointer_down()
+  tab.pointer_up()
+  draw_after(tab, 0s)
+  dab = tab.color_at(css("canvas"), x, y)
+  expect on_wall(tab) == 60 and is_blue(dab) and dab.b > 220 and dab.r < 30
+  tab.press("ctrl+z")
+}
+
+// These are small, so that they're quick to draw. The layout changes at a shape of 7 by 10.
+test "a dab appears under the pointer, whatever the window's shape and its pixel ratio" {
+  set_time_limit(1200s)
+  tab = open_world()
+  collect_blue(tab, 1s)
+  tab.click("Brush")
+  for (width, height) in [(209, 300), (210, 300), (211, 301), (212, 303), (320, 300)] {
+    for pixel_ratio in [0.67, 0.9, 1.0, 1.25] {
+      tab.resize(width, height, pixel_ratio: pixel_ratio)
+      wait(100ms)
+      expect_dab_under_pointer(tab)
+    }
+  }
 }
 
 test "the daisies blush when the red lands on them, while the sky stays at noon" {
