@@ -46,6 +46,7 @@ task play {
 
     graphics.resize_to_display(canvas, most_pixels: 2_500_000)
     view = stage.view(F32(canvas.width) / F32(max(canvas.height, 1)))
+    input.aim_at(view)
     for request in input.take_requests() { visit.grant(request) }
 
     // A hidden tab gets no frames, so the gap is limited.

@@ -1,5 +1,5 @@
 // Turns the browser's events into requests, and keeps them until the next frame.
-import shading { Vec2, vec2 }
+import shading { Camera2d, Vec2, vec2 }
 import widgets/shortcuts { Command }
 import ./hand { Gesture }
 import ./stage
@@ -24,6 +24,9 @@ pub const keys: List<Command<Request>> = [
 var listener = shortcuts.Listener()
 var requests: List<Request> = []
 
+// The part of the world that was last drawn. The canvas stretches that over its whole box.
+var drawn = stage.view(stage.width / stage.height)
+
 // The pointer that's down. Any other finger is ignored until it lifts.
 var pressed_id: Int? = none
 
@@ -32,6 +35,7 @@ var was_second_finger = false
 
 pub fn ask(request: Request) { @requests.push(request) }
 pub fn take_requests() -> List<Request> { replace(edit @requests, []) }
+pub fn aim_at(view: Camera2d) { @drawn = view }
 
 pub fn press_key(event: KeyEvent) {
   request = @listener.press(event, keys) else return
@@ -75,6 +79,5 @@ fn is_stray(event: PointerEvent) -> Bool { @pressed_id is some(id) and id != eve
 
 fn place_of(event: PointerEvent) -> Vec2 {
   size = vec2(F32(max(event.width, 1.0)), F32(max(event.height, 1.0)))
-  view = stage.view(size.x / size.y)
-  view.top_left + vec2(F32(event.x), F32(event.y)) / size * view.size
+  @drawn.top_left + vec2(F32(event.x), F32(event.y)) / size * @drawn.size
 }
