@@ -582,6 +582,28 @@ test "a dab appears under the pointer, whatever the window's shape and its pixel
   }
 }
 
+test "the wheel leaves alone a prism that a resize has taken from under the pointer" {
+  set_time_limit(1200s)
+  tab = open_world()
+  point_at(tab, Glass.first_prism.home)
+  tab.resize(1200, 416)
+  wait(100ms)
+
+  // Turning a prism would end the daydream.
+  tab.scroll_by(css("canvas"), 0.0, 100.0)
+  wait(100ms)
+  expect tab.attribute("Daydream", "aria-pressed") == "true"
+
+  // The wheel is turned over the middle of the canvas, so the prism is put there.
+  drag_drawn(tab, Glass.first_prism.home, vec2(0, stage.height / 2))
+  wait(500ms)
+  tab.click("Daydream")
+  wait(50ms)
+  tab.scroll_by(css("canvas"), 0.0, 100.0)
+  wait(100ms)
+  expect tab.attribute("Daydream", "aria-pressed") == "false"
+}
+
 test "the daisies blush when the red lands on them, while the sky stays at noon" {
   set_time_limit(1200s)
   tab = open_world()
