@@ -73,7 +73,11 @@ pub fn click_undo(event: PointerEvent) {
   if event.click_count == 0 or not @was_second_finger { ask(:undo) }
 }
 
-pub fn turn_wheel(event: PointerEvent) { ask(:gesture(:twist(F32(event.dy) * 0.002))) }
+// The picture may have shifted under a pointer that hasn't moved.
+pub fn turn_wheel(event: PointerEvent) {
+  move(event)
+  ask(:gesture(:twist(F32(event.dy) * 0.002)))
+}
 
 fn is_stray(event: PointerEvent) -> Bool { @pressed_id is some(id) and id != event.id }
 
