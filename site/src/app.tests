@@ -442,13 +442,19 @@ test "the page marks the brush's pot, counts its paint, says when it's dry, and 
   expect tab.is_visible("Press the tool to the wall, or lift it")
 }
 
-test "on a phone every button is in view, and a finger collects, paints and sponges" {
-  set_time_limit(1200s)
+// The brush is in hand, with paint to spare.
+fn open_with_brush_on_phone() -> BrowserTab {
   tab = open_on_phone()
   swipe(tab, Glass.first_pot.home, under_blue)
   wait(3s)
   swipe(tab, under_blue, vec2(31, 66))
   tab.tap("Brush")
+  tab
+}
+
+test "on a phone every button is in view, and a finger collects, paints and sponges" {
+  set_time_limit(1200s)
+  tab = open_with_brush_on_phone()
   swipe(tab, line_start, line_end)
   draw_after(tab, 200ms)
   expect 500 <= on_wall(tab) <= 560 and is_blue(color_on_phone(tab, vec2(12, 22.3)))
@@ -713,11 +719,7 @@ test "Ctrl+Z or Cmd+Z takes back one stroke, even if it's held down or the point
 
 test "on a phone a tap on Undo clears a line, and every button is below the wall" {
   set_time_limit(1200s)
-  tab = open_on_phone()
-  swipe(tab, Glass.first_pot.home, under_blue)
-  wait(3s)
-  swipe(tab, under_blue, vec2(31, 66))
-  tab.tap("Brush")
+  tab = open_with_brush_on_phone()
   swipe(tab, line_start, line_end)
   wait(200ms)
   expect on_wall(tab) > 500
@@ -731,11 +733,7 @@ test "on a phone a tap on Undo clears a line, and every button is below the wall
 
 test "a second finger or a mouse on Undo takes back just the stroke that a finger is drawing" {
   set_time_limit(1200s)
-  tab = open_on_phone()
-  swipe(tab, Glass.first_pot.home, under_blue)
-  wait(3s)
-  swipe(tab, under_blue, vec2(31, 66))
-  tab.tap("Brush")
+  tab = open_with_brush_on_phone()
   for x in [F32(0), 5, 10] { swipe(tab, vec2(x, 22), vec2(x, 22)) }
   for by_mouse in [true, false] {
     tab.finger_down(css("canvas"), 200.0, 410.0)
@@ -762,4 +760,28 @@ test "a second finger or a mouse on Undo takes back just the stroke that a finge
   tab.tap("Undo")
   wait(100ms)
   expect on_wall(tab) == 60
+}
+
+test "a second finger undoes nothing if it slides off Undo, and one stroke whichever lifts first" {
+  set_time_limit(1200s)
+  tab = open_with_brush_on_phone()
+  for k in 0..6 { swipe(tab, vec2(F32(k) * 4, 22), vec2(F32(k) * 4, 22)) }
+  tab.finger_down(css("canvas"), 200.0, 100.0)
+  tab.finger_down("Undo", 20.0, 20.0, finger: 2)
+  tab.finger_move("Undo", 20.0, -200.0, finger: 2)
+  for finger in [2, 1] { tab.finger_up(finger: finger) }
+  wait(100ms)
+  expect on_wall(tab) == 360
+
+  for order in [[1, 2], [2, 1]] {
+    tab.finger_down(css("canvas"), 200.0, 410.0)
+    tab.finger_move(css("canvas"), 230.0, 410.0)
+    wait(100ms)
+    expect on_wall(tab) > 500
+
+    tab.finger_down("Undo", 20.0, 20.0, finger: 2)
+    for finger in order { tab.finger_up(finger: finger) }
+    wait(100ms)
+    expect on_wall(tab) == 360
+  }
 }
