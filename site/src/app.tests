@@ -1,5 +1,6 @@
 // A test's GPU is slow, and its tabs all run at once. So these are a few long visits, in which each
 // picture is checked for several things.
+import random
 import shading { vec2 }
 import test_tabs { BrowserTab, TestColor, css, wait }
 import ./glass/set { Glass, under_blue, under_green, under_red }
@@ -784,4 +785,104 @@ test "a second finger undoes nothing if it slides off Undo, and one stroke which
     wait(100ms)
     expect on_wall(tab) == 360
   }
+}
+
+// Places that a finger can be, in pixels from the Undo button's top left corner on a phone.
+table Spot    | x: F64 | y: F64 | is_on_undo: Bool {
+  undo_left   | 15     | 20     | true
+  undo_right  | 70     | 20     | true
+  just_above  | 40     | -4     | false
+  next_button | -45    | 20     | false
+  sky         | 0      | -650   | false
+}
+
+// These aim through the whole page, since a spot may be outside Undo, or Undo dimmed.
+fn put_finger(tab: BrowserTab, spot: Spot, finger: Int = 1) {
+  undo = tab.bounding_box("Undo")
+  tab.finger_down(css("body"), undo.x + spot.x, undo.y + spot.y, finger: finger)
+}
+
+fn slide_finger(tab: BrowserTab, spot: Spot, finger: Int = 1) {
+  tab.finger_move("Undo", spot.x, spot.y, finger: finger)
+}
+
+// Fills the wall up to eight dabs, well away from the fingers, and leaves no brush in hand.
+fn top_up_dabs(tab: BrowserTab) {
+  missing = 8 - on_wall(tab) / 60
+  tab.press("b")
+  for _ in 0..missing { swipe(tab, vec2(-45, 45), vec2(-45, 45)) }
+  tab.press("b")
+}
+
+test "a finger undoes one stroke just if it goes down and lifts on Undo, whatever the others do" {
+  set_time_limit(1200s)
+  tab = open_with_brush_on_phone()
+  swipe(tab, vec2(-45, 45), vec2(-45, 45))
+  tab.press("b")
+  wait(50ms)
+  var rng = random.new(1), taps = 0
+  for _ in 0..12 {
+    top_up_dabs(tab)
+
+    // Each finger that's down has the spots where it started and where it is.
+    var dabs = 8, down = Map<Int, (Spot, Spot)>()
+    for turn in 0..18 {
+      (finger, spot) = (turn % 3 + 1, Spot.all[max(rng.below(7) - 2, 0)])
+      is_last_turn = turn >= 15
+      match down.get(finger) {
+        some((start, now)) if is_last_turn or rng.below(2) == 0 => {
+          tab.finger_up(finger: finger)
+          if start.is_on_undo and now.is_on_undo { dabs -= 1 }
+          _ = down.swap_remove(finger)
+          wait(50ms)
+          expect on_wall(tab) == dabs * 60
+        }
+        some((start, _)) => {
+          slide_finger(tab, spot, finger: finger)
+          down[finger] = (start, spot)
+        }
+        none => if not is_last_turn and rng.below(3) > 0 {
+          put_finger(tab, spot, finger: finger)
+          down[finger] = (spot, spot)
+        }
+      }
+    }
+
+    taps += 8 - dabs
+  }
+
+  expect taps >= 10
+}
+
+test "one finger on Undo may wander or be interrupted, and may land before there's a stroke" {
+  set_time_limit(1200s)
+  tab = open_with_brush_on_phone()
+  wait(50ms)
+  put_finger(tab, :undo_left, finger: 2)
+  swipe(tab, line_start, line_end)
+  wait(100ms)
+  expect on_wall(tab) > 500
+  tab.finger_up(finger: 2)
+  wait(100ms)
+  expect on_wall(tab) == 0
+
+  for _ in 0..8 { swipe(tab, line_start, line_start) }
+  var dabs = 8
+  for path in [List<Spot>(), [:undo_right], [:sky], [:sky, :undo_right], [:just_above]] {
+    wait(50ms)
+    put_finger(tab, :undo_left)
+    for spot in path { slide_finger(tab, spot) }
+    tab.finger_up()
+    if path.last()?.is_on_undo != false { dabs -= 1 }
+    wait(50ms)
+    expect on_wall(tab) == dabs * 60
+  }
+
+  put_finger(tab, :undo_left)
+  tab.cancel_touch()
+  wait(100ms)
+  expect on_wall(tab) == dabs * 60
+  tab.click("Undo")
+  wait(100ms)
+  expect on_wall(tab) == (dabs - 1) * 60
 }
