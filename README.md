@@ -79,7 +79,8 @@ None of these rules rests on a check at run time. It isn't proved that the page 
 
 - Undo takes the last stroke or dab off the wall at once, and puts its paint in the pot that it came from. What other strokes laid stays, and no other pot changes. It goes back through the last 20 strokes, and there's no redo. A drag or tap that laid no paint isn't a stroke.
 - It works with any tool or none, and leaves the glass, the tool, the marked pot, the seed and the daydream as they are. With nothing to undo, it's dimmed and does nothing.
-- In the middle of a stroke, it ends that stroke and takes it back. The brush stays down and lays nothing, so D lifts it as usual. On a touch screen, a second finger can tap the button. The page stops saying that an undone stroke ran dry.
+- In the middle of a stroke, it ends that stroke and takes it back. The brush stays down and lays nothing, so D lifts it as usual. The page stops saying that an undone stroke ran dry.
+- A finger or a pen undoes one stroke if it both goes down and lifts on the button, and otherwise none, whatever other fingers do. So a second finger can tap it in the middle of a stroke, and sliding off takes a press back.
 
 Where the ticket was silent:
 - Washing can't be undone. Undo only takes what's left of a stroke, and paint that the sponge or "Pour it all back" has freed goes on running off, even if it's still waiting to drip.

@@ -32,6 +32,8 @@ main > footer {
 /* The buttons keep their places however long the words are. */
 footer .row { --gap: 0.35rem; flex: none; justify-content: end; }
 footer button { pointer-events: auto; color: inherit; background: #2a2420f0; }
+/* A finger that slid on any button would start a scroll, which cancels every finger. */
+footer button { touch-action: none; }
 footer button:where(:enabled):hover { background: #4a4038; }
 footer button[aria-pressed="true"] { color: #1b1408; background: #f1e3c4; }
 

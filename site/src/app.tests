@@ -878,6 +878,9 @@ test "one finger on Undo may wander or be interrupted, and may land before there
     expect on_wall(tab) == dabs * 60
   }
 
+  // A browser may click a button that a finger only came near.
+  put_finger(tab, :just_above)
+  tab.finger_up()
   put_finger(tab, :undo_left)
   tab.cancel_touch()
   wait(100ms)

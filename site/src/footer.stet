@@ -31,7 +31,9 @@ pub view Footer(summary: Summary) {
       <button
         class="small"
         disabled={not summary.can_undo}
+        on.pointerdown={input.press_undo(event)}
         on.pointerup={input.lift_from_undo(event)}
+        on.pointercancel={input.let_go_of_undo(event)}
         on.click={input.click_undo(event)}
       >
         <Icon name={icons.undo_2}/>"Undo"

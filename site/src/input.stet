@@ -30,8 +30,10 @@ var drawn = stage.view(stage.width / stage.height)
 // The pointer that's down. Any other finger is ignored until it lifts.
 var pressed_id: Int? = none
 
-// Whether the last pointer to lift from the Undo button did so while another was down.
-var was_second_finger = false
+// The fingers that went down on the Undo button, and whether the last pointer to lift from it was
+// a finger.
+var undo_fingers = Set<Int>()
+var was_finger = false
 
 pub fn ask(request: Request) { @requests.push(request) }
 pub fn take_requests() -> List<Request> { replace(edit @requests, []) }
@@ -62,15 +64,23 @@ pub fn lift(event: PointerEvent, ending: Gesture) {
   ask(:gesture(ending))
 }
 
-// A tap in the middle of a stroke is a second finger's, and a browser may make no click of that.
-pub fn lift_from_undo(event: PointerEvent) {
-  @was_second_finger = event.button == 0 and is_stray(event)
-  if @was_second_finger { ask(:undo) }
+// A browser may make no click of a tap while another finger is down, so each finger is followed.
+pub fn press_undo(event: PointerEvent) {
+  if is_finger(event) and event.button == 0 and is_inside(event) { _ = @undo_fingers.add(event.id) }
 }
 
-// If it does make one, that mustn't undo another stroke. A key's click has no count.
+// The button hears its finger lift wherever that has slid to.
+pub fn lift_from_undo(event: PointerEvent) {
+  @was_finger = is_finger(event)
+  if @undo_fingers.has(event.id) and is_inside(event) { ask(:undo) }
+  let_go_of_undo(event)
+}
+
+pub fn let_go_of_undo(event: PointerEvent) { _ = @undo_fingers.swap_remove(event.id) }
+
+// A finger's click mustn't undo another stroke. A key's click has no count.
 pub fn click_undo(event: PointerEvent) {
-  if event.click_count == 0 or not @was_second_finger { ask(:undo) }
+  if event.click_count == 0 or not @was_finger { ask(:undo) }
 }
 
 // The picture may have shifted under a pointer that hasn't moved.
@@ -80,6 +90,12 @@ pub fn turn_wheel(event: PointerEvent) {
 }
 
 fn is_stray(event: PointerEvent) -> Bool { @pressed_id is some(id) and id != event.id }
+
+fn is_finger(event: PointerEvent) -> Bool { event.touch or event.pen }
+
+fn is_inside(event: PointerEvent) -> Bool {
+  0.0 <= event.x <= event.width and 0.0 <= event.y <= event.height
+}
 
 fn place_of(event: PointerEvent) -> Vec2 {
   size = vec2(F32(max(event.width, 1.0)), F32(max(event.height, 1.0)))
