@@ -273,3 +273,31 @@ test "when sunlight and blue paint fall through one tree, only the sunlight reac
   expect is_blue(blaze_of(visit, left_tree)) and blaze_of(visit, left_tree).r > 1
   expect beds_under(visit, right_tree).all(light => is_white(light) and light.r > 0.4)
 }
+
+// This glass keeps the whole stream circling until it slips through, 40 seconds late.
+fn with_light_circling() -> Visit {
+  var visit = Visit()
+  visit.grant(:dance(:still))
+  for (glass, at, angle) in [
+    (Glass.funnel, vec2(-24, 41.1), F32(0)),
+    (Glass.first_prism, vec2(-32.9, 43), F32(-0.16)),
+    (Glass.second_prism, vec2(-15, 39.5), F32(0.32)),
+    (Glass.third_prism, vec2(-16.4, 38.6), F32(2.22)),
+  ] {
+    visit.world.glassware[Int(glass)].carry_to(at)
+    visit.world.glassware[Int(glass)].goal_angle = angle
+  }
+
+  visit
+}
+
+test "a pot catches a stream that comes down 40 seconds late" {
+  set_time_limit(600s)
+  var visit = with_light_circling()
+  stay(edit visit, 60)
+
+  carry(edit visit, :first_pot, vec2(-28, 72))
+  stay(edit visit, 20)
+  expect visit.summary().borrowed > 13_000
+  expect visit.summary().hour.caption == "Night. The whole afternoon is somewhere else."
+}
