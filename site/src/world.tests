@@ -310,3 +310,52 @@ test "a tipped pot pours even while prisms keep the whole stream circling" {
   run_for(edit world, 2)
   expect paint.size(world.light.pots[0]) < before - 100
 }
+
+// Where a grain ends up, after a fall that starts well above a pot and below the funnel.
+fn ending(take grain: Motion, hue: Hue) -> (Bool, Vec2) {
+  glassware = [Piece(:funnel, vec2(0, 20)), Piece(:pot(0), vec2(0, 60))]
+  well = pot.well_of(glassware[1], [paint.empty]) else panic("that's a pot")
+  while grain.at.y < stage.ground_y and not well.has_caught(grain) {
+    fall(hue, edit grain, Wake(), glassware, [], 0)
+  }
+
+  (well.has_caught(grain), grain.at)
+}
+
+// A grain that has been up for this long, and is falling straight down.
+fn falling_from(at: Vec2, phase: motion.Phase, airtime: F32) -> Motion {
+  Motion { ..motion.from_sun(0), at, heading: vec2(0, 1), phase, age: 5, airtime }
+}
+
+test "a pot keeps the light that falls into it, whatever that last met and however late it is" (
+  x: i8,
+  hue: Hue,
+  seconds: u8,
+) {
+  grain = falling_from(vec2(F32(x) / 64, 48), each(motion.Phase.all), F32(seconds))
+  expect ending(grain, hue).0
+}
+
+test "light that comes at a pot from any side fares the same, however late it is" (
+  turn: u8,
+  aside: i8,
+  seconds: u8,
+) {
+  heading = shading.direction(F32(turn))
+  at = vec2(0, 60) - heading * 10 + heading.perpendicular() * (F32(aside) / 16)
+  fresh = Motion { ..falling_from(at, :combed, 0), heading, age: 0 }
+  (is_caught, last_at) = ending(Motion { ..fresh, airtime: F32(seconds) }, :red)
+  expect is_caught == ending(fresh, :red).0 and last_at == ending(fresh, :red).1
+}
+
+test "light that's sliding down the funnel passes behind a pot, until it has been up too long" {
+  glassware = [Piece(:funnel, vec2(0, 60)), Piece(:pot(0), vec2(8, 56))]
+  well = pot.well_of(glassware[1], [paint.empty]) else panic("that's a pot")
+  (airtime, is_caught) = each((F32(0), false), (F32(35), false), (F32(39), true))
+  var grain = falling_from(vec2(20, 50), :poured, airtime)
+  while grain.at.y < stage.ground_y and not well.has_caught(grain) {
+    fall(:red, edit grain, Wake(), glassware, [], 0)
+  }
+
+  expect well.has_caught(grain) == is_caught
+}
