@@ -34,7 +34,7 @@ The proofs count grains and amounts of light. Under every rule, three things are
 **What's in the pots and on the wall is what the garden went without.**
 - Proved: for each hue, the garden lacks exactly what's in the pots, on the wall and still falling. The caption that the garden has every colour is only picked while the pots are empty and the wall is bare.
 - Proved: a falling grain only goes into an upright pot that it's inside. An upright pot loses nothing as time passes. Pouring a pot that's on its side always lets some of its paint go, and takes none from the others. With no tool in hand, nothing that you do but Undo moves a grain by itself.
-- Only tested: when a pot tips, and that it then goes on pouring. That a pot keeps the light that falls into it, whatever overlaps it, and that falling grains come down in the end. That "Pour it all back" leaves the pots empty and the wall bare, and that the page keeps its paint through a new seed or a lost GPU, even in a hidden tab.
+- Only tested: when a pot tips, and that it then goes on pouring. That a resting, upright pot keeps the light that falls into it, whatever overlaps it and however long that light has been in the air, and that falling grains come down in the end. That "Pour it all back" leaves the pots empty and the wall bare, and that the page keeps its paint through a new seed or a lost GPU, even in a hidden tab.
 
 **Paint stays on the wall, grain for grain, until it's washed off or undone.**
 - Proved: each grain that the brush lays leaves the chosen pot and is added to one spot, under its own hue. The brush touches no other pot, and moves no paint that's already on the wall. The sponge takes nothing from a pot. The brush never changes pots as time passes.
@@ -106,7 +106,7 @@ Where the ticket was silent:
 - Light thins as it spreads, so it makes less daylight when it lands far out: about nine tenths as much under the outer trees of a wide window, and two thirds at the border's ends.
 - Nothing else acts on light that's inside a resting pot. Light that's already sliding down the funnel passes behind one, except among a tree's leaves.
 - "Pour it all back" goes on tipping any pot that has paint, until you handle the glass or start the daydream.
-- A grain that has been in the air for 40 seconds slips through the prisms and the funnel unbent, so that they can't trap it. A pot can still catch it.
+- A grain that has been in the air for 40 seconds slips through the prisms and the funnel unbent, so that they can't trap it. A pot catches it as it does any other.
 - A prism that's pulled ahead of a grain bends it again if the grain catches up.
 - Leaves turn a grain aside only once in its fall, so a prism or the funnel still works inside a tree.
 - The wall, the soil, the sky and the glass keep a faint light of their own, so that you can find your way at night.

@@ -23,8 +23,7 @@ import ./tint
 import ./tools { Tools, Touch }
 
 // Prisms can throw light back up into the funnel, where it would circle and pile up for ever. So a
-// grain slips through the glass once it has been in the air for this many seconds, unless a pot
-// takes it in.
+// grain slips through both once it has been in the air for this many seconds.
 const longest_detour: F32 = 40
 
 // `finger` is where someone is stirring.
@@ -182,11 +181,11 @@ fn fall(hue: Hue, edit grain: Motion, wake: Wake, glassware: [Piece], crowns: [C
 }
 
 fn meet_glassware(glassware: [Piece], hue: Hue, edit grain: Motion, time: F32) {
-  if grain.airtime > longest_detour { return }
-
+  is_late = grain.airtime > longest_detour
   for k, glass in glassware {
     match glass.kind {
-      :prism => prism.act_on(glass, 1 << k, hue, edit grain, time)
+      :prism => if not is_late { prism.act_on(glass, 1 << k, hue, edit grain, time) }
+      :funnel if is_late => funnel.let_through(edit grain)
       :funnel => funnel.act_on(glass, edit grain, time)
       :pot(_) => pot.act_on(glass, edit grain)
     }

@@ -311,12 +311,12 @@ test "a tipped pot pours even while prisms keep the whole stream circling" {
   expect paint.size(world.light.pots[0]) < before - 100
 }
 
-// Where a grain ends up, after a fall that starts well above a pot and below the funnel.
-fn ending(take grain: Motion, hue: Hue) -> (Bool, Vec2) {
-  glassware = [Piece(:funnel, vec2(0, 20)), Piece(:pot(0), vec2(0, 60))]
-  well = pot.well_of(glassware[1], [paint.empty]) else panic("that's a pot")
+// Whether a pot that stands among this other glass catches a grain, and where the grain ends up.
+fn ending(take grain: Motion, pot_at: Vec2, others: [Piece]) -> (Bool, Vec2) {
+  well = pot.well_of(Piece(:pot(0), pot_at), [paint.empty]) else panic("that's a pot")
+  glassware = others + [well.pot]
   while grain.at.y < stage.ground_y and not well.has_caught(grain) {
-    fall(hue, edit grain, Wake(), glassware, [], 0)
+    fall(:red, edit grain, Wake(), glassware, [], 0)
   }
 
   (well.has_caught(grain), grain.at)
@@ -329,11 +329,10 @@ fn falling_from(at: Vec2, phase: motion.Phase, airtime: F32) -> Motion {
 
 test "a pot keeps the light that falls into it, whatever that last met and however late it is" (
   x: i8,
-  hue: Hue,
   seconds: u8,
 ) {
   grain = falling_from(vec2(F32(x) / 64, 48), each(motion.Phase.all), F32(seconds))
-  expect ending(grain, hue).0
+  expect ending(grain, vec2(0, 60), [Piece(:funnel, vec2(0, 20))]).0
 }
 
 test "light that comes at a pot from any side fares the same, however late it is" (
@@ -341,21 +340,15 @@ test "light that comes at a pot from any side fares the same, however late it is
   aside: i8,
   seconds: u8,
 ) {
-  heading = shading.direction(F32(turn))
-  at = vec2(0, 60) - heading * 10 + heading.perpendicular() * (F32(aside) / 16)
+  (pot_at, heading) = (vec2(0, 60), shading.direction(F32(turn)))
+  at = pot_at - heading * 10 + heading.perpendicular() * (F32(aside) / 16)
   fresh = Motion { ..falling_from(at, :combed, 0), heading, age: 0 }
-  (is_caught, last_at) = ending(Motion { ..fresh, airtime: F32(seconds) }, :red)
-  expect is_caught == ending(fresh, :red).0 and last_at == ending(fresh, :red).1
+  expect ending(Motion { ..fresh, airtime: F32(seconds) }, pot_at, []) == ending(fresh, pot_at, [])
 }
 
+// The last grain's time runs out just as it's behind the pot.
 test "light that's sliding down the funnel passes behind a pot, until it has been up too long" {
-  glassware = [Piece(:funnel, vec2(0, 60)), Piece(:pot(0), vec2(8, 56))]
-  well = pot.well_of(glassware[1], [paint.empty]) else panic("that's a pot")
-  (airtime, is_caught) = each((F32(0), false), (F32(35), false), (F32(39), true))
-  var grain = falling_from(vec2(20, 50), :poured, airtime)
-  while grain.at.y < stage.ground_y and not well.has_caught(grain) {
-    fall(:red, edit grain, Wake(), glassware, [], 0)
-  }
-
-  expect well.has_caught(grain) == is_caught
+  (airtime, is_caught) = each((F32(0), false), (F32(35), false), (F32(38.5), true))
+  grain = falling_from(vec2(20, 50), :poured, airtime)
+  expect ending(grain, vec2(8, 56), [Piece(:funnel, vec2(0, 60))]).0 == is_caught
 }

@@ -32,6 +32,11 @@ pub fn act_on(funnel: Piece, edit grain: Motion, time: F32) {
   }
 }
 
+// A grain that slips through the dish is no longer sliding, so a pot can catch it.
+pub fn let_through(edit grain: Motion) {
+  if grain.phase == :sliding { grain.enter(:poured) }
+}
+
 // `sunk` is how far the grain is below the height at which it rides.
 fn slide(edit grain: Motion, x: F32, sunk: F32) {
   inward = -x.sign()
