@@ -274,6 +274,9 @@ test "when sunlight and blue paint fall through one tree, only the sunlight reac
   expect beds_under(visit, right_tree).all(light => is_white(light) and light.r > 0.4)
 }
 
+const every_colour = "Noon. The garden has every colour."
+const long_way = "The light is taking the long way round."
+
 // This glass keeps the whole stream circling until it slips through, 40 seconds late.
 fn with_light_circling() -> Visit {
   var visit = Visit()
@@ -294,10 +297,41 @@ fn with_light_circling() -> Visit {
 test "a pot catches a stream that comes down 40 seconds late" {
   set_time_limit(600s)
   var visit = with_light_circling()
-  stay(edit visit, 60)
+  stay(edit visit, 25)
+  expect visit.summary().hour.caption == long_way
+  stay(edit visit, 20)
+  expect visit.summary().hour.caption == every_colour
+  stay(edit visit, 15)
 
   carry(edit visit, :first_pot, vec2(-28, 72))
   stay(edit visit, 20)
   expect visit.summary().borrowed > 13_000
   expect visit.summary().hour.caption == "Night. The whole afternoon is somewhere else."
+}
+
+test "the daydream only says that the blue is missing while it's borrowed" {
+  set_time_limit(900s)
+  var visit = Visit(), now = 0
+  for (second, caption, is_borrowing) in [
+    (27, "A golden afternoon. The cornflowers are going black.", true),
+    (143, long_way, false),
+    (148, every_colour, false),
+  ] {
+    stay(edit visit, second - replace(edit now, second))
+    expect visit.summary().hour.caption == caption
+    expect (visit.summary().borrowed > 0) == is_borrowing
+  }
+}
+
+test "the light takes the long way round while two spare prisms delay the blue" {
+  set_time_limit(300s)
+  var visit = Visit()
+  carry(edit visit, :funnel, vec2(52, 12))
+  stay(edit visit, 10)
+  carry(edit visit, :second_prism, vec2(10, 43))
+  carry(edit visit, :third_prism, vec2(-12, 46))
+  stay(edit visit, 8)
+  expect visit.summary().hour.caption == long_way and visit.summary().borrowed == 0
+  stay(edit visit, 4)
+  expect visit.summary().hour.caption == every_colour
 }
