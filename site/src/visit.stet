@@ -226,6 +226,15 @@ pub fn Visit.summary(self) -> Summary {
       and @world.light.wall.total == paint.empty
   }
 
+  // With nothing borrowed, it never names a missing colour, or any hour but noon.
+  spec has_no_paint = @world.light.wall.total == paint.empty
+    and every held in @world.light.pots { held == paint.empty }
+  claim (result.borrowed == 0) == has_no_paint
+  claim if has_no_paint {
+    result.hour.caption == "Noon. The garden has every colour."
+      or result.hour.caption == "The light is taking the long way round."
+  }
+
   (in_pots, on_wall) = (@world.light.pots.sum(paint.size), paint.size(@world.light.wall.total))
   noon: Hour = if in_pots > 0 { :thin_noon } else if on_wall > 0 { :painted_noon } else { :noon }
   Summary {
