@@ -32,7 +32,8 @@ The proofs count grains and amounts of light. Under every rule, three things are
 - Only tested: where a prism's faces are, and that it acts on every grain that reaches it, unless that's in a pot or has been in the air for 40 seconds. That a ray's grains stay together until they meet one, and that their paths then fan out in order, under gravity and while the prism is carried and turned.
 
 **What's in the pots and on the wall is what the garden went without.**
-- Proved: for each hue, the garden lacks exactly what's in the pots, on the wall and still falling. The caption that the garden has every colour is only picked while the pots are empty and the wall is bare.
+- Proved: for each hue, the garden lacks exactly what's in the pots, on the wall and still falling. The caption that the garden has every colour is only picked while the pots are empty and the wall is bare. While they are, and only then, the count of borrowed grains is 0. The caption is then that one or "The light is taking the long way round.", so it never names a missing colour or any hour but noon.
+- Only tested: which of those two is picked, and the other captions while anything is borrowed.
 - Proved: a falling grain only goes into an upright pot that it's inside. An upright pot loses nothing as time passes. Pouring a pot that's on its side always lets some of its paint go, and takes none from the others. With no tool in hand, nothing that you do but Undo moves a grain by itself.
 - Only tested: when a pot tips, and that it then goes on pouring. That a resting, upright pot keeps the light that falls into it, whatever overlaps it and however long that light has been in the air, and that falling grains come down in the end. That "Pour it all back" leaves the pots empty and the wall bare, and that the page keeps its paint through a new seed or a lost GPU, even in a hidden tab.
 
@@ -107,6 +108,7 @@ Where the ticket was silent:
 - Nothing else acts on light that's inside a resting pot. Light that's already sliding down the funnel passes behind one, except among a tree's leaves.
 - "Pour it all back" goes on tipping any pot that has paint, until you handle the glass or start the daydream.
 - A grain that has been in the air for 40 seconds slips through the prisms and the funnel unbent, so that they can't trap it. A pot catches it as it does any other.
+- While nothing is borrowed and the garden is still short of a colour, the caption says that the light is taking the long way round. The picture shows only the light that has arrived, so the sky may be gold or dark.
 - A prism that's pulled ahead of a grain bends it again if the grain catches up.
 - Leaves turn a grain aside only once in its fall, so a prism or the funnel still works inside a tree.
 - The wall, the soil, the sky and the glass keep a faint light of their own, so that you can find your way at night.

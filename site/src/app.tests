@@ -126,6 +126,19 @@ test "the whole garden stays lit while the stream runs through one tree" {
   expect colors_along(tab, vec2(20, 76), vec2(70, 76), 40).count(is_blue) >= 4
 }
 
+test "the page says that the light is taking the long way round, with nothing borrowed" {
+  set_time_limit(1200s)
+  tab = open_world()
+  drag(tab, Glass.funnel.home, vec2(52, 12))
+  wait(10s)
+  drag(tab, Glass.second_prism.home, vec2(10, 43))
+  drag(tab, Glass.third_prism.home, vec2(-12, 46))
+  wait(8s)
+  expect tab.is_visible("The light is taking the long way round.") and borrowed(tab) == 0
+  wait(4s)
+  expect tab.is_visible("Noon. The garden has every colour.")
+}
+
 test "a pot fills with blue paint, a tree blazes with it, and a finger stirs the rainbow" {
   set_time_limit(1200s)
   tab = open_world()

@@ -236,9 +236,8 @@ pub fn Visit.summary(self) -> Summary {
   }
 
   (in_pots, on_wall) = (@world.light.pots.sum(paint.size), paint.size(@world.light.wall.total))
-  noon: Hour = if in_pots > 0 { :thin_noon } else if on_wall > 0 { :painted_noon } else { :noon }
   Summary {
-    hour: if @hour == :noon { noon } else { @hour },
+    hour: hour.named(@hour, in_pots, on_wall),
     borrowed: in_pots + on_wall,
     seed: @world.garden.seed,
     is_daydream: @routine.dance == :daydream,
