@@ -20,7 +20,7 @@ It needs a browser with WebGPU.
 
 A ray of sunlight is one grain of each of twelve hues. The grains that are drawn are the ones that the proofs count. A grain is sunlight until a pot collects it, and from then on it's paint. The world moves in steps, 60 to the second. The wall keeps its paint in small spots, and the flower border keeps its light in a row of beds.
 
-The proofs count grains and amounts of light. Under every rule, three things are only tested: how the page reads the pointer, the keys and the buttons, the paths that grains take, and the picture. REVIEWS.md has the faults that are known.
+The proofs count grains and amounts of light. Under every rule, three things are only tested: how the page reads the pointer, the keys and the buttons, the paths that grains take, and the picture. REVIEWS.md has the reviews so far.
 
 **Each grain keeps its colour for life.**
 - Proved: moving a grain can't change its hue, and no grain is lost, or made by anything but the sun. A grain that's caught, lands, is poured, painted, washed off or taken back is counted under its own hue.
@@ -68,13 +68,14 @@ None of these rules rests on a check at run time. It isn't proved that the page 
 
 ## Painting the wall
 
-- While you hold the brush or the sponge, a drag that misses the glass paints or washes, and doesn't stir. You hold one tool at most. Taking one up ends the daydream or the pouring back, and stands up the pots that it had tipped. Starting either puts the tool down.
+- While you hold the brush or the sponge, a drag that misses the glass paints or washes, and doesn't stir. You hold one tool at most. Taking one up while the daydream or the pouring back is going ends that, and stands every pot up. At any other time a tipped pot goes on pouring, even if one of those tipped it. Starting either puts the tool down.
 - The brush starts on the fullest pot each time it's taken up, and a tap on a pot then chooses it. With the sponge, a tap still tips a pot.
 - A stroke takes 20 grains for each unit of its length, and 15 for each of its round ends, in the proportions in which the pot holds them. A tap leaves a dab of 60. Sky and soil take none. Grains are kept in spots half a unit wide, along the middle of the stroke, so more layers look a little wider.
+- A stroke that's dragged past the window's edge goes on laying paint there. That paint is counted on the wall, though you can't see it. Undo and "Pour it all back" reach it.
 - A stroke stops when its pot runs dry, and doesn't start again if the pot refills. The brush never changes pots by itself.
 - Paint stays on the wall, grain for grain, until it's sponged off, poured back or undone. It's still borrowed, and lights no plant. Noon's caption names the wall while only the wall has any, and otherwise the pots.
 - The sponge frees all the paint that it touches, which runs down as poured paint does. While 30,000 grains are in the air it comes away a drip at a time, and goes on dripping after the sponge has left.
-- "Pour it all back" washes the wall at least as fast as a pot pours: a line in a few seconds, and an hour of the whole stream in about 15 minutes. If it's called off, the paint that it hasn't reached stays.
+- "Pour it all back" washes a line off the wall in a few seconds, and an hour of the whole stream in about 15 minutes. Beside very full pots, it can wash more slowly than a pot pours. If it's called off, the paint that it hasn't reached stays.
 
 ## Undoing a stroke
 
@@ -109,15 +110,17 @@ Where the ticket was silent:
 - "Pour it all back" goes on tipping any pot that has paint, until you handle the glass or start the daydream.
 - A grain that has been in the air for 40 seconds slips through the prisms and the funnel unbent, so that they can't trap it. A pot catches it as it does any other.
 - While nothing is borrowed and the garden is still short of a colour, the caption says that the light is taking the long way round. The picture shows only the light that has arrived, so the sky may be gold or dark.
+- A drifting piece that's pressed, but not dragged, finishes its drift, though the press ends the daydream or the pouring back.
 - A prism that's pulled ahead of a grain bends it again if the grain catches up.
 - Leaves turn a grain aside only once in its fall, so a prism or the funnel still works inside a tree.
 - The wall, the soil, the sky and the glass keep a faint light of their own, so that you can find your way at night.
 - Stirring draws the sun's stream into one thread, which folds as a whole.
-- A window that's less than 0.7 times as wide as it's high shows only as far as the inner trees' trunks. The sun is drawn a little way along its stream there, and the spare prisms wait in the sky.
+- A window that's less than 0.7 times as wide as it's high shows only as far as the inner trees' trunks. The sun is drawn a little way along its stream there, and the spare prisms wait in the sky. Rounding to whole pixels can give a window of just that shape either layout, and the pointer follows the one that's drawn.
+- On a slow processor, the world slows down while much is falling, since a frame takes three steps at most.
 - Nothing is saved over a reload.
 
 ## The code
 
-It's all in site/src. spectrum.stet and ledger.stet count the light in whole numbers and tell paint from sunlight, mural.stet keeps what's on the wall and which strokes laid it, and settling.stet hands the rest to the pots and the garden. tools.stet works brush.stet and sponge.stet. world.stet moves everything, with glass/ and garden/, and needs no GPU. The claims about a whole step are on `World.step`, and channels.stet says what they mean by fading. draw/ has the shaders, starting at picture.stet. Its fresco.stet draws the wall's paint, at a cost that doesn't grow with the number of grains. visit.stet joins the world to a person's hand or to a routine, and app.stet is the page.
+It's all in site/src. spectrum.stet and ledger.stet count the light in whole numbers and tell paint from sunlight, mural.stet keeps what's on the wall and which strokes laid it, and settling.stet hands the rest to the pots and the garden. tools.stet works brush.stet and sponge.stet. world.stet moves everything, with glass/ and garden/, and needs no GPU. glass/refuge.stet finds a place for glass that the window hides. The claims about a whole step are on `World.step`, and channels.stet says what they mean by fading. draw/ has the shaders, starting at picture.stet. Its fresco.stet draws the wall's paint, at a cost that doesn't grow with the number of grains. visit.stet joins the world to a person's hand or to a routine, and app.stet is the page.
 
 The page uses Stet's look, icons, dialog and shortcuts. It leaves out extra/gestures, which pans and zooms a whole picture while this one carries single pieces, and tooltips, since the buttons say what they do.

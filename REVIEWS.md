@@ -1,5 +1,7 @@
 # Reviews
 
+Each review describes the commit that it names. All that the two below found has since been fixed, or kept by the owner's choice, and README.md gives today's rules.
+
 ## 2027-01-08, of 650621e
 
 Two bugs, both narrow, and both in how a pointer is read. No grain was lost or made, and nothing panicked. Places in the world are in its units, and "collect the blue" and "the line" are as in TICKET.md.
