@@ -1,23 +1,5 @@
+import ./helpers { draw, light_with }
 import ./spectrum { hue_count }
-
-// The first pot has this paint, and the rest of the sun's light has landed.
-pub fn light_with(held: ledger.Paint) -> Ledger<Motion> {
-  var light = Ledger.new<Motion>()
-  while light.pots[0] != held {
-    light.shine(motion.from_sun(0))
-    for k in reverse 0..hue_count {
-      if light.pots[0][k] < held[k] { light.collect(k, 0) } else { light.land(k) }
-    }
-  }
-
-  light
-}
-
-pub fn draw(edit light: Ledger<Motion>, path: [Vec2]) {
-  var stroke = begin(0, path[0], edit light)
-  for at in path { stroke.follow(at, edit light) }
-  stroke.finish(path[path.size - 1], edit light)
-}
 
 fn grains_for(path: [Vec2]) -> Int {
   var light = light_with([200; hue_count])

@@ -25,7 +25,7 @@ var listener = shortcuts.Listener()
 var requests: List<Request> = []
 
 // The part of the world that was last drawn. The canvas stretches that over its whole box.
-var drawn = stage.view(stage.width / stage.height)
+var drawn = stage.whole_stage
 
 // The pointer that's down. Any other finger is ignored until it lifts.
 var pressed_id: Int? = none

@@ -7,7 +7,7 @@ type Effect = left | right | up | down | clockwise | anticlockwise | stir
 fn effects_of(take guest: Visit, glass: Glass, asked: [Request]) -> List<Effect> {
   guest.grant(:dance(:still))
   for request in asked { guest.grant(request) }
-  guest.step(stage.view(1.5))
+  guest.step(stage.whole_stage)
 
   piece = guest.world.glassware[Int(glass)]
   Effect.all.filter(effect => match effect {

@@ -10,7 +10,7 @@ test "the daydream passes through a whole day, blazes both trees, and gives ever
   var dreamer = World.new(1), dream = Routine(:daydream)
   var hour = Hour.noon, hours = Set<Hour>(), blazed = Set<Int>()
   for _ in 0..daydream_seconds * steps_per_second {
-    dream.step(edit dreamer.glassware, dreamer.light.pots, stage.view(1.5))
+    dream.step(edit dreamer.glassware, dreamer.light.pots, stage.whole_stage)
     dreamer.step()
     hour = hour.next(dreamer.beds.daylight())
     _ = hours.add(hour)
@@ -41,7 +41,7 @@ test "pouring back empties the pots, wherever the glass was left and however lat
       light.collect(light.falling.size - 1, id)
     }
 
-    pouring.step(edit glassware, light.pots, stage.view(1.5))
+    pouring.step(edit glassware, light.pots, stage.whole_stage)
     for edit glass in glassware {
       glass.glide()
       if glass.kind is :pot(id) { pot.pour(edit glass, id, edit light, 0) }

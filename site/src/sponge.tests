@@ -1,4 +1,4 @@
-import ./brush { draw, light_with }
+import ./helpers { draw, light_with }
 import ./paint
 import ./spectrum { hue_count }
 

@@ -27,6 +27,9 @@ pub fn view(aspect: F32) -> Camera2d {
   Camera2d { top_left: vec2(left, (height - size.y) * 0.6), size }
 }
 
+// What a window of the stage's own shape shows.
+pub const whole_stage = view(width / height)
+
 pub fn is_narrow(shown: Camera2d) -> Bool { shown.size.x < (narrow_width + width) / 2 }
 
 // A narrow window would cut the sun in half, so there it's drawn a little way along its stream.

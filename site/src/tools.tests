@@ -1,10 +1,11 @@
 // Whole visits with a tool in hand.
 import ./glass/set { Glass }
+import ./helpers {
+  beds_under, blaze_of, carry, is_blue, is_white, left_tree, right_tree, stay, with_blue,
+}
 import ./input
 import ./spectrum { Hue }
-import ./visit {
-  Visit, beds_under, blaze_of, carry, is_blue, is_white, left_tree, right_tree, stay, with_blue,
-}
+import ./visit { Visit }
 import ./stage
 import ./tint
 import ./hand
@@ -15,7 +16,7 @@ fn drag(edit guest: Visit, path: [Vec2], steps: Int = 1) {
   for leg in 1..path.size {
     for k in 1..=steps {
       guest.grant(:gesture(:move(path[leg - 1].mix(path[leg], F32(k) / F32(steps)))))
-      guest.step(stage.view(1.5))
+      guest.step(stage.whole_stage)
     }
   }
 
@@ -33,7 +34,7 @@ fn scribble(from: Vec2, to: Vec2, length: Int) -> List<Vec2> {
 
 const line: List<Vec2> = [vec2(0, 22), vec2(25, 22)]
 
-// The pot has had time to settle where it was set aside.
+// The pot has had time to settle where it was parked.
 fn with_blue_brush() -> Visit {
   var guest = with_blue()
   stay(edit guest, 1)
@@ -180,7 +181,7 @@ test "paint behind a tree lights nothing until it's sponged, and then only that 
   behind_tree = scribble(vec2(45, 50), vec2(65, 55), 100)
   for path in [line, behind_tree] {
     drag(edit guest, path)
-    for _ in 1..path.size { bare.step(stage.view(1.5)) }
+    for _ in 1..path.size { bare.step(stage.whole_stage) }
   }
 
   carry(edit guest, :second_pot, vec2(-20, 21))
@@ -267,7 +268,7 @@ fn type_keys(edit guest: Visit, presses: [(Str, Int)]) {
     command = input.keys.first_where(command => command.keys == name) else panic("no such key")
     for _ in 0..times {
       guest.grant(command.id)
-      guest.step(stage.view(1.5))
+      guest.step(stage.whole_stage)
     }
   }
 }

@@ -55,7 +55,7 @@ pub type Visit {
   selected: Size? = none,
   stirring_steps_left: Size = 0,
   hour: Hour = :noon,
-  view: Camera2d = stage.view(stage.width / stage.height),
+  view: Camera2d = stage.whole_stage,
 }
 
 pub fn Visit.new() -> Visit { Visit { world: World(first_seed) } }

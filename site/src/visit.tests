@@ -1,20 +1,12 @@
 import shading { vec2 }
-import ./garden/beds
 import ./glass/set { Glass }
+import ./helpers {
+  beds_under, blaze_of, carry, circling_glass, is_blue, is_white, left_tree, right_tree, stay,
+  with_blue,
+}
 import ./spectrum { Hue }
 import ./stage
 import ./tint
-
-const whole_stage = stage.view(1.5)
-
-pub fn stay(edit visit: Visit, seconds: Int, view: Camera2d = whole_stage) {
-  for _ in 0..seconds * stage.steps_per_second { visit.step(view) }
-}
-
-pub fn carry(edit visit: Visit, glass: Glass, to: shading.Vec2) {
-  from = visit.world.glassware[Int(glass)].at
-  for gesture in [Gesture.press(from), :move(to), :release] { visit.grant(:gesture(gesture)) }
-}
 
 test "picking up glass ends the daydream, and stirring doesn't" {
   set_time_limit(120s)
@@ -97,7 +89,7 @@ test "the caption holds still while one pot takes the greens" {
   carry(edit visit, :first_pot, set.under_green)
   stay(edit visit, 12)
   for _ in 0..5 * stage.steps_per_second {
-    visit.step(stage.view(1.5))
+    visit.step(stage.whole_stage)
     expect visit.summary().hour == :violet
   }
 }
@@ -149,35 +141,12 @@ test "a stir by the keyboard goes once around its piece, and leaves the daydream
   // The funnel can't be tipped or turned.
   for request in [Request.work, :twist(0.05), :stir] { visit.grant(request) }
   for _ in 0..2 * stage.steps_per_second {
-    visit.step(stage.view(1.5))
+    visit.step(stage.whole_stage)
     at = visit.world.finger else continue
     _ = sides.add((at.x > Glass.funnel.home.x, at.y > Glass.funnel.home.y))
   }
 
   expect sides.size == 4 and visit.world.finger is none and visit.summary().is_daydream
-}
-
-// The trees that the first garden has in view.
-pub const left_tree = 1
-pub const right_tree = 2
-
-pub fn blaze_of(visit: Visit, tree: Size) -> shading.Rgb { visit.world.garden.crowns[tree].blaze }
-
-pub fn beds_under(visit: Visit, tree: Size) -> [shading.Rgb] {
-  top = visit.world.garden.crowns[tree]
-  (first, last) = (beds.bed_at(top.center.x - top.radii.x), beds.bed_at(top.center.x + top.radii.x))
-  visit.world.beds.shining[first..last + 1]
-}
-
-pub fn is_blue(light: shading.Rgb) -> Bool { light.b > max(light.r, light.g) * 2 }
-
-// The first pot has twenty seconds' blue, and is set aside.
-pub fn with_blue() -> Visit {
-  var visit = Visit()
-  carry(edit visit, :first_pot, set.under_blue)
-  stay(edit visit, 20)
-  carry(edit visit, :first_pot, vec2(31, 66))
-  visit
 }
 
 fn with_blue_at_night() -> Visit {
@@ -220,11 +189,6 @@ test "blue that's poured in the open at night lights the beds under both trees" 
 
 fn is_within(light: shading.Rgb, of: shading.Rgb, slack: F32) -> Bool {
   tint.peak((light - of).map(level => level.abs())) < slack
-}
-
-// Its red, green and blue are within 5% of each other.
-pub fn is_white(light: shading.Rgb) -> Bool {
-  tint.peak(light) < min(light.r, min(light.g, light.b)) * 1.05
 }
 
 // Half a minute after these pieces were moved from the opening scene.
@@ -277,18 +241,12 @@ test "when sunlight and blue paint fall through one tree, only the sunlight reac
 const every_colour = "Noon. The garden has every colour."
 const long_way = "The light is taking the long way round."
 
-// This glass keeps the whole stream circling until it slips through, 40 seconds late.
 fn with_light_circling() -> Visit {
   var visit = Visit()
   visit.grant(:dance(:still))
-  for (glass, at, angle) in [
-    (Glass.funnel, vec2(-24, 41.1), F32(0)),
-    (Glass.first_prism, vec2(-32.9, 43), F32(-0.16)),
-    (Glass.second_prism, vec2(-15, 39.5), F32(0.32)),
-    (Glass.third_prism, vec2(-16.4, 38.6), F32(2.22)),
-  ] {
-    visit.world.glassware[Int(glass)].carry_to(at)
-    visit.world.glassware[Int(glass)].goal_angle = angle
+  for k, glass in circling_glass {
+    visit.world.glassware[k].carry_to(glass.at)
+    visit.world.glassware[k].goal_angle = glass.angle
   }
 
   visit

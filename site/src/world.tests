@@ -1,3 +1,5 @@
+import ./helpers { circling_glass }
+
 const first_pot = Int(set.Glass.first_pot)
 
 fn run_for(edit world: World, seconds: Int) {
@@ -291,13 +293,7 @@ test "a tipped pot pours even while prisms keep the whole stream circling" {
   var world = World {
     light: Ledger.new(),
     garden: Garden(1),
-    glassware: [
-      Piece(:prism, vec2(-32.9, 43), angle: -0.16),
-      Piece(:prism, vec2(-15, 39.5), angle: 0.32),
-      Piece(:prism, vec2(-16.4, 38.6), angle: 2.22),
-      Piece(:funnel, vec2(-24, 41.1)),
-      Piece(:pot(0), stage.sun),
-    ],
+    glassware: circling_glass + [Piece(:pot(0), stage.sun)],
   }
 
   run_for(edit world, 1)

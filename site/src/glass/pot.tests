@@ -1,3 +1,4 @@
+import ../helpers { light_with }
 import ../spectrum { Hue, hue_count }
 
 test "a tipped pot only drips while the air is crowded" {
@@ -21,22 +22,9 @@ test "a pot only collects while it's upright and at rest" {
   expect catches == [true, false, false]
 }
 
-// The middle pot has this paint, and the rest of the sun's light has landed.
-fn light_with(held: Paint) -> Ledger<Motion> {
-  var light = Ledger.new<Motion>()
-  while light.pots[1] != held {
-    light.shine(motion.from_sun(0))
-    for k in reverse 0..hue_count {
-      if light.pots[1][k] < held[k] { light.collect(k, 1) } else { light.land(k) }
-    }
-  }
-
-  light
-}
-
 // Empties a pot, and returns the most grains by which any hue got ahead of its share or behind it.
 fn unevenness_of_pouring(held: Paint) -> Int {
-  var light = light_with(held), tipped = Piece(:pot(1), vec2(0, 30), angle: pouring_angle)
+  var light = light_with(held, id: 1), tipped = Piece(:pot(1), vec2(0, 30), angle: pouring_angle)
   var worst = 0
   while light.pots[1] != paint.empty {
     before = paint.size(light.pots[1])
