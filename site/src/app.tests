@@ -456,6 +456,27 @@ test "the page marks the brush's pot, counts its paint, says when it's dry, and 
   expect tab.is_visible("Press the tool to the wall, or lift it")
 }
 
+test "the hint goes from collecting blue, to a stroke that ran dry, to washing the wall" {
+  set_time_limit(1200s)
+  tab = open_world()
+  expect tab.is_visible("Drag a pot under the blue.")
+
+  // The pot stays under the blue, so it has refilled a little by the time that the hint is read.
+  drag(tab, Glass.first_pot.home, under_blue)
+  wait(2s)
+  tab.click("Brush")
+  drag(tab, line_start, vec2(30, 22))
+  wait(1s)
+  expect tab.is_visible("The pot ran dry, so the stroke stopped. Start another.")
+
+  drag(tab, under_blue, vec2(31, 66))
+  wait(1s)
+  drag(tab, line_start, line_end)
+  tab.click("Brush")
+  wait(100ms)
+  expect tab.is_visible("The sponge washes the wall.")
+}
+
 // The brush is in hand, with paint to spare.
 fn open_with_brush_on_phone() -> BrowserTab {
   tab = open_on_phone()

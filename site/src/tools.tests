@@ -72,6 +72,15 @@ test "a stroke from the sky only starts at the wall" {
   expect guest.world.light.wall.stuck.all((spot, _) => spot.center().y > 15)
 }
 
+test "a stroke goes on laying paint past the window's edge, and undo reaches it there" {
+  set_time_limit(300s)
+  var guest = with_blue_brush()
+  drag(edit guest, [vec2(68, 46), vec2(110, 46)])
+  expect guest.summary().on_wall == 870 and guest.summary().in_pot == 3999
+  guest.grant(:undo)
+  expect guest.summary().on_wall == 0 and guest.summary().in_pot == 4869
+}
+
 test "tapping a pot chooses it, and red, green and blue lines add up to yellow and then white" {
   set_time_limit(300s)
   var guest = Visit()
@@ -154,6 +163,20 @@ test "a tool ends a dance and saves what's left in its pots, and a dance puts th
   expect guest.summary().tool is none and guest.summary().is_daydream
   guest.grant(:toggle(:brush))
   expect guest.summary().tool == :brush and not guest.summary().is_daydream
+}
+
+test "a pot that was tipped by hand goes on pouring when the brush is taken up" {
+  set_time_limit(300s)
+  var guest = with_blue()
+  stay(edit guest, 1)
+  drag(edit guest, [vec2(31, 66)])
+  stay(edit guest, 1)
+  guest.grant(:toggle(:brush))
+  expect guest.summary().in_pot > 4000
+
+  stay(edit guest, 20)
+  expect guest.summary().in_pot == 0
+  expect guest.summary().hour.caption == "Noon. The garden has every colour."
 }
 
 test "a pot under a sponged dab gets just its sixty grains, and the line beside it stays" {
@@ -491,6 +514,38 @@ test "undo takes what the sponge has left of a stroke, and passes over one that'
   guest.grant(:undo)
   expect guest.world.light.wall.stuck == first_dab and guest.summary().tool == :sponge
   expect paint.size(guest.world.light.pots[0]) == 4869 - 650 + left
+}
+
+test "undo leaves the sponge rubbing" {
+  set_time_limit(300s)
+  var guest = with_blue_brush()
+  for path in [line, [vec2(24, 36)]] { drag(edit guest, path) }
+  expect guest.summary().on_wall == 590
+
+  for request in [visit.Request.toggle(:sponge), :gesture(:press(vec2(36, 22))), :undo] {
+    guest.grant(request)
+  }
+
+  expect guest.summary().on_wall == 530 and guest.summary().in_pot == 4339
+  guest.grant(:gesture(:move(vec2(0, 22))))
+  stay(edit guest, 1)
+  expect guest.summary().on_wall == 0 and guest.summary().in_pot == 4339
+  expect not guest.summary().can_undo
+}
+
+test "paint that's undone into a tipped pot pours out with the rest" {
+  set_time_limit(300s)
+  var guest = with_blue_brush()
+  drag(edit guest, line)
+  guest.grant(:toggle(:brush))
+  drag(edit guest, [vec2(31, 66)])
+  stay(edit guest, 1)
+  expect guest.summary().on_wall == 530
+
+  guest.grant(:undo)
+  expect guest.summary().on_wall == 0
+  stay(edit guest, 20)
+  expect guest.summary().borrowed == 0
 }
 
 test "undo leaves a dance going, and has nothing to take once the wall has been poured back" {

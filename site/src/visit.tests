@@ -17,6 +17,19 @@ test "picking up glass ends the daydream, and stirring doesn't" {
   expect not visit.summary().is_daydream
 }
 
+test "pressing a pot as it drifts ends the daydream, and the pot still finishes its drift" {
+  set_time_limit(300s)
+  var visit = Visit()
+  stay(edit visit, 12)
+  for _ in 0..stage.steps_per_second / 5 { visit.step(stage.whole_stage) }
+  visit.grant(:gesture(:press(visit.world.glassware[Int(Glass.first_pot)].at)))
+  expect not visit.summary().is_daydream
+
+  stay(edit visit, 5)
+  expect (visit.world.glassware[Int(Glass.first_pot)].at - set.under_blue).length() < 0.1
+  expect paint.size(visit.world.light.pots[0]) > 700
+}
+
 test "a pot of blue, poured into a pot of the gold that it left, makes white paint" {
   set_time_limit(300s)
   var visit = Visit()
@@ -81,6 +94,21 @@ test "pouring it all back includes the light that was thrown up over the pots" {
   visit.grant(:dance(:pouring_back))
   stay(edit visit, 14)
   expect visit.summary().borrowed == 0
+}
+
+test "the caption names what's left when pots take the green, or the red with one other colour" {
+  set_time_limit(300s)
+  scenes: List<(List<shading.Vec2>, Str)> = [
+    ([set.under_green], "A violet dusk. The leaves miss their green."),
+    ([set.under_red, set.under_green], "The blue hour."),
+    ([set.under_red, set.under_blue], "A green twilight."),
+  ]
+
+  (places, caption) = each(scenes)
+  var visit = Visit()
+  for k, at in places { carry(edit visit, [Glass.first_pot, :second_pot][k], at) }
+  stay(edit visit, 15)
+  expect visit.summary().hour.caption == caption
 }
 
 test "the caption holds still while one pot takes the greens" {

@@ -159,3 +159,16 @@ test "a pot that's dragged while the phone is turned stays where it's put" {
   stay(edit guest, 3, view: phone_on_side)
   expect (first_pot(guest).at - vec2(31, 66)).length() < 0.001
 }
+
+test "a hidden pot that's sent home by the pouring back stays there when the phone is turned back" {
+  set_time_limit(300s)
+  var guest = with_blue(parked: vec2(-80, 12), view: phone_on_side)
+  stay(edit guest, 1, view: phone_on_side)
+  guest.step(phone)
+  expect (first_pot(guest).at - vec2(-47.2, -8)).length() < 0.001
+
+  guest.grant(:dance(:pouring_back))
+  stay(edit guest, 20, view: phone)
+  stay(edit guest, 3, view: phone_on_side)
+  expect guest.summary().borrowed == 0 and (first_pot(guest).at - vec2(21, 9)).length() < 0.001
+}
