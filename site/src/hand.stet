@@ -2,7 +2,9 @@
 import shading { Vec2 }
 import ./glass/piece { Piece }
 
-pub type Gesture = press(Vec2) | move(Vec2) | release | cancel | twist(F32)
+// What a pointer or a tool does. A release finishes a tap or a stroke, and a cancel leaves things
+// as they are.
+pub type Gesture = press(Vec2) | move(Vec2) | release | cancel
 
 // `offset` goes from the pointer to the piece's centre.
 data Grip { index: Size, pressed_at: Vec2, offset: Vec2, is_drag: Bool = false }
@@ -49,8 +51,11 @@ pub fn Hand.follow(edit self, gesture: Gesture, edit glassware: [Piece]) {
       self = Hand { at: @at }
     }
     :cancel => self = Hand {}
-    :twist(angle) => if @chosen(glassware) is some(index) { glassware[index].twist(angle) }
   }
+}
+
+pub fn Hand.turn_wheel(self, angle: F32, edit glassware: [Piece]) {
+  if @chosen(glassware) is some(index) { glassware[index].twist(angle) }
 }
 
 fn Grip.carry(edit self, pointer: Vec2, edit glassware: [Piece]) {

@@ -1,9 +1,11 @@
 import shading { vec2 }
 
-fn after(gestures: [Gesture]) -> List<Piece> {
+// The wheel is turned last.
+fn after(gestures: [Gesture], wheel: F32? = none) -> List<Piece> {
   var glassware: List<Piece> = [Piece(:prism, vec2(0, 30)), Piece(:pot(0), vec2(30, 30))]
   var hand = Hand()
   for gesture in gestures { hand.follow(gesture, edit glassware) }
+  if wheel is some(angle) { hand.turn_wheel(angle, edit glassware) }
   glassware
 }
 
@@ -21,8 +23,8 @@ test "a shaky tap tips a pot, and another rights it" {
 
 test "a tap or the wheel turns a prism, but the wheel doesn't spill a pot" {
   expect after([:press(vec2(0, 30)), :release])[0].goal_angle > 0
-  expect after([:move(vec2(0, 30)), :twist(-0.5)])[0].goal_angle == -0.5
-  expect after([:move(vec2(30, 30)), :twist(2)]) == after([])
+  expect after([:move(vec2(0, 30))], wheel: -0.5)[0].goal_angle == -0.5
+  expect after([:move(vec2(30, 30))], wheel: 2) == after([])
 }
 
 test "a press that misses or is canceled changes nothing" {

@@ -86,7 +86,7 @@ pub fn click_undo(event: PointerEvent) {
 // The picture may have shifted under a pointer that hasn't moved.
 pub fn turn_wheel(event: PointerEvent) {
   move(event)
-  ask(:gesture(:twist(F32(event.dy) * 0.002)))
+  ask(:wheel(F32(event.dy) * 0.002))
 }
 
 fn is_stray(event: PointerEvent) -> Bool { @pressed_id is some(id) and id != event.id }

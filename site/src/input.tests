@@ -27,13 +27,16 @@ test "whatever the pointer can do to a piece or to the light, some key can do" {
   for glass in Glass.all {
     at = glass.home
     var strokes: List<List<Gesture>> = [[:press(at), :release], [:press(vec2(25, 30))]]
-    for turn in [F32(-0.2), 0.2] { strokes.push([:move(at), :twist(turn)]) }
     for way in [F32(-3), 3] { strokes.push([:press(at), :move(at + way)]) }
 
     choosing = List.filled(Int(glass) + 1, Request.select_next)
     var by_pointer = List<Effect>(), by_keys = List<Effect>()
     for stroke in strokes {
       by_pointer += effects_of(guest, glass, stroke.map(gesture => Request.gesture(gesture)))
+    }
+
+    for turn in [F32(-0.2), 0.2] {
+      by_pointer += effects_of(guest, glass, [:gesture(:move(at)), :wheel(turn)])
     }
 
     for key in keys { by_keys += effects_of(guest, glass, choosing + [key.id]) }

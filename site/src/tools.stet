@@ -2,6 +2,7 @@
 import shading { Vec2, vec2 }
 import ./brush { Stroke }
 import ./glass/piece { Piece }
+import ./hand { Gesture }
 import ./ledger {
   Ledger, Paint, PotId, has_only_loosened, has_only_painted, has_only_taken_back, pot_count,
 }
@@ -10,9 +11,6 @@ import ./paint
 import ./sponge
 
 pub type Tool = brush | sponge
-
-// A tool that's lifted finishes its stroke, and one that's canceled leaves it as it is.
-pub type Touch = press(Vec2) | move(Vec2) | lift | cancel
 
 // `pot` is the brush's pot. `tip` is where the tool is, and `stroke` is the last that was begun,
 // until an undo.
@@ -48,7 +46,7 @@ pub fn Tools.dip_in(edit self, glass: Piece) -> Bool {
   true
 }
 
-pub fn Tools.apply(edit self, touch: Touch, edit light: Ledger<Motion>) {
+pub fn Tools.apply(edit self, gesture: Gesture, edit light: Ledger<Motion>) {
   claim @held == old @held and @pot == old @pot
   claim match @held {
     none => identical(light, old light)
@@ -58,13 +56,13 @@ pub fn Tools.apply(edit self, touch: Touch, edit light: Ledger<Motion>) {
 
   tool = @held else return
   from = @tip
-  if touch is :press(at) | :move(at) { @tip = at }
-  match (tool, touch) {
+  if gesture is :press(at) | :move(at) { @tip = at }
+  match (tool, gesture) {
     (:brush, :press(_)) => @stroke = brush.begin(@pot, @tip, edit light)
     (:brush, :move(_)) if @is_down => if edit @stroke is some(stroke) {
       stroke.follow(@tip, edit light)
     }
-    (:brush, :lift) if @is_down => if edit @stroke is some(stroke) {
+    (:brush, :release) if @is_down => if edit @stroke is some(stroke) {
       stroke.finish(@tip, edit light)
     }
     (:sponge, :press(_)) => sponge.rub(@tip, @tip, edit light)
@@ -72,7 +70,7 @@ pub fn Tools.apply(edit self, touch: Touch, edit light: Ledger<Motion>) {
     else => {}
   }
 
-  if touch is not :move(_) { @is_down = touch is :press(_) }
+  if gesture is not :move(_) { @is_down = gesture is :press(_) }
 }
 
 // A stroke that's under way ends. The brush stays down, so that the key that lifts it lays nothing.

@@ -9,11 +9,12 @@ import ./ledger { has_only_loosened, has_only_painted, has_only_taken_back }
 import ./paint
 import ./routine { Dance, Routine }
 import ./stage
-import ./tools { Tool, Tools, Touch }
+import ./tools { Tool, Tools }
 import ./world { World }
 
 pub type Request =
   | gesture(Gesture)
+  | wheel(F32)
   | dance(Dance)
   | toggle(Tool)
   | next_seed
@@ -99,6 +100,7 @@ pub fn Visit.grant(edit self, request: Request) {
 
   match request {
     :gesture(gesture) => @follow(gesture)
+    :wheel(angle) => @turn_wheel(angle)
     :dance(dance) => {
       @routine = Routine(dance)
       if dance != :still { @tools.put_down() }
@@ -116,7 +118,7 @@ pub fn Visit.grant(edit self, request: Request) {
     :stir => if @stirring_steps_left == 0 { @stirring_steps_left = stirring_steps }
     :lower_or_lift => if @tools.held is not none {
       @selected = none
-      @touch(if @tools.is_down { :lift } else { :press(@within_reach(@tools.tip)) })
+      @touch(if @tools.is_down { :release } else { :press(@within_reach(@tools.tip)) })
     }
     :undo => @world.undo(edit @tools)
   }
@@ -141,16 +143,17 @@ fn Visit.follow(edit self, gesture: Gesture) {
   // A pointer that's only passing leaves the keyboard's stroke alone.
   if @tools.is_down and not was_dragging and gesture is not :press(_) { return }
 
-  match gesture {
-    :press(at) => @touch(if is_picked_up { :cancel } else { :press(at) })
-    :move(at) => @touch(:move(at))
-    :release => @touch(:lift)
-    :cancel => @touch(:cancel)
-    :twist(_) => {}
-  }
+  @touch(if is_picked_up { :cancel } else { gesture })
 }
 
-fn Visit.touch(edit self, touch: Touch) { @world.apply(edit @tools, touch) }
+fn Visit.turn_wheel(edit self, angle: F32) {
+  @selected = none
+  before = copy @world.glassware
+  @hand.turn_wheel(angle, edit @world.glassware)
+  if @world.glassware != before { @routine = Routine(:still) }
+}
+
+fn Visit.touch(edit self, gesture: Gesture) { @world.apply(edit @tools, gesture) }
 
 // The pots that a dance has tipped stand up, since a tap with the brush couldn't save their paint.
 fn Visit.take_up(edit self, tool: Tool) {
@@ -164,7 +167,7 @@ fn Visit.take_up(edit self, tool: Tool) {
 
 // The tool that's held takes its turn after the last piece.
 fn Visit.select_next(edit self) {
-  @touch(:lift)
+  @touch(:release)
   next = @selected.map(index => index + 1) else 0
   is_tools_turn = next == @world.glassware.size and @tools.held is not none
   @selected = if is_tools_turn { none } else { next % @world.glassware.size }

@@ -140,7 +140,7 @@ test "scrolling over the funnel doesn't call off the pouring back" {
   stay(edit visit, 1)
 
   visit.grant(:dance(:pouring_back))
-  for gesture in [Gesture.move(Glass.funnel.home), :twist(0.2)] { visit.grant(:gesture(gesture)) }
+  for request in [Request.gesture(:move(Glass.funnel.home)), :wheel(0.2)] { visit.grant(request) }
   stay(edit visit, 6)
   expect visit.summary().borrowed == 0
 }
@@ -150,12 +150,19 @@ test "a gesture ends a dance just when it picks up a piece or changes one" {
   var visit = Visit()
   for glass in Glass.all {
     at = glass.home
-    for gesture in [Gesture.move(at + 1), :twist(0), :twist(0.2), :release, :press(at), :cancel] {
+    for request in [
+      Request.gesture(:move(at + 1)),
+      :wheel(0),
+      :wheel(0.2),
+      :gesture(:release),
+      :gesture(:press(at)),
+      :gesture(:cancel),
+    ] {
       visit.grant(:gesture(:move(at)))
       visit.grant(:dance(:daydream))
       before = copy visit.world.glassware
-      visit.grant(:gesture(gesture))
-      is_handled = gesture is :press(_) or visit.world.glassware != before
+      visit.grant(request)
+      is_handled = request is :gesture(:press(_)) or visit.world.glassware != before
       expect visit.summary().is_daydream == not is_handled
     }
   }

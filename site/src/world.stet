@@ -12,6 +12,7 @@ import ./glass/piece { Piece }
 import ./glass/pot
 import ./glass/prism
 import ./glass/set
+import ./hand { Gesture }
 import ./ledger { Ledger, Paint, PotId, pot_count }
 import ./motion { Motion }
 import ./paint
@@ -20,7 +21,7 @@ import ./spectrum { Hue }
 import ./sponge
 import ./stage
 import ./tint
-import ./tools { Tools, Touch }
+import ./tools { Tools }
 
 // Prisms can throw light back up into the funnel, where it would circle and pile up for ever. So a
 // grain slips through both once it has been in the air for this many seconds.
@@ -57,7 +58,9 @@ pub fn World.replant(edit self, seed: Int) {
 }
 
 // Lets a tool work on the wall.
-pub fn World.apply(edit self, edit tools: Tools, touch: Touch) { tools.apply(touch, edit @light) }
+pub fn World.apply(edit self, edit tools: Tools, gesture: Gesture) {
+  tools.apply(gesture, edit @light)
+}
 
 pub fn World.undo(edit self, edit tools: Tools) { tools.undo(edit @light) }
 
