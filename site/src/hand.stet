@@ -1,10 +1,8 @@
-// What the pointer does to the glassware. Dragging carries a piece, and tapping works it.
+// What the pointer's gestures mean. Dragging carries a piece, tapping works it, and a press that
+// misses the glassware is for the tool.
 import shading { Vec2 }
+import ./deed { Deed, Gesture }
 import ./glass/piece { Piece }
-
-// What a pointer or a tool does. A release finishes a tap or a stroke, and a cancel leaves things
-// as they are.
-pub type Gesture = press(Vec2) | move(Vec2) | release | cancel
 
 // `offset` goes from the pointer to the piece's centre.
 data Grip { index: Size, pressed_at: Vec2, offset: Vec2, is_drag: Bool = false }
@@ -25,40 +23,50 @@ pub fn Hand.chosen(self, glassware: [Piece]) -> Size? {
   if glassware[nearest].distance_to(at) < 2 { nearest } else { none }
 }
 
-// The piece that a release would work.
-pub fn Hand.tapping(self) -> Size? {
-  if @grip is some(grip) and not grip.is_drag { grip.index } else { none }
-}
-
-// A press that misses the glassware stirs the light, or works the tool that's held.
-pub fn Hand.stirring_at(self) -> Vec2? {
+// Where the pointer is, during a press that missed the glassware.
+pub fn Hand.off_glass_at(self) -> Vec2? {
   if @is_pressed and @grip is none { @at } else { none }
 }
 
-pub fn Hand.follow(edit self, gesture: Gesture, edit glassware: [Piece]) {
+pub fn Hand.follow(edit self, gesture: Gesture, glassware: [Piece]) -> Deed? {
   match gesture {
     :press(at) => {
       self = Hand { at, is_pressed: true }
-      index = @chosen(glassware) else return
+      index = @chosen(glassware) else return :touch(gesture)
       @grip = Grip { index, pressed_at: at, offset: glassware[index].at - at }
+      :handle(index, :pick_up)
     }
     :move(at) => {
       @at = at
-      if edit @grip is some(grip) { grip.carry(at, edit glassware) }
+      if edit @grip is some(grip) { grip.carry(at) } else { @touch(gesture) }
     }
     :release => {
-      if @tapping() is some(index) { glassware[index].work() }
+      ending = if @grip is some(grip) { grip.let_go() } else { @touch(gesture) }
       self = Hand { at: @at }
+      ending
     }
-    :cancel => self = Hand {}
+    :cancel => {
+      ending = @touch(gesture)
+      self = Hand {}
+      ending
+    }
   }
 }
 
-pub fn Hand.turn_wheel(self, angle: F32, edit glassware: [Piece]) {
-  if @chosen(glassware) is some(index) { glassware[index].twist(angle) }
+pub fn Hand.turn_wheel(self, angle: F32, glassware: [Piece]) -> Deed? {
+  :handle(try @chosen(glassware), :twist(angle))
 }
 
-fn Grip.carry(edit self, pointer: Vec2, edit glassware: [Piece]) {
+// A pointer that's only passing, or that has hold of a piece, leaves the keyboard's stroke alone.
+fn Hand.touch(self, gesture: Gesture) -> Deed? {
+  if @off_glass_at() is none { none } else { :touch(gesture) }
+}
+
+fn Grip.carry(edit self, pointer: Vec2) -> Deed? {
   if (pointer - @pressed_at).length() > tap_slack { @is_drag = true }
-  if @is_drag { glassware[@index].carry_to(pointer + @offset) }
+  if @is_drag { :handle(@index, :carry_to(pointer + @offset)) } else { none }
+}
+
+fn Grip.let_go(self) -> Deed? {
+  if @is_drag { none } else { :handle(@index, :work) }
 }

@@ -4,9 +4,13 @@ import shading { vec2 }
 fn after(gestures: [Gesture], wheel: F32? = none) -> List<Piece> {
   var glassware: List<Piece> = [Piece(:prism, vec2(0, 30)), Piece(:pot(0), vec2(30, 30))]
   var hand = Hand()
-  for gesture in gestures { hand.follow(gesture, edit glassware) }
-  if wheel is some(angle) { hand.turn_wheel(angle, edit glassware) }
+  for gesture in gestures { perform(hand.follow(gesture, glassware), edit glassware) }
+  if wheel is some(angle) { perform(hand.turn_wheel(angle, glassware), edit glassware) }
   glassware
+}
+
+fn perform(done: Deed?, edit glassware: [Piece]) {
+  if done is some(:handle(index, handling)) { glassware[index].handle(handling) }
 }
 
 test "a drag carries a piece by the place where it was gripped, and doesn't tip it" {
@@ -33,13 +37,24 @@ test "a press that misses or is canceled changes nothing" {
 }
 
 test "only a press that misses the glassware stirs, and only until it lifts" {
-  var hand = Hand(), glassware = after([])
+  glassware = after([])
+  var hand = Hand()
   stirring = [Gesture.move(vec2(9, 60)), :press(vec2(9, 60)), :release, :press(vec2(0, 30))].map(
     gesture => {
-      hand.follow(gesture, edit glassware)
-      hand.stirring_at() is not none
+      _ = hand.follow(gesture, glassware)
+      hand.off_glass_at() is not none
     }
   )
 
   expect stirring == [false, true, false, false]
+}
+
+test "a press that misses the glassware is passed to the tool, and a pointer that's passing isn't" {
+  (glassware, at, ending) = (after([]), vec2(9, 60), each(Gesture.release, Gesture.cancel))
+  var hand = Hand()
+  for gesture in [Gesture.press(at), :move(at + 5), ending] {
+    expect hand.follow(gesture, glassware) == Deed.touch(gesture)
+  }
+
+  for gesture in [Gesture.move(at), ending] { expect hand.follow(gesture, glassware) is none }
 }

@@ -4,7 +4,7 @@ import ./brush
 import ./garden/beds
 import ./glass/piece { Piece }
 import ./glass/set { Glass }
-import ./hand { Gesture }
+import ./deed { Gesture }
 import ./ledger { Ledger, Paint, PotId }
 import ./motion { Motion }
 import ./spectrum { hue_count }

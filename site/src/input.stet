@@ -1,7 +1,7 @@
 // Turns the browser's events into requests, and keeps them until the next frame.
 import shading { Camera2d, Vec2, vec2 }
 import widgets/shortcuts { Command }
-import ./hand { Gesture }
+import ./deed { Gesture }
 import ./stage
 import ./visit { Request }
 

@@ -2,7 +2,7 @@
 import shading { Vec2, vec2 }
 import ./brush { Stroke }
 import ./glass/piece { Piece }
-import ./hand { Gesture }
+import ./deed { Gesture }
 import ./ledger {
   Ledger, Paint, PotId, has_only_loosened, has_only_painted, has_only_taken_back, pot_count,
 }

@@ -8,7 +8,6 @@ import ./spectrum { Hue }
 import ./visit { Visit }
 import ./stage
 import ./tint
-import ./hand
 
 // Drags from each place to the next, in so many steps of the world.
 fn drag(edit guest: Visit, path: [Vec2], steps: Int = 1) {
@@ -343,7 +342,7 @@ test "a passing pointer doesn't drag the keyboard's stroke, or end it" {
   set_time_limit(300s)
   var guest = with_blue_by_keys()
   type_keys(edit guest, [("b", 1), ("d", 1), ("right", 2)])
-  for gesture in [hand.Gesture.move(vec2(-40, 60)), :cancel] { guest.grant(:gesture(gesture)) }
+  for gesture in [Gesture.move(vec2(-40, 60)), :cancel] { guest.grant(:gesture(gesture)) }
   type_keys(edit guest, [("right", 3), ("d", 1)])
   expect guest.summary().on_wall == 10 * 20 + 30
 }
@@ -453,7 +452,7 @@ test "undo in the middle of a drag takes it back, and the rest of the drag lays 
   var guest = with_blue_brush()
   drag(edit guest, line)
   before = copy guest.world.light
-  for gesture in [hand.Gesture.press(vec2(0, 32)), :move(vec2(10, 32))] {
+  for gesture in [Gesture.press(vec2(0, 32)), :move(vec2(10, 32))] {
     guest.grant(:gesture(gesture))
   }
 

@@ -1,9 +1,10 @@
 // One person's visit: the world, and whoever is moving its glassware.
 import math { tau }
 import shading { Camera2d, Vec2, direction, vec2 }
-import ./glass/piece { Piece }
+import ./deed { Deed, Gesture }
+import ./glass/piece { Handling }
 import ./glass/set
-import ./hand { Gesture, Hand }
+import ./hand { Hand }
 import ./hour { Hour }
 import ./ledger { has_only_loosened, has_only_painted, has_only_taken_back }
 import ./paint
@@ -109,12 +110,11 @@ pub fn Visit.grant(edit self, request: Request) {
     :next_seed => @world.replant(@world.garden.seed + 1)
     :select_next => @select_next()
     :nudge(offset) if @selected is none => @touch(:move(@within_reach(@tools.tip + offset)))
-    :nudge(offset) => @handle_selected((edit glass) => glass.carry_to(glass.goal + offset))
-    :work => {
-      if @selected is some(index) and @tools.dip_in(@world.glassware[index]) { return }
-      @handle_selected((edit glass) => glass.work())
+    :nudge(offset) => if @selected is some(index) {
+      @handle(index, :carry_to(@world.glassware[index].goal + offset))
     }
-    :twist(angle) => @handle_selected((edit glass) => glass.twist(angle))
+    :work => if @selected is some(index) { @handle(index, :work) }
+    :twist(angle) => if @selected is some(index) { @handle(index, :twist(angle)) }
     :stir => if @stirring_steps_left == 0 { @stirring_steps_left = stirring_steps }
     :lower_or_lift => if @tools.held is not none {
       @selected = none
@@ -126,31 +126,41 @@ pub fn Visit.grant(edit self, request: Request) {
 
 fn Visit.follow(edit self, gesture: Gesture) {
   @selected = none
-  if gesture == :release
-      and @hand.tapping() is some(index)
-      and @tools.dip_in(@world.glassware[index]) {
-    @hand.follow(:cancel, edit @world.glassware)
-    return
-  }
 
-  (before, was_dragging) = (copy @world.glassware, @hand.stirring_at() is not none)
-  @hand.follow(gesture, edit @world.glassware)
-
-  // Handling the glass wakes it from its daydream, but stirring doesn't.
-  is_picked_up = gesture is :press(_) and @chosen() is not none
-  if is_picked_up or @world.glassware != before { @routine = Routine(:still) }
-
-  // A pointer that's only passing leaves the keyboard's stroke alone.
-  if @tools.is_down and not was_dragging and gesture is not :press(_) { return }
-
-  @touch(if is_picked_up { :cancel } else { gesture })
+  // A tool that's lifted goes wherever the pointer does.
+  if gesture is :move(_) and not @tools.is_down { @touch(gesture) }
+  @perform(@hand.follow(gesture, @world.glassware))
 }
 
 fn Visit.turn_wheel(edit self, angle: F32) {
   @selected = none
-  before = copy @world.glassware
-  @hand.turn_wheel(angle, edit @world.glassware)
-  if @world.glassware != before { @routine = Routine(:still) }
+  @perform(@hand.turn_wheel(angle, @world.glassware))
+}
+
+fn Visit.perform(edit self, done: Deed?) {
+  match done {
+    some(:handle(index, handling)) => @handle(index, handling)
+    some(:touch(gesture)) => @touch(gesture)
+    none => {}
+  }
+}
+
+fn Visit.handle(edit self, index: Size, handling: Handling) {
+  before = copy @world.glassware[index]
+
+  // With the brush in hand, working a pot chooses it, and doesn't tip it.
+  if handling == :work and @tools.dip_in(before) {
+    // If that was a tap, the pot isn't highlighted again until the pointer moves.
+    if @selected is none { @hand = Hand() }
+    return
+  }
+
+  // A press on the glass takes over from the keyboard's stroke.
+  if handling == :pick_up { @touch(:cancel) }
+  @world.glassware[index].handle(handling)
+
+  // Picking a piece up, or changing it, ends a dance.
+  if handling == :pick_up or @world.glassware[index] != before { @routine = Routine(:still) }
 }
 
 fn Visit.touch(edit self, gesture: Gesture) { @world.apply(edit @tools, gesture) }
@@ -176,13 +186,6 @@ fn Visit.select_next(edit self) {
 // The keyboard keeps a tool in view, and out of the soil.
 fn Visit.within_reach(self, at: Vec2) -> Vec2 {
   at.max(@view.top_left + 2).min(vec2(@view.top_left.x + @view.size.x - 2, stage.ground_y - 2))
-}
-
-fn Visit.handle_selected(edit self, change: fn(edit Piece)) {
-  index = @selected else return
-  before = copy @world.glassware[index]
-  change(edit @world.glassware[index])
-  if @world.glassware[index] != before { @routine = Routine(:still) }
 }
 
 pub fn Visit.step(edit self, view: Camera2d) {
@@ -211,7 +214,7 @@ pub fn Visit.step(edit self, view: Camera2d) {
 // Where the light is being stirred. Until a piece is chosen, the keyboard goes around the first.
 fn Visit.finger(self) -> Vec2? {
   if @stirring_steps_left == 0 {
-    return if @tools.held is none { @hand.stirring_at() } else { none }
+    return if @tools.held is none { @hand.off_glass_at() } else { none }
   }
 
   angle = F32(@stirring_steps_left) / F32(stirring_steps) * -tau

@@ -1,4 +1,5 @@
 import shading { vec2 }
+import ./glass/piece { Piece }
 import ./glass/set { Glass }
 import ./helpers {
   beds_under, blaze_of, carry, circling_glass, is_blue, is_white, left_tree, right_tree, stay,

@@ -12,7 +12,7 @@ import ./glass/piece { Piece }
 import ./glass/pot
 import ./glass/prism
 import ./glass/set
-import ./hand { Gesture }
+import ./deed { Gesture }
 import ./ledger { Ledger, Paint, PotId, pot_count }
 import ./motion { Motion }
 import ./paint

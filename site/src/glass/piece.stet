@@ -9,6 +9,9 @@ import ./prism
 
 pub type Kind = prism | funnel | pot(PotId)
 
+// What a person can do to a piece. Picking it up changes nothing until it's carried.
+pub type Handling = pick_up | carry_to(Vec2) | work | twist(F32)
+
 // A piece glides toward `goal` and turns toward `goal_angle`. Angles run clockwise from upright.
 // `left_at` is where it was left, for as long as the window hides that place.
 pub data Piece {
@@ -26,6 +29,15 @@ const margin: Vec2 = vec2(4, 4)
 
 pub fn Piece.new(kind: Kind, at: Vec2, angle: F32 = 0) -> Piece {
   Piece { kind, at, goal: at, angle, goal_angle: angle }
+}
+
+pub fn Piece.handle(edit self, handling: Handling) {
+  match handling {
+    :pick_up => {}
+    :carry_to(goal) => @carry_to(goal)
+    :work => @work()
+    :twist(angle) => @twist(angle)
+  }
 }
 
 pub fn Piece.carry_to(edit self, goal: Vec2) { (@goal, @haste, @left_at) = (goal, 14, none) }
@@ -50,7 +62,7 @@ pub fn brought_in(at: Vec2, view: Camera2d, inset: Vec2) -> Vec2 {
 }
 
 // A prism turns by a notch. A pot tips, or stands up again.
-pub fn Piece.work(edit self) {
+fn Piece.work(edit self) {
   match @kind {
     :prism => @twist(math.tau / 18)
     :pot(_) => if @is_tipped() { @stand_up() } else { @tip() }

@@ -1,5 +1,5 @@
 import random
-import ../hand { Gesture }
+import ../deed { Gesture }
 import ../helpers { carry, phone, phone_on_side, shows, stay, with_blue }
 import ../routine { Routine }
 import ../visit { Visit }
