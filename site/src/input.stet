@@ -6,18 +6,26 @@ import ./stage
 import ./visit { Request }
 
 pub const keys: List<Command<Request>> = [
-  Command { id: Request.select_next, label: "Choose the next piece of glass", keys: "n" },
-  Command { id: Request.work, label: "Tip or turn it", keys: "t" },
-  Command { id: Request.nudge(vec2(-2, 0)), label: "Move it left", keys: "left" },
-  Command { id: Request.nudge(vec2(2, 0)), label: "Move it right", keys: "right" },
-  Command { id: Request.nudge(vec2(0, -2)), label: "Move it up", keys: "up" },
-  Command { id: Request.nudge(vec2(0, 2)), label: "Move it down", keys: "down" },
-  Command { id: Request.twist(-0.05), label: "Turn a prism a little left", keys: "shift+left" },
-  Command { id: Request.twist(0.05), label: "Turn it a little right", keys: "shift+right" },
-  Command { id: Request.stir, label: "Stir the light around the chosen piece", keys: "s" },
+  Command { id: Request.key(:select_next), label: "Choose the next piece of glass", keys: "n" },
+  Command { id: Request.key(:work), label: "Tip or turn it", keys: "t" },
+  Command { id: Request.key(:nudge(vec2(-2, 0))), label: "Move it left", keys: "left" },
+  Command { id: Request.key(:nudge(vec2(2, 0))), label: "Move it right", keys: "right" },
+  Command { id: Request.key(:nudge(vec2(0, -2))), label: "Move it up", keys: "up" },
+  Command { id: Request.key(:nudge(vec2(0, 2))), label: "Move it down", keys: "down" },
+  Command {
+    id: Request.key(:twist(-0.05)),
+    label: "Turn a prism a little left",
+    keys: "shift+left",
+  },
+  Command { id: Request.key(:twist(0.05)), label: "Turn it a little right", keys: "shift+right" },
+  Command { id: Request.key(:stir), label: "Stir the light around the chosen piece", keys: "s" },
   Command { id: Request.toggle(:brush), label: "Take up the brush, or put it down", keys: "b" },
   Command { id: Request.toggle(:sponge), label: "Take up the sponge, or put it down", keys: "w" },
-  Command { id: Request.lower_or_lift, label: "Press the tool to the wall, or lift it", keys: "d" },
+  Command {
+    id: Request.key(:lower_or_lift),
+    label: "Press the tool to the wall, or lift it",
+    keys: "d",
+  },
   Command { id: Request.undo, label: "Undo the last stroke", keys: "mod+z" },
 ]
 
@@ -43,7 +51,7 @@ pub fn press_key(event: KeyEvent) {
   request = @listener.press(event, keys) else return
 
   // A key that's held down would otherwise dab the pot dry, or undo a whole picture.
-  if event.repeat and request is :toggle(_) | :lower_or_lift | :undo { return }
+  if event.repeat and request is :toggle(_) | :key(:lower_or_lift) | :undo { return }
   ask(request)
 }
 

@@ -29,7 +29,7 @@ test "whatever the pointer can do to a piece or to the light, some key can do" {
     var strokes: List<List<Gesture>> = [[:press(at), :release], [:press(vec2(25, 30))]]
     for way in [F32(-3), 3] { strokes.push([:press(at), :move(at + way)]) }
 
-    choosing = List.filled(Int(glass) + 1, Request.select_next)
+    choosing = List.filled(Int(glass) + 1, Request.key(:select_next))
     var by_pointer = List<Effect>(), by_keys = List<Effect>()
     for stroke in strokes {
       by_pointer += effects_of(guest, glass, stroke.map(gesture => Request.gesture(gesture)))

@@ -1,11 +1,11 @@
 // One person's visit: the world, and whoever is moving its glassware.
-import math { tau }
-import shading { Camera2d, Vec2, direction, vec2 }
+import shading { Camera2d, Vec2 }
 import ./deed { Deed, Gesture }
 import ./glass/piece { Handling }
 import ./glass/set
 import ./hand { Hand }
 import ./hour { Hour }
+import ./keyboard { Key, Keyboard }
 import ./ledger { has_only_loosened, has_only_painted, has_only_taken_back }
 import ./paint
 import ./routine { Dance, Routine }
@@ -16,15 +16,10 @@ import ./world { World }
 pub type Request =
   | gesture(Gesture)
   | wheel(F32)
+  | key(Key)
   | dance(Dance)
   | toggle(Tool)
   | next_seed
-  | select_next
-  | nudge(Vec2)
-  | work
-  | twist(F32)
-  | stir
-  | lower_or_lift
   | undo
 
 // What the page says in words. `in_pot` counts the grains in the brush's pot.
@@ -43,19 +38,13 @@ pub data Summary {
 
 const first_seed = 1
 
-// A stir by the keyboard draws a finger once around a piece.
-const stirring_steps = 90
-const stirring_radius: F32 = 11
-
-// `selected` is the piece that the keyboard moves. If there's none, it moves the tool that's held.
 // `view` is what the window showed at the last step.
 pub type Visit {
   pub readonly world: World,
   pub readonly tools: Tools = Tools(),
   hand: Hand = Hand(),
+  keyboard: Keyboard = Keyboard(),
   routine: Routine = Routine(:daydream),
-  selected: Size? = none,
-  stirring_steps_left: Size = 0,
   hour: Hour = :noon,
   view: Camera2d = stage.whole_stage,
 }
@@ -102,30 +91,19 @@ pub fn Visit.grant(edit self, request: Request) {
   match request {
     :gesture(gesture) => @follow(gesture)
     :wheel(angle) => @turn_wheel(angle)
+    :key(key) => @perform(@keyboard.press(key, @world.glassware, @tools, @view))
     :dance(dance) => {
       @routine = Routine(dance)
       if dance != :still { @tools.put_down() }
     }
     :toggle(tool) => if @tools.held == tool { @tools.put_down() } else { @take_up(tool) }
     :next_seed => @world.replant(@world.garden.seed + 1)
-    :select_next => @select_next()
-    :nudge(offset) if @selected is none => @touch(:move(@within_reach(@tools.tip + offset)))
-    :nudge(offset) => if @selected is some(index) {
-      @handle(index, :carry_to(@world.glassware[index].goal + offset))
-    }
-    :work => if @selected is some(index) { @handle(index, :work) }
-    :twist(angle) => if @selected is some(index) { @handle(index, :twist(angle)) }
-    :stir => if @stirring_steps_left == 0 { @stirring_steps_left = stirring_steps }
-    :lower_or_lift => if @tools.held is not none {
-      @selected = none
-      @touch(if @tools.is_down { :release } else { :press(@within_reach(@tools.tip)) })
-    }
     :undo => @world.undo(edit @tools)
   }
 }
 
 fn Visit.follow(edit self, gesture: Gesture) {
-  @selected = none
+  @keyboard.deselect()
 
   // A tool that's lifted goes wherever the pointer does.
   if gesture is :move(_) and not @tools.is_down { @touch(gesture) }
@@ -133,7 +111,7 @@ fn Visit.follow(edit self, gesture: Gesture) {
 }
 
 fn Visit.turn_wheel(edit self, angle: F32) {
-  @selected = none
+  @keyboard.deselect()
   @perform(@hand.turn_wheel(angle, @world.glassware))
 }
 
@@ -151,7 +129,7 @@ fn Visit.handle(edit self, index: Size, handling: Handling) {
   // With the brush in hand, working a pot chooses it, and doesn't tip it.
   if handling == :work and @tools.dip_in(before) {
     // If that was a tap, the pot isn't highlighted again until the pointer moves.
-    if @selected is none { @hand = Hand() }
+    if @keyboard.selected is none { @hand = Hand() }
     return
   }
 
@@ -171,21 +149,9 @@ fn Visit.take_up(edit self, tool: Tool) {
     for edit glass in @world.glassware { glass.stand_up() }
   }
 
-  (@routine, @selected) = (Routine(:still), none)
+  @routine = Routine(:still)
+  @keyboard.deselect()
   @tools.take_up(tool, @world.light.pots)
-}
-
-// The tool that's held takes its turn after the last piece.
-fn Visit.select_next(edit self) {
-  @touch(:release)
-  next = @selected.map(index => index + 1) else 0
-  is_tools_turn = next == @world.glassware.size and @tools.held is not none
-  @selected = if is_tools_turn { none } else { next % @world.glassware.size }
-}
-
-// The keyboard keeps a tool in view, and out of the soil.
-fn Visit.within_reach(self, at: Vec2) -> Vec2 {
-  at.max(@view.top_left + 2).min(vec2(@view.top_left.x + @view.size.x - 2, stage.ground_y - 2))
 }
 
 pub fn Visit.step(edit self, view: Camera2d) {
@@ -205,24 +171,19 @@ pub fn Visit.step(edit self, view: Camera2d) {
   @routine.step(edit @world.glassware, @world.light.pots, view)
   if @routine.is_washing() { @world.rinse() }
   for edit glass in @world.glassware { glass.keep_within(view) }
-  @world.finger = @finger()
-  @stirring_steps_left = max(@stirring_steps_left - 1, 0)
+  @world.finger = @stir()
   @world.step()
   @hour = @hour.next(@world.beds.daylight())
 }
 
-// Where the light is being stirred. Until a piece is chosen, the keyboard goes around the first.
-fn Visit.finger(self) -> Vec2? {
-  if @stirring_steps_left == 0 {
-    return if @tools.held is none { @hand.off_glass_at() } else { none }
-  }
-
-  angle = F32(@stirring_steps_left) / F32(stirring_steps) * -tau
-  @world.glassware[@selected else 0].at + direction(angle) * stirring_radius
+// Where the light is stirred in this step. The pointer only stirs while no tool is held.
+fn Visit.stir(edit self) -> Vec2? {
+  if @keyboard.stir_on(@world.glassware) is some(at) { return at }
+  if @tools.held is none { @hand.off_glass_at() } else { none }
 }
 
 pub fn Visit.chosen(self) -> Size? {
-  if @selected is none { @hand.chosen(@world.glassware) } else { @selected }
+  if @keyboard.selected is none { @hand.chosen(@world.glassware) } else { @keyboard.selected }
 }
 
 pub fn Visit.summary(self) -> Summary {

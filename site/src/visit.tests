@@ -172,10 +172,10 @@ test "a gesture ends a dance just when it picks up a piece or changes one" {
 test "a stir by the keyboard goes once around its piece, and leaves the daydream alone" {
   set_time_limit(120s)
   var visit = Visit(), sides = Set<(Bool, Bool)>()
-  for _ in 0..=Int(Glass.funnel) { visit.grant(:select_next) }
+  for _ in 0..=Int(Glass.funnel) { visit.grant(:key(:select_next)) }
 
   // The funnel can't be tipped or turned.
-  for request in [Request.work, :twist(0.05), :stir] { visit.grant(request) }
+  for key in [Key.work, :twist(0.05), :stir] { visit.grant(:key(key)) }
   for _ in 0..2 * stage.steps_per_second {
     visit.step(stage.whole_stage)
     at = visit.world.finger else continue
