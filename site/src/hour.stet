@@ -1,49 +1,36 @@
-// What time of day the garden's light feels like, in words.
-import shading { Rgb }
-import ./tint
+// What time of day the page says that it is.
+import ./daylight { Daylight }
 
-// `lit` says whether there's enough red, green and blue. Daylight alone can't tell the noons apart,
-// since other hues can stand in for one that's missing, and light that's late looks borrowed.
-pub table Hour | lit: (Bool, Bool, Bool) | caption: Str {
-  noon         | (true, true, true)      | "Noon. The garden has every colour."
-  thin_noon    | (true, true, true)      | "Noon, less what's in the pots."
-  painted_noon | (true, true, true)      | "Noon, less what's on the wall."
-  delayed_noon | (true, true, true)      | "The light is taking the long way round."
-  gold         | (true, true, false)     | "A golden afternoon. The cornflowers are going black."
-  sunset       | (true, false, false)    | "A furnace-red sunset."
-  violet       | (true, false, true)     | "A violet dusk. The leaves miss their green."
-  sea          | (false, true, true)     | "Undersea light. The poppies are going black."
-  green        | (false, true, false)    | "A green twilight."
-  blue         | (false, false, true)    | "The blue hour."
-  night        | (false, false, false)   | "Night. The whole afternoon is somewhere else."
+pub table Hour | caption: Str {
+  noon         | "Noon. The garden has every colour."
+  thin_noon    | "Noon, less what's in the pots."
+  painted_noon | "Noon, less what's on the wall."
+  delayed_noon | "The light is taking the long way round."
+  gold         | "A golden afternoon. The cornflowers are going black."
+  sunset       | "A furnace-red sunset."
+  violet       | "A violet dusk. The leaves miss their green."
+  sea          | "Undersea light. The poppies are going black."
+  green        | "A green twilight."
+  blue         | "The blue hour."
+  night        | "Night. The whole afternoon is somewhere else."
 }
 
-// The hour that follows this one. Daylight ripples as the drops land, so it takes more of a colour
-// to bring it back than to keep it.
-pub fn Hour.next(self, daylight: Rgb) -> Hour {
-  enough = max(min(tint.peak(daylight), 1) * 0.4, 0.1)
-
-  // Some of the green comes with cyan and azure, which count among the blues.
-  own_green = daylight.g - daylight.b * 0.1
-  (red, green, blue) = @lit
-  lit = (
-    is_lit(daylight.r / enough, red),
-    is_lit(own_green / enough, green),
-    is_lit(daylight.b / enough, blue),
-  )
-
-  Hour.all.first_where(hour => hour.lit == lit) else panic("every mixture has its hour")
+// Daylight alone can't tell the noons apart, since other hues can stand in for one that's missing,
+// and light that's late looks borrowed. So the hour also goes by how many grains are borrowed.
+pub fn named(light: Daylight, in_pots: Int, on_wall: Int) -> Hour {
+  by_color(light.has_red, light.has_green, light.has_blue, in_pots, on_wall)
 }
 
-// The hour that the page names, which also depends on how many grains are borrowed.
-pub table named(by_daylight: Hour, in_pots: Int, on_wall: Int) -> Hour {
-  :noon | 0 | 0 => :noon
-  _     | 0 | 0 => :delayed_noon
-  :noon | 0 | _ => :painted_noon
-  :noon | _ | _ => :thin_noon
-  _     | _ | _ => by_daylight
-}
-
-fn is_lit(level: F32, was_lit: Bool) -> Bool {
-  level > (if was_lit { 1 } else { 1.35 })
+table by_color(has_red: Bool, has_green: Bool, has_blue: Bool, in_pots: Int, on_wall: Int) -> Hour {
+  true  | true  | true  | 0 | 0 => :noon
+  _     | _     | _     | 0 | 0 => :delayed_noon
+  true  | true  | true  | 0 | _ => :painted_noon
+  true  | true  | true  | _ | _ => :thin_noon
+  true  | true  | false | _ | _ => :gold
+  true  | false | false | _ | _ => :sunset
+  true  | false | true  | _ | _ => :violet
+  false | true  | true  | _ | _ => :sea
+  false | true  | false | _ | _ => :green
+  false | false | true  | _ | _ => :blue
+  false | false | false | _ | _ => :night
 }

@@ -1,3 +1,4 @@
+import ./daylight
 import ./glass/pot
 import ./hour { Hour }
 import ./ledger { Ledger, PotId }
@@ -8,12 +9,12 @@ import ./world { World }
 test "the daydream passes through a whole day, blazes both trees, and gives everything back" {
   set_time_limit(600s)
   var dreamer = World.new(1), dream = Routine(:daydream)
-  var hour = Hour.noon, hours = Set<Hour>(), blazed = Set<Int>()
+  var light = daylight.full, hours = Set<Hour>(), blazed = Set<Int>()
   for _ in 0..daydream_seconds * steps_per_second {
     dream.step(edit dreamer.glassware, dreamer.light.pots, stage.whole_stage)
     dreamer.step()
-    hour = hour.next(dreamer.beds.daylight())
-    _ = hours.add(hour)
+    light = light.next(dreamer.beds.daylight())
+    _ = hours.add(hour.named(light, dreamer.light.pots.sum(paint.size), 0))
     for id, crown in dreamer.garden.crowns {
       if tint.peak(crown.blaze) > 2 { _ = blazed.add(id) }
     }

@@ -1,5 +1,6 @@
 // One person's visit: the world, and whoever is moving its glassware.
 import shading { Camera2d, Vec2 }
+import ./daylight { Daylight }
 import ./deed { Deed, Gesture }
 import ./glass/piece { Handling }
 import ./glass/set
@@ -45,7 +46,7 @@ pub type Visit {
   hand: Hand = Hand(),
   keyboard: Keyboard = Keyboard(),
   routine: Routine = Routine(:daydream),
-  hour: Hour = :noon,
+  daylight: Daylight = daylight.full,
   view: Camera2d = stage.whole_stage,
 }
 
@@ -173,7 +174,7 @@ pub fn Visit.step(edit self, view: Camera2d) {
   for edit glass in @world.glassware { glass.keep_within(view) }
   @world.finger = @stir()
   @world.step()
-  @hour = @hour.next(@world.beds.daylight())
+  @daylight = @daylight.next(@world.beds.daylight())
 }
 
 // Where the light is stirred in this step. The pointer only stirs while no tool is held.
@@ -187,24 +188,22 @@ pub fn Visit.chosen(self) -> Size? {
 }
 
 pub fn Visit.summary(self) -> Summary {
+  spec is_nothing_borrowed = @world.light.wall.total == paint.empty
+    and every held in @world.light.pots { held == paint.empty }
+  claim (result.borrowed == 0) == is_nothing_borrowed
+
   // The page never says that the garden has every colour while one is in a pot or on the wall.
-  claim if result.hour == :noon {
-    every held in @world.light.pots { held == paint.empty }
-      and @world.light.wall.total == paint.empty
-  }
+  claim if result.hour == :noon { is_nothing_borrowed }
 
   // With nothing borrowed, it never names a missing colour, or any hour but noon.
-  spec has_no_paint = @world.light.wall.total == paint.empty
-    and every held in @world.light.pots { held == paint.empty }
-  claim (result.borrowed == 0) == has_no_paint
-  claim if has_no_paint {
+  claim if is_nothing_borrowed {
     result.hour.caption == "Noon. The garden has every colour."
       or result.hour.caption == "The light is taking the long way round."
   }
 
   (in_pots, on_wall) = (@world.light.pots.sum(paint.size), paint.size(@world.light.wall.total))
   Summary {
-    hour: hour.named(@hour, in_pots, on_wall),
+    hour: hour.named(@daylight, in_pots, on_wall),
     borrowed: in_pots + on_wall,
     seed: @world.garden.seed,
     is_daydream: @routine.dance == :daydream,

@@ -44,7 +44,7 @@ test "a pot of blue, poured into a pot of the gold that it left, makes white pai
   carry(edit visit, :second_pot, vec2(4, 78))
   stay(edit visit, 10)
   carry(edit visit, :second_pot, vec2(35, 78))
-  expect Hour.noon.next(paint_in(visit, 1)) == :gold
+  expect daylight.full.next(paint_in(visit, 1)) == Daylight { ..daylight.full, has_blue: false }
 
   visit.world.glassware[Int(Glass.first_pot)].tip()
   stay(edit visit, 10)
