@@ -1,9 +1,9 @@
 // What the keys mean. They act on one piece of glass at a time, or else on the tool that's held.
 import math { tau }
-import shading { Camera2d, Vec2, direction, vec2 }
+import shading { Camera2d, Vec2, direction }
 import ./deed { Deed }
 import ./glass/piece { Piece }
-import ./stage
+import ./in_view
 import ./tools { Tools }
 
 pub type Key = select_next | nudge(Vec2) | work | twist(F32) | stir | lower_or_lift
@@ -33,7 +33,7 @@ pub fn Keyboard.press(
     }
     :nudge(offset) => match @selected {
       some(index) => :handle(index, :carry_to(glassware[index].goal + offset))
-      none => :touch(:move(within_reach(in_hand.tip + offset, view)))
+      none => :touch(:move(in_view.for_tool(in_hand.tip + offset, view)))
     }
     :work => :handle(try @selected, :work)
     :twist(angle) => :handle(try @selected, :twist(angle))
@@ -45,7 +45,7 @@ pub fn Keyboard.press(
       if in_hand.held is none { return none }
 
       @deselect()
-      :touch(if in_hand.is_down { :release } else { :press(within_reach(in_hand.tip, view)) })
+      :touch(if in_hand.is_down { :release } else { :press(in_view.for_tool(in_hand.tip, view)) })
     }
   }
 }
@@ -54,11 +54,6 @@ pub fn Keyboard.press(
 fn Keyboard.select_next(edit self, piece_count: Size, has_tool: Bool) {
   next = @selected.map(index => index + 1) else 0
   @selected = if next == piece_count and has_tool { none } else { next % piece_count }
-}
-
-// The keyboard keeps a tool in view, and out of the soil.
-fn within_reach(at: Vec2, view: Camera2d) -> Vec2 {
-  at.max(view.top_left + 2).min(vec2(view.top_left.x + view.size.x - 2, stage.ground_y - 2))
 }
 
 // Takes the next step of a stir, if there is one, and gives the finger's place. Until a piece is

@@ -3,9 +3,9 @@ import shading { Camera2d, Vec2 }
 import ./daylight { Daylight }
 import ./deed { Deed, Gesture }
 import ./glass/piece { Handling }
-import ./glass/set
 import ./hand { Hand }
 import ./hour { Hour }
+import ./in_view
 import ./keyboard { Key, Keyboard }
 import ./ledger { has_only_loosened, has_only_painted, has_only_taken_back }
 import ./paint
@@ -168,10 +168,10 @@ pub fn Visit.step(edit self, view: Camera2d) {
       and identical(@world.light.wall.layers, old @world.light.wall.layers)
   }
 
-  set.refit(edit @world.glassware, replace(edit @view, view), view)
+  in_view.refit(edit @world.glassware, replace(edit @view, view), view)
   @routine.step(edit @world.glassware, @world.light.pots, view)
   if @routine.is_washing() { @world.rinse() }
-  for edit glass in @world.glassware { glass.keep_within(view) }
+  in_view.keep(edit @world.glassware, view)
   @world.finger = @stir()
   @world.step()
   @daylight = @daylight.next(@world.beds.daylight())

@@ -1,6 +1,6 @@
 // What all the glassware has in common. It floats wherever it's left.
 import math
-import shading { Camera2d, Vec2, direction, mix, vec2 }
+import shading { Vec2, direction, mix }
 import ../ledger { PotId }
 import ../stage { step_seconds }
 import ./funnel
@@ -24,9 +24,6 @@ pub data Piece {
   left_at: Vec2? = none,
 }
 
-// How near a piece's centre can be left to the window's edge.
-const margin: Vec2 = vec2(4, 4)
-
 pub fn Piece.new(kind: Kind, at: Vec2, angle: F32 = 0) -> Piece {
   Piece { kind, at, goal: at, angle, goal_angle: angle }
 }
@@ -46,19 +43,16 @@ pub fn Piece.drift_to(edit self, goal: Vec2) { (@goal, @haste, @left_at) = (goal
 // Unlike a glide, this crosses no light on the way.
 pub fn Piece.jump_to(edit self, place: Vec2) { (@at, @goal, @left_at) = (place, place, none) }
 
+// A piece waits in a refuge until it's told to leave, or something else moves it.
+pub fn Piece.take_refuge(edit self, place: Vec2) { (@at, @goal, @left_at) = (place, place, @goal) }
+
+pub fn Piece.leave_refuge(edit self) {
+  if @left_at is some(place) { @jump_to(place) }
+}
+
 pub fn Piece.glide(edit self) {
   @at = @at.mix(@goal, @haste * step_seconds)
   @angle = mix(@angle, @goal_angle, 4 * step_seconds)
-}
-
-pub fn Piece.keep_within(edit self, view: Camera2d) { @goal = brought_in(@goal, view, margin) }
-
-pub fn Piece.is_hidden_in(self, view: Camera2d) -> Bool { brought_in(@goal, view, margin) != @goal }
-
-// The nearest place that's so far inside a window's top and sides, and above the ground.
-pub fn brought_in(at: Vec2, view: Camera2d, inset: Vec2) -> Vec2 {
-  right = view.top_left.x + view.size.x
-  at.max(view.top_left + inset).min(vec2(right - inset.x, stage.ground_y - pot.radius))
 }
 
 // A prism turns by a notch. A pot tips, or stands up again.

@@ -5,7 +5,6 @@ import ../stage { crest_y, ledge_y }
 import ./piece { Kind, Piece }
 import ./pot
 import ./prism
-import ./refuge
 
 pub table Glass | kind: Kind | home: Vec2                          | angle: F32 {
   first_prism   | :prism     | vec2(-16.6, 29)                     | 0.2
@@ -29,30 +28,6 @@ pub fn Glass.home_in(self, view: Camera2d) -> Vec2 {
 // Where the funnel is out of the light's way.
 pub fn aside_in(view: Camera2d) -> Vec2 {
   if stage.is_narrow(view) { vec2(-4, -8) } else { vec2(52, 12) }
-}
-
-// Fits the glass to a window that may have changed its shape. Each piece goes back to where it was
-// left, and takes refuge if that's hidden.
-pub fn refit(edit glassware: [Piece], before: Camera2d, now: Camera2d) {
-  if now == before { return }
-
-  for glass in Glass.all {
-    edit piece = glassware[Int(glass)]
-    piece.keep_within(before)  // A drag may just have gone past the edge.
-    if piece.left_at is some(place) { piece.jump_to(place) }
-
-    // Glass that was at home, or on its way there, is at home in the window's new shape.
-    (old_home, home) = (glass.home_in(before), glass.home_in(now))
-    if piece.goal == old_home and home != old_home { piece.jump_to(home) }
-  }
-
-  for index in 0..glassware.size {
-    if not glassware[index].is_hidden_in(now) { continue }
-
-    (left_at, place) = (glassware[index].goal, refuge.place_for(index, glassware, now))
-    glassware[index].jump_to(place)
-    glassware[index].left_at = left_at
-  }
 }
 
 // Where a pot takes one third of the first prism's rainbow.

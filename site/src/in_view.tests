@@ -1,10 +1,9 @@
 import random
-import ../deed { Gesture }
-import ../helpers { carry, phone, phone_on_side, shows, stay, with_blue }
-import ../routine { Routine }
-import ../visit { Visit }
-import ../world { World }
-import ./funnel
+import ./deed { Gesture }
+import ./helpers { carry, phone, phone_on_side, shows, stay, with_blue }
+import ./routine { Routine }
+import ./visit { Visit }
+import ./world { World }
 
 // Places that real sunlight passes, with and without the working prism and the funnel.
 fn stream() -> List<Vec2> {
@@ -42,6 +41,20 @@ fn is_in_view(glass: Piece, shown: Camera2d) -> Bool {
 fn first_pot(guest: Visit) -> Piece { guest.world.glassware[Int(Glass.first_pot)] }
 
 const aspects: List<F32> = [0.1, 0.46, 0.69, 0.7, 1, 1.5, 1.6, 2.16, 6]
+
+test "glass can't be lost beyond the window or under the ground" (x: i16, y: i16) {
+  var glassware: List<Piece> = [Piece(:pot(0), vec2(F32(x), F32(y)))]
+  keep(edit glassware, stage.whole_stage)
+  expect glassware[0].goal.x.abs() < 78 and 0 < glassware[0].goal.y < stage.ground_y
+}
+
+test "the sunlit areas cover the light's way down" {
+  set_time_limit(300s)
+  outside = stream()
+    .filter(at => not Area { top_left: at - 0.01, bottom_right: at + 0.01 }.meets_any(sunlit_areas))
+
+  expect outside == []
+}
 
 test "whatever shapes the window takes, glass is where it was left, or in view and out of the sun" {
   set_time_limit(600s)
