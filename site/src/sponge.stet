@@ -1,7 +1,7 @@
 // How paint is washed off the wall, and sets off down it.
 import shading { Vec2, fract, noise, round, saturate, vec2 }
 import ./brush
-import ./glass/pot { most_falling }
+import ./flow { flow_from, most_falling }
 import ./ledger { Ledger, has_only_loosened }
 import ./motion { Motion, syrup_speed }
 import ./mural { Spot, spot_at }
@@ -39,7 +39,7 @@ pub fn rinse(edit light: Ledger<Motion>) {
 
   if not light.wall.loose.is_empty() { return }
 
-  var wanted = pot.flow_from(paint.size(light.wall.total))
+  var wanted = flow_from(paint.size(light.wall.total))
   while wanted > 0 and not light.wall.stuck.is_empty() {
     last = light.wall.stuck.size - 1
     wanted -= paint.size(light.wall.stuck.value_at(last))

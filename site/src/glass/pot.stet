@@ -1,5 +1,6 @@
 // Round-bellied paint pots. Light packs ever tighter in them, so they never overflow.
 import shading { Vec2, direction, sin, vec2 }
+import ../flow { flow_from, most_falling }
 import ../ledger { Ledger, Paint, PotId, pot_count }
 import ../motion { Motion, syrup_speed }
 import ../paint
@@ -13,10 +14,6 @@ const neck_y: F32 = -2.4
 
 pub const pouring_angle: F32 = 1.9
 const spilling_angle: F32 = 1.2
-
-// Pouring slows to a drip while this many grains are in the air, which limits the work of a step.
-// It can't just wait, since prisms can keep more than this circling for as long as the sun shines.
-pub const most_falling = 30_000
 
 // A pot that's whisked through the rainbow picks nothing up, so its paint stays pure on the way.
 fn is_collecting(pot: Piece) -> Bool { pot.angle.abs() < 0.6 and (pot.goal - pot.at).length() < 1 }
@@ -68,9 +65,6 @@ fn can_touch(pot: Piece, grain: Motion) -> Bool {
   pot.is_within(radius + 1, grain.at) and is_collecting(pot) and grain.phase != :sliding
 }
 
-// How many grains pour in one step from a heap of this size.
-pub fn flow_from(grains: Int) -> Int { min(3 + grains / 200, 16) }
-
 // A tipped pot pours its hues in the proportions in which it holds them, and then stands up.
 pub fn pour(edit pot: Piece, id: PotId, edit light: Ledger<Motion>, time: F32) {
   claim every other in 0..pot_count { other == id or light.pots[other] == (old light).pots[other] }
@@ -90,8 +84,8 @@ pub fn pour(edit pot: Piece, id: PotId, edit light: Ledger<Motion>, time: F32) {
 
   held = paint.size(light.pots[id])
   if held == 0 { pot.goal_angle = 0 }
-  flow = if light.falling.size >= most_falling { 1 } else { flow_from(held) }
-  for poured in 0..min(flow, held) {
+  due = if light.falling.size >= most_falling { 1 } else { flow_from(held) }
+  for poured in 0..min(due, held) {
     invariant paint.size(light.pots[id]) == held - poured
     invariant light.falling.size == old light.falling.size + poured
 
