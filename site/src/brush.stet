@@ -73,6 +73,9 @@ fn Stroke.lay(edit self, to: Vec2, count: Int, edit light: Ledger<Motion>) {
 
 // Sharing grains out among the nearest spots keeps a slanting stroke from looking like stairs.
 fn spot_near(at: Vec2, number: Int) -> Spot {
+  // The steps are 1/p and 1/p², where p³ = p + 1. They spread any run of grains evenly over a
+  // square, as the golden ratio does along a line. 1081 of them come to almost exactly 816 and 616,
+  // so the count can start again there, before an F32 gets coarse.
   nudge = (vec2(0.7548777, 0.5698403) * F32(number % 1081)).map(fract) - 0.5
   spot = spot_at(at + nudge * spot_size)
   if spot.is_on_wall() { spot } else { spot_at(at) }

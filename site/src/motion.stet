@@ -3,8 +3,9 @@ import math { tau }
 import shading { Vec2, fract, saturate, sin, vec2 }
 import ./stage { step_seconds }
 
-// What last happened to a grain: it left the sun, met a prism, landed on the funnel's dish, ran out
-// of the funnel or a pot, or fell into a pot or a tree.
+// What last happened to a grain: it left the sun, met a prism, landed on the funnel's dish, was
+// poured, or fell into a pot or a tree. It's `poured` when it leaves the funnel, runs out of a pot
+// or is washed off the wall.
 pub type Phase = sunlit | combed | sliding | poured | potted | trickling
 
 // `lane` is the grain's place across its stream, from -1 to 1, and `age` is the seconds that it has

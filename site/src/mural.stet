@@ -70,7 +70,8 @@ pub const strip_columns = 8
 
 // Paint is `stuck` until it's washed, and then `loose` until it has run off. `layers` says which of
 // the stuck paint the last strokes laid, oldest first. Each time that a spot gains or loses paint
-// is an edit, and `last_edits` has the number of each strip's latest.
+// is an edit. `edits` counts them, both to tell what has changed and to number the grains that run
+// off, and `last_edits` has the number of each strip's latest.
 pub type Mural {
   pub readonly stuck: Coat = Map(),
   pub readonly loose: Coat = Map(),

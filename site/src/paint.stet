@@ -54,6 +54,9 @@ pub fn next_hue(paint: Paint) -> Hue? {
   left = size(paint)
   if left == 0 { return none }
 
+  // Stepping by the square root of 2, less 1, spreads any run of grains evenly over the heap. The
+  // golden ratio would too, but `motion.lane_for` uses that, and each hue would keep to one lane.
+  // 985 steps come to 408.0008, so the count can start again there, before an F32 gets coarse.
   share = fract(F32(left % 985) * 0.414214)
   hue_of_grain(paint, (share * F32(left)).to_int_clamped(0, left - 1))
 }

@@ -59,6 +59,8 @@ pub fn drain(edit light: Ledger<Motion>) {
   for _ in 0..max(most_falling - light.falling.size, 1) {
     if light.wall.loose.is_empty() { return }
 
+    // Each grain that runs off is one edit of the wall, so the edits number the grains in turn,
+    // even when they drip one to a step.
     lane = motion.lane_for(light.wall.edits)
     light.run_off(spot => running_from(spot, lane))
   }

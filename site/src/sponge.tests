@@ -43,6 +43,16 @@ test "washed paint starts within the width of its stroke" {
   expect (running_from(spot, lane).at - spot.center()).length() < 1.5
 }
 
+test "washed grains take lanes of their own, though they all come from one dab" {
+  var light = light_with([5; hue_count])
+  draw(edit light, [vec2(0, 50)])
+  rub(vec2(0, 50), vec2(0, 50), edit light)
+  drain(edit light)
+  lanes = light.falling.map(grain => grain.motion.lane).sorted()
+  expect lanes.size == 60 and lanes[0] < -0.9 and lanes[59] > 0.9
+  for k in 1..lanes.size { expect 0 < lanes[k] - lanes[k - 1] < 0.1 }
+}
+
 test "in a crowded sky washed paint drips, and fresh paint over it stays" {
   var light = light_with([20; hue_count])
   draw(edit light, [vec2(0, 50)])
