@@ -31,15 +31,5 @@ pub type Power = Int where least_power <= it <= 100
 
 pub const bends_per_radian = 100_000
 
-// How far a prism turns a grain.
+// How far a prism turns a grain. The proofs about that are in glass/prism.stet.
 pub fn bend(hue: Hue, power: Power) -> Int { Int(hue.refraction) * power }
-
-pub proof fn violet_bends_most(first: Hue, second: Hue, power: Power) {
-  claim bend(:violet, power) > bend(:red, power) > 0
-
-  // No two colours ever swap places in the rainbow.
-  claim if Int(first) < Int(second) { bend(first, power) < bend(second, power) }
-
-  // No colour turns past a right angle, so a larger bend can never look like a smaller one.
-  claim bend(first, power) * 100 < 157 * bends_per_radian
-}
