@@ -74,9 +74,9 @@ view Page() {
       on.mount={@screen = element}
       on.pointerdown={input.press(event)}
       on.pointermove={input.move(event)}
-      on.pointerup={input.lift(event, :release)}
-      on.pointercancel={input.lift(event, :cancel)}
-      on.pointerleave={input.lift(event, :cancel)}
+      on.pointerup={input.release(event)}
+      on.pointercancel={input.cancel(event)}
+      on.pointerleave={input.cancel(event)}
       on.wheel={input.turn_wheel(event)}
     ></canvas>
     if @has_gpu == false {

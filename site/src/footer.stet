@@ -2,6 +2,7 @@
 import icons { Icon }
 import ./help { Help }
 import ./input { ask }
+import ./undo_button { UndoButton }
 import ./visit { Summary }
 
 pub view Footer(summary: Summary) {
@@ -28,16 +29,7 @@ pub view Footer(summary: Summary) {
       <button class="small" aria-pressed={summary.tool == :sponge} on.click={ask(:toggle(:sponge))}>
         <Icon name={icons.bubbles}/>"Sponge"
       </button>
-      <button
-        class="small"
-        disabled={not summary.can_undo}
-        on.pointerdown={input.press_undo(event)}
-        on.pointerup={input.lift_from_undo(event)}
-        on.pointercancel={input.let_go_of_undo(event)}
-        on.click={input.click_undo(event)}
-      >
-        <Icon name={icons.undo_2}/>"Undo"
-      </button>
+      <UndoButton can_undo={summary.can_undo}/>
       <button
         class="small"
         aria-pressed={summary.is_daydream}

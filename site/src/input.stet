@@ -1,7 +1,6 @@
-// Turns the browser's events into requests, and keeps them until the next frame.
+// Turns the keys and the canvas's pointer into requests, and keeps them until the next frame.
 import shading { Camera2d, Vec2, vec2 }
 import widgets/shortcuts { Command }
-import ./deed { Gesture }
 import ./stage
 import ./visit { Request }
 
@@ -38,11 +37,6 @@ var drawn = stage.whole_stage
 // The pointer that's down. Any other finger is ignored until it lifts.
 var pressed_id: Int? = none
 
-// The fingers that went down on the Undo button, and whether the last pointer to lift from it was
-// a finger.
-var undo_fingers = Set<Int>()
-var was_finger = false
-
 pub fn ask(request: Request) { @requests.push(request) }
 pub fn take_requests() -> List<Request> { replace(edit @requests, []) }
 pub fn aim_at(view: Camera2d) { @drawn = view }
@@ -65,30 +59,16 @@ pub fn move(event: PointerEvent) {
   if not is_stray(event) { ask(:gesture(:move(place_of(event)))) }
 }
 
-// `ending` is :release or :cancel.
-pub fn lift(event: PointerEvent, ending: Gesture) {
+pub fn release(event: PointerEvent) {
   if is_stray(event) { return }
   @pressed_id = none
-  ask(:gesture(ending))
+  ask(:gesture(:release))
 }
 
-// A browser may make no click of a tap while another finger is down, so each finger is followed.
-pub fn press_undo(event: PointerEvent) {
-  if is_finger(event) and event.button == 0 and is_inside(event) { _ = @undo_fingers.add(event.id) }
-}
-
-// The button hears its finger lift wherever that has slid to.
-pub fn lift_from_undo(event: PointerEvent) {
-  @was_finger = is_finger(event)
-  if @undo_fingers.has(event.id) and is_inside(event) { ask(:undo) }
-  let_go_of_undo(event)
-}
-
-pub fn let_go_of_undo(event: PointerEvent) { _ = @undo_fingers.swap_remove(event.id) }
-
-// A finger's click mustn't undo another stroke. A key's click has no count.
-pub fn click_undo(event: PointerEvent) {
-  if event.click_count == 0 or not @was_finger { ask(:undo) }
+pub fn cancel(event: PointerEvent) {
+  if is_stray(event) { return }
+  @pressed_id = none
+  ask(:gesture(:cancel))
 }
 
 // The picture may have shifted under a pointer that hasn't moved.
@@ -98,12 +78,6 @@ pub fn turn_wheel(event: PointerEvent) {
 }
 
 fn is_stray(event: PointerEvent) -> Bool { @pressed_id is some(id) and id != event.id }
-
-fn is_finger(event: PointerEvent) -> Bool { event.touch or event.pen }
-
-fn is_inside(event: PointerEvent) -> Bool {
-  0.0 <= event.x <= event.width and 0.0 <= event.y <= event.height
-}
 
 fn place_of(event: PointerEvent) -> Vec2 {
   size = vec2(F32(max(event.width, 1.0)), F32(max(event.height, 1.0)))

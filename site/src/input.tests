@@ -1,3 +1,4 @@
+import ./deed { Gesture }
 import ./glass/set { Glass }
 import ./visit { Visit }
 
