@@ -5,8 +5,8 @@ import shading { vec2 }
 import test_tabs { BrowserTab, TestColor, css, wait }
 import ./glass/set { Glass, under_blue, under_green, under_red }
 import ./viewer {
-  color_at, color_on_phone, open_on_phone, swipe, colors_along, drag, draw_after, is_black, is_blue,
-  is_gold, is_green, is_pale, is_red, is_white, open_world, point_at, tap,
+  color_at, expect_canvas_of, pixel_of, open_on_phone, swipe, colors_along, drag, draw_after,
+  is_black, is_blue, is_gold, is_green, is_pale, is_red, is_white, open_world, point_at, tap,
 }
 import ./world { World }
 
@@ -492,11 +492,11 @@ test "on a phone every button is in view, and a finger collects, paints and spon
   tab = open_with_brush_on_phone()
   swipe(tab, line_start, line_end)
   draw_after(tab, 200ms)
-  expect 500 <= on_wall(tab) <= 560 and is_blue(color_on_phone(tab, vec2(12, 22.3)))
+  expect 500 <= on_wall(tab) <= 560 and is_blue(color_at(tab, vec2(12, 22.3)))
 
   // The sun's whole disc shows, with sky to its left, and its stream doesn't poke out behind it.
-  expect is_white(color_on_phone(tab, vec2(-49, 5))) and is_white(color_on_phone(tab, vec2(-53, 9)))
-  expect color_on_phone(tab, vec2(-56, 9)).r < 240
+  expect is_white(color_at(tab, vec2(-49, 5))) and is_white(color_at(tab, vec2(-53, 9)))
+  expect color_at(tab, vec2(-56, 9)).r < 240
 
   buttons = tab.bounding_boxes(css("footer button"))
   expect buttons.size == 7
@@ -526,13 +526,13 @@ test "a pot that's parked in the sky keeps its blue while the phone is turned, a
 
   tab.resize(844, 390)
   draw_after(tab, 3s)
-  (x, y) = viewer.in_window(844, 390, vec2(-74, 13))
-  in_belly = tab.color_at(css("canvas"), x, y)
+  expect_canvas_of(tab, 844, 390)
+  in_belly = color_at(tab, vec2(-74, 13))
   expect borrowed(tab) == before > 500 and is_blue(in_belly) and in_belly.r < 60
 
   tab.resize(390, 844)
   draw_after(tab, 100ms)
-  in_place = color_on_phone(tab, parked + vec2(0, 4))
+  in_place = color_at(tab, parked + vec2(0, 4))
   expect borrowed(tab) == before and is_blue(in_place) and in_place.r < 60
 }
 
@@ -553,25 +553,6 @@ test "at 700 by 1000 on a sharp screen, the first pot is picked up where it's dr
   expect_dab_under_pointer(tab)
 }
 
-fn canvas_pixels(tab: BrowserTab, side: Str) -> F32 {
-  F32(tab.attribute(css("canvas"), side)?.to_float() else panic("the canvas has no {side}"))
-}
-
-// The canvas has a whole number of pixels, so its shape can differ a little from the window's.
-fn point_at_drawn(tab: BrowserTab, at: shading.Vec2) {
-  view = stage.view(canvas_pixels(tab, "width") / canvas_pixels(tab, "height"))
-  box = tab.bounding_box(css("canvas"))
-  share = (at - view.top_left) / view.size
-  tab.point_at(css("canvas"), F64(share.x) * box.width, F64(share.y) * box.height)
-}
-
-fn drag_drawn(tab: BrowserTab, from: shading.Vec2, to: shading.Vec2) {
-  point_at_drawn(tab, from)
-  tab.pointer_down()
-  point_at_drawn(tab, to)
-  tab.pointer_up()
-}
-
 test "a pot is carried to the blue in large windows that are just about narrow" {
   set_time_limit(1200s)
   tab = open_world()
@@ -587,10 +568,10 @@ test "a pot is carried to the blue in large windows that are just about narrow" 
     tab.resize(width, height, pixel_ratio: pixel_ratio)
     wait(500ms)
     before = borrowed(tab)
-    drag_drawn(tab, Glass.first_pot.home, under_blue)
+    drag(tab, Glass.first_pot.home, under_blue)
     wait(4s)
     expect borrowed(tab) > before + 800
-    drag_drawn(tab, under_blue, Glass.first_pot.home)
+    drag(tab, under_blue, Glass.first_pot.home)
   }
 }
 
@@ -636,7 +617,7 @@ test "the wheel leaves alone a prism that a resize has taken from under the poin
   expect tab.attribute("Daydream", "aria-pressed") == "true"
 
   // The wheel is turned over the middle of the canvas, so the prism is put there.
-  drag_drawn(tab, Glass.first_prism.home, vec2(0, stage.height / 2))
+  drag(tab, Glass.first_prism.home, vec2(0, stage.height / 2))
   wait(500ms)
   tab.click("Daydream")
   wait(50ms)
@@ -761,8 +742,8 @@ test "on a phone a tap on Undo clears a line, and every button is below the wall
 
   tab.tap("Undo")
   draw_after(tab, 100ms)
-  expect on_wall(tab) == 0 and not is_blue(color_on_phone(tab, vec2(12, 22.3)))
-  ground = viewer.on_phone(vec2(0, stage.ground_y)).1
+  expect on_wall(tab) == 0 and not is_blue(color_at(tab, vec2(12, 22.3)))
+  ground = pixel_of(tab, vec2(0, stage.ground_y)).1
   expect tab.bounding_boxes(css("footer button")).all(box => box.y > ground)
 }
 
@@ -822,22 +803,22 @@ test "a second finger undoes nothing if it slides off Undo, and one stroke which
 }
 
 // Places that a finger can be, in pixels from the Undo button's top left corner on a phone.
-table Spot    | x: F64 | y: F64 | is_on_undo: Bool {
-  undo_left   | 15     | 20     | true
-  undo_right  | 70     | 20     | true
-  just_above  | 40     | -4     | false
-  next_button | -45    | 20     | false
-  sky         | 0      | -650   | false
+table FingerPlace | x: F64 | y: F64 | is_on_undo: Bool {
+  undo_left       | 15     | 20     | true
+  undo_right      | 70     | 20     | true
+  just_above      | 40     | -4     | false
+  next_button     | -45    | 20     | false
+  sky             | 0      | -650   | false
 }
 
-// These aim through the whole page, since a spot may be outside Undo, or Undo dimmed.
-fn put_finger(tab: BrowserTab, spot: Spot, finger: Int = 1) {
+// These aim through the whole page, since a place may be outside Undo, or Undo dimmed.
+fn put_finger(tab: BrowserTab, place: FingerPlace, finger: Int = 1) {
   undo = tab.bounding_box("Undo")
-  tab.finger_down(css("body"), undo.x + spot.x, undo.y + spot.y, finger: finger)
+  tab.finger_down(css("body"), undo.x + place.x, undo.y + place.y, finger: finger)
 }
 
-fn slide_finger(tab: BrowserTab, spot: Spot, finger: Int = 1) {
-  tab.finger_move("Undo", spot.x, spot.y, finger: finger)
+fn slide_finger(tab: BrowserTab, place: FingerPlace, finger: Int = 1) {
+  tab.finger_move("Undo", place.x, place.y, finger: finger)
 }
 
 // Fills the wall up to eight dabs, well away from the fingers, and leaves no brush in hand.
@@ -858,10 +839,10 @@ test "a finger undoes one stroke just if it goes down and lifts on Undo, whateve
   for _ in 0..12 {
     top_up_dabs(tab)
 
-    // Each finger that's down has the spots where it started and where it is.
-    var dabs = 8, down = Map<Int, (Spot, Spot)>()
+    // Each finger that's down has the places where it started and where it is.
+    var dabs = 8, down = Map<Int, (FingerPlace, FingerPlace)>()
     for turn in 0..18 {
-      (finger, spot) = (turn % 3 + 1, Spot.all[max(rng.below(7) - 2, 0)])
+      (finger, place) = (turn % 3 + 1, FingerPlace.all[max(rng.below(7) - 2, 0)])
       is_last_turn = turn >= 15
       match down.get(finger) {
         some((start, now)) if is_last_turn or rng.below(2) == 0 => {
@@ -872,12 +853,12 @@ test "a finger undoes one stroke just if it goes down and lifts on Undo, whateve
           expect on_wall(tab) == dabs * 60
         }
         some((start, _)) => {
-          slide_finger(tab, spot, finger: finger)
-          down[finger] = (start, spot)
+          slide_finger(tab, place, finger: finger)
+          down[finger] = (start, place)
         }
         none => if not is_last_turn and rng.below(3) > 0 {
-          put_finger(tab, spot, finger: finger)
-          down[finger] = (spot, spot)
+          put_finger(tab, place, finger: finger)
+          down[finger] = (place, place)
         }
       }
     }
@@ -902,10 +883,10 @@ test "one finger on Undo may wander or be interrupted, and may land before there
 
   for _ in 0..8 { swipe(tab, line_start, line_start) }
   var dabs = 8
-  for path in [List<Spot>(), [:undo_right], [:sky], [:sky, :undo_right], [:just_above]] {
+  for path in [List<FingerPlace>(), [:undo_right], [:sky], [:sky, :undo_right], [:just_above]] {
     wait(50ms)
     put_finger(tab, :undo_left)
-    for spot in path { slide_finger(tab, spot) }
+    for place in path { slide_finger(tab, place) }
     tab.finger_up()
     if path.last()?.is_on_undo != false { dabs -= 1 }
     wait(50ms)

@@ -1,30 +1,32 @@
-// Helpers for tests that look at the page. Places are given in the world's units.
-import shading { Vec2 }
+// What the page's tests share. Places are given in the world's units.
+import shading { Vec2, vec2 }
 import test_tabs { BrowserTab, TestColor, css, open_blank_tab, wait }
-import ./stage
 
-const pixels_per_unit = 4
+// Opening the page
 
-pub fn open_world() -> BrowserTab {
-  tab = open_blank_tab()
-  tab.resize(156 * pixels_per_unit, 104 * pixels_per_unit)
-  start(tab)
-}
+// The window shows just the stage, at four pixels to a unit.
+pub fn open_world() -> BrowserTab { start(open_blank_tab(), 624, 416) }
 
 pub fn open_on_phone() -> BrowserTab {
   tab = open_blank_tab()
   tab.add_touch_screen()
-  tab.resize(390, 844)
-  start(tab)
+  start(tab, 390, 844)
 }
 
-fn start(tab: BrowserTab) -> BrowserTab {
+fn start(tab: BrowserTab, width: Int, height: Int) -> BrowserTab {
+  tab.resize(width, height)
   tab.add_gpu()
   tab.set_frame_rate(20)
   tab.set_gpu_drawing(false)
   tab.visit("/")
   wait(100ms)
+  expect_canvas_of(tab, width, height)
   tab
+}
+
+pub fn expect_canvas_of(tab: BrowserTab, width: Int, height: Int) {
+  box = tab.bounding_box(css("canvas"))
+  expect box.width == F64(width) and box.height == F64(height)
 }
 
 // Lets time pass, and then draws one frame. A test's GPU is too slow to draw the others.
@@ -35,17 +37,28 @@ pub fn draw_after(tab: BrowserTab, time: Duration) {
   tab.set_gpu_drawing(false)
 }
 
-fn to_pixels(at: Vec2) -> (F64, F64) {
-  (F64(at.x + stage.width / 2) * pixels_per_unit, F64(at.y) * pixels_per_unit)
+// From places to pixels
+
+// Where a place should be in the window. This is a model of `stage.view`, and uses nothing of that
+// module, so that every test which points or looks at a place checks it.
+pub fn pixel_of(tab: BrowserTab, at: Vec2) -> (F64, F64) {
+  // The canvas has a whole number of pixels, so its shape can differ a little from the window's.
+  canvas = vec2(canvas_pixels(tab, "width"), canvas_pixels(tab, "height"))
+  is_narrow = canvas.x / canvas.y < 0.7
+  shown = canvas / min(canvas.x / (if is_narrow { 116.5 } else { 156 }), canvas.y / 104)
+  place = at - vec2(if is_narrow { -56.2 } else { shown.x / -2 }, (104 - shown.y) * 0.6)
+  box = tab.bounding_box(css("canvas"))
+  (F64(place.x) * box.width / F64(shown.x), F64(place.y) * box.height / F64(shown.y))
 }
 
-pub fn color_at(tab: BrowserTab, at: Vec2) -> TestColor {
-  (x, y) = to_pixels(at)
-  tab.color_at(css("canvas"), x, y)
+fn canvas_pixels(tab: BrowserTab, side: Str) -> F32 {
+  F32(tab.attribute(css("canvas"), side)?.to_float() else panic("the canvas has no {side}"))
 }
+
+// The mouse and a finger
 
 pub fn point_at(tab: BrowserTab, at: Vec2) {
-  (x, y) = to_pixels(at)
+  (x, y) = pixel_of(tab, at)
   tab.point_at(css("canvas"), x, y)
 }
 
@@ -58,33 +71,18 @@ pub fn drag(tab: BrowserTab, from: Vec2, to: Vec2) {
 
 pub fn tap(tab: BrowserTab, at: Vec2) { drag(tab, at, at) }
 
-pub fn in_window(width: F32, height: F32, at: Vec2) -> (F64, F64) {
-  view = stage.view(width / height)
-  place = (at - view.top_left) * (width / view.size.x)
-  (F64(place.x), F64(place.y))
-}
-
-pub fn on_phone(at: Vec2) -> (F64, F64) { in_window(390, 844, at) }
-
-pub fn color_on_phone(tab: BrowserTab, at: Vec2) -> TestColor {
-  (x, y) = on_phone(at)
-  tab.color_at(css("canvas"), x, y)
-}
-
 pub fn swipe(tab: BrowserTab, from: Vec2, to: Vec2) {
-  tab.finger_down(css("canvas"), on_phone(from).0, on_phone(from).1)
-  tab.finger_move(css("canvas"), on_phone(to).0, on_phone(to).1)
+  (first, last) = (pixel_of(tab, from), pixel_of(tab, to))
+  tab.finger_down(css("canvas"), first.0, first.1)
+  tab.finger_move(css("canvas"), last.0, last.1)
   tab.finger_up()
 }
 
-pub fn is_white(color: TestColor) -> Bool { min(color.r, min(color.g, color.b)) > 205 }
+// Looking at the picture
 
-pub fn is_red(color: TestColor) -> Bool { color.r > max(color.g, color.b) + 50 }
-pub fn is_green(color: TestColor) -> Bool { color.g > max(color.r, color.b) + 25 }
-pub fn is_blue(color: TestColor) -> Bool { color.b > max(color.r, color.g) + 40 }
-
-pub fn is_gold(color: TestColor) -> Bool {
-  color.r >= color.g > color.r / 2 and color.g > color.b + 50
+pub fn color_at(tab: BrowserTab, at: Vec2) -> TestColor {
+  (x, y) = pixel_of(tab, at)
+  tab.color_at(css("canvas"), x, y)
 }
 
 // The colours at evenly spaced places on a line.
@@ -92,5 +90,13 @@ pub fn colors_along(tab: BrowserTab, from: Vec2, to: Vec2, count: Size) -> List<
   List.filled_by(count, k => color_at(tab, from.mix(to, F32(k) / F32(count - 1))))
 }
 
-pub fn is_black(color: TestColor) -> Bool { max(color.r, max(color.g, color.b)) < 35 }
+pub fn is_white(color: TestColor) -> Bool { min(color.r, min(color.g, color.b)) > 205 }
 pub fn is_pale(color: TestColor) -> Bool { min(color.r, min(color.g, color.b)) > 135 }
+pub fn is_black(color: TestColor) -> Bool { max(color.r, max(color.g, color.b)) < 35 }
+pub fn is_red(color: TestColor) -> Bool { color.r > max(color.g, color.b) + 50 }
+pub fn is_green(color: TestColor) -> Bool { color.g > max(color.r, color.b) + 25 }
+pub fn is_blue(color: TestColor) -> Bool { color.b > max(color.r, color.g) + 40 }
+
+pub fn is_gold(color: TestColor) -> Bool {
+  color.r >= color.g > color.r / 2 and color.g > color.b + 50
+}
