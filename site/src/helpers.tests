@@ -1,4 +1,4 @@
-// What the tests of several modules share. The page's tests have their own helpers.
+// What the tests of several modules share. The page's tests have theirs in page/viewer.tests.
 import shading { Camera2d, Rgb, Vec2, vec2 }
 import ./brush
 import ./garden/beds

@@ -1,6 +1,8 @@
-// What the page's tests share. Places are given in the world's units.
+// What the page's tests share. Places are given in the world's units. A test's GPU is slow, so each
+// test draws few pictures, and checks each for several things.
 import shading { Vec2, vec2 }
 import test_tabs { BrowserTab, TestColor, css, open_blank_tab, wait }
+import ../glass/set { Glass, under_blue }
 
 // Opening the page
 
@@ -99,4 +101,54 @@ pub fn is_blue(color: TestColor) -> Bool { color.b > max(color.r, color.g) + 40 
 
 pub fn is_gold(color: TestColor) -> Bool {
   color.r >= color.g > color.r / 2 and color.g > color.b + 50
+}
+
+// Places that several subjects look at
+
+pub fn sky(tab: BrowserTab) -> TestColor { color_at(tab, vec2(38, 12)) }
+
+pub fn grass(tab: BrowserTab) -> List<TestColor> {
+  colors_along(tab, vec2(-70, 82), vec2(-10, 82), 12)
+}
+
+pub fn leaves(tab: BrowserTab) -> List<TestColor> {
+  colors_along(tab, vec2(-62, 54), vec2(-40, 54), 12)
+}
+
+pub const line_start: Vec2 = vec2(0, 22)
+pub const line_end: Vec2 = vec2(25, 22)
+
+// Places along that line, just below its shine.
+pub fn line(tab: BrowserTab) -> List<TestColor> {
+  colors_along(tab, vec2(1, 22.3), vec2(24, 22.3), 16)
+}
+
+// The counts that the page shows
+
+fn count_in(tab: BrowserTab, target: Str) -> Int {
+  tab.texts(target)[0].cut(' ').0.replace(",", "").to_int() else panic("no count is shown")
+}
+
+pub fn borrowed(tab: BrowserTab) -> Int { count_in(tab, css(".borrowed")) }
+pub fn in_pot(tab: BrowserTab) -> Int { count_in(tab, css(".in-pot")) }
+pub fn on_wall(tab: BrowserTab) -> Int { count_in(tab, css(".on-wall")) }
+
+// Getting ready to paint
+
+// The first pot has so many seconds' blue, and is set aside.
+pub fn collect_blue(tab: BrowserTab, time: Duration) {
+  drag(tab, Glass.first_pot.home, under_blue)
+  wait(time)
+  drag(tab, under_blue, vec2(31, 66))
+  wait(1s)
+}
+
+// The brush is in hand, with paint to spare.
+pub fn open_with_brush_on_phone() -> BrowserTab {
+  tab = open_on_phone()
+  swipe(tab, Glass.first_pot.home, under_blue)
+  wait(3s)
+  swipe(tab, under_blue, vec2(31, 66))
+  tab.tap("Brush")
+  tab
 }
