@@ -15,7 +15,7 @@ You need Stet, and a browser with WebGPU.
 1. **Collect the blue.** Drag the right-hand pot from the top of the wall to the blue end of the rainbow, just above the funnel. After twelve idle seconds, it drifts there by itself.
 2. **See the garden turn gold.** Within ten seconds, the page says "A golden afternoon. The cornflowers are going black."
 3. **Paint a line.** Press **Brush**, and drag across the bare wall above the rainbow. The line glows blue.
-4. **Pour it all back.** Press the button of that name. The line runs off the wall, and the pot empties. Within twenty seconds, the page says "Noon. The garden has every colour." and "0 grains borrowed".
+4. **Pour it all back.** Press the button of that name. The line runs off the wall, and the pot empties. Within twenty seconds, or longer if the pot was very full, the page says "Noon. The garden has every colour." and "0 grains borrowed".
 
 `stet test --only "first visit"` takes those steps in a browser. There's more to try:
 
